@@ -3,6 +3,14 @@ import json { Json }
 import sql { Row }
 import ./units { Minutes }
 
+// In whatever its gear is counted by, such as hours towed, metres of net or pots.
+pub type Effort = Decimal(3) where 0 <= it <= 1_000_000
+
+// In billionths of a standard unit, which is exact for an Effort times a Factor.
+pub type StandardEffort = i128 where it >= 0
+
+pub const billionths_per_unit = 1_000_000_000
+
 pub type Factor = Decimal(6) where 0 < it <= 1_000_000
 pub type SoakSetting = Minutes where it > 0
 
@@ -16,3 +24,20 @@ pub data Conversion is Json, Row {
 }
   where saturation_minutes is none or standard_soak_minutes is not none,
     "saturation_minutes needs standard_soak_minutes"
+
+// Rounds up, so that a haul with the least effort isn't mistaken for one with none.
+pub fn Conversion.standardize(self, effort: Effort, soak: Minutes) -> StandardEffort {
+  claim never panics  // So it always fits StandardEffort, and is never below zero.
+  claim (result == 0) == (effort == 0 or (soak == 0 and @standard_soak_minutes is not none))
+  claim if @standard_soak_minutes is none { result == effort.units * @factor.units }
+  claim if @standard_soak_minutes is some(standard) {
+    (result - 1) * standard
+      < effort.units * @factor.units * min(soak, @saturation_minutes else soak)
+      <= result * standard
+  }
+
+  unscaled = i128(effort.units) * i128(@factor.units)
+  standard = @standard_soak_minutes else return unscaled
+  fishing = if @saturation_minutes is some(most) and soak > most { most } else { soak }
+  (unscaled * fishing + standard - 1) / standard
+}
