@@ -48,4 +48,6 @@ pub fn accounts(_: Manager) -> sql.Writable<Accounts, sql.Everyone> { Accounts.r
 pub type Gears {}
 Gears is tables.Shared { name = "gear" }
 
+pub fn gears() -> sql.Rows<Gears> { Gears.rows().read_only() }
+
 pub fn gears_to_edit(_: Manager) -> sql.Writable<Gears, sql.Everyone> { Gears.rows() }

@@ -1,12 +1,25 @@
 // Managers set each gear's conversion to standard effort.
-import server/db { Tx }
-import server/http
+import json { Json }
+import sql { Row }
+import server/db { Page, Tx }
+import server/http { SignedIn }
 import server/verbs { Verbs }
 import ./access { Manager }
 import ./effort { Conversion }
+import ./paging { Paging }
 import ./units { Code }
 
-pub fn add_routes(edit router: http.Router<Text>) { router.change("PUT /gears/:code", set_gear) }
+pub fn add_routes(edit router: http.Router<Text>) {
+  router.read("GET /gears", list_gears)
+  router.change("PUT /gears/:code", set_gear)
+  router.change("DELETE /gears/:code", withdraw_gear)
+}
+
+data Gear is Json, Row { code: Code, conversion: Conversion }
+
+fn list_gears(_: SignedIn<Text>, paging: Paging) -> Page<Gear> {
+  db.page<Gear>(access.gears(), "code", paging.page())
+}
 
 fn set_gear(manager: Manager, edit tx: Tx, code: Code, conversion: Conversion) -> Conversion {
   tx.execute("""
@@ -21,4 +34,8 @@ fn set_gear(manager: Manager, edit tx: Tx, code: Code, conversion: Conversion) -
     """)
 
   conversion
+}
+
+fn withdraw_gear(manager: Manager, edit tx: Tx, code: Code) {
+  tx.must_change("delete from {access.gears_to_edit(manager)} where code = {code}")
 }

@@ -1,10 +1,10 @@
-import keys
+import keys { KeyChecks }
 import server/scenarios
 import server/test_db
 import ./helpers { add_scientist, manager, test_keys, with_server }
 
 with scenarios
-with Keys, keys.KeyChecks = test_keys()
+with Keys, KeyChecks = test_keys()
 
 test "a manager sets and replaces a gear's conversion" {
   with_server(() => {
@@ -27,5 +27,19 @@ test "a conversion that makes no sense is refused" {
     ] {
       expect manager().put("/gears/pot", body).status() == 400
     }
+  })
+}
+
+test "anyone who is signed in sees the conversions, until a manager withdraws them" {
+  with_server(() => {
+    sam = add_scientist("sam")
+    _ = manager().put("/gears/pot", `{"factor":2,"standard_soak_minutes":1440}`)
+    expect sam.get("/gears").json_at("items")
+      == `[{"code":"pot","conversion":{"factor":2.000000,"standard_soak_minutes":1440}}]`
+
+    expect sam.delete("/gears/pot").status() == 403
+    expect manager().delete("/gears/pot").status() == 204
+    expect manager().delete("/gears/pot").status() == 404
+    expect sam.get("/gears").int_at("items.size") == 0
   })
 }
