@@ -6,6 +6,7 @@ import keys
 import sql { Row }
 import server/auth
 import server/http { Staff }
+import server/row_ids
 import server/tables
 
 // ## Callers
@@ -51,3 +52,13 @@ Gears is tables.Shared { name = "gear" }
 pub fn gears() -> sql.Rows<Gears> { Gears.rows().read_only() }
 
 pub fn gears_to_edit(_: Manager) -> sql.Writable<Gears, sql.Everyone> { Gears.rows() }
+
+pub type Vessels {}
+Vessels is tables.Shared { name = "vessel" }
+
+pub Vessels is row_ids.Table {
+  Key = Int
+  fn column() -> row_ids.Column { Vessels.whole().ids_in("id") }
+}
+
+pub fn vessels(_: Manager) -> sql.Writable<Vessels, sql.Everyone> { Vessels.rows() }

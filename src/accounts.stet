@@ -7,6 +7,8 @@ import server/http { Created }
 import server/row
 import server/verbs { Verbs }
 import ./access { Manager, Role }
+import ./units { Name }
+import ./vessels
 
 pub fn add_routes(edit router: http.Router<Text>) {
   router.change("POST /accounts", add_account)
@@ -15,15 +17,17 @@ pub fn add_routes(edit router: http.Router<Text>) {
   router.change("POST /accounts/:id/token", replace_token, key: :ignored)
 }
 
-type Name = Text where 1 <= it.char_count() <= 100
+data NewAccount is Json { name: Name, role: Role, vessel_id: Int? = none }
+  where (role is :skipper) == (vessel_id is not none),
+    "a skipper needs a vessel_id, and nobody else may have one"
 
-data NewAccount is Json { name: Name, role: Role }
 data Added is Json, Row { id: Int }
 
 fn add_account(manager: Manager, edit tx: Tx, new: NewAccount) -> Created<Added> {
+  if new.vessel_id is some(id) { _ = vessels.find(manager, edit tx, id) }
   Created(row.required(tx.execute_one<Added>("""
-    insert into {access.accounts(manager)} (name, role) values ({new.name}, {new.role})
-    returning *
+    insert into {access.accounts(manager)} (name, role, vessel_id)
+    values ({new.name}, {new.role}, {new.vessel_id}) returning *
     """)))
 }
 

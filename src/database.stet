@@ -33,5 +33,18 @@ pub Migrations is db.Schema {
           saturation_minutes integer check (saturation_minutes > 0))
         """,
     ),
+    db.step(
+      "create_vessel",
+      """
+        create table vessel (
+          id bigserial primary key,
+          name text not null,
+          skipper_email text not null);
+        alter table account
+          add column vessel_id bigint references vessel,
+          add constraint only_skippers_have_vessels
+            check ((role = 'skipper') = (vessel_id is not null))
+        """,
+    ),
   ]
 }

@@ -31,3 +31,13 @@ fn add_account(name: Str, body: Str) -> TestClient {
 pub fn add_scientist(name: Str) -> TestClient {
   add_account(name, json.object().put("name", name).put("role", "scientist").finish())
 }
+
+pub data Boat { id: Int, skipper: TestClient }
+
+// Its skipper's address is NAME@example.com.
+pub fn add_boat(name: Str) -> Boat {
+  vessel = json.object().put("name", name).put("skipper_email", "{name}@example.com").finish()
+  id = manager().post("/vessels", vessel).int_at("id")
+  account = json.object().put("name", name).put("role", "skipper").put("vessel_id", id).finish()
+  Boat { id, skipper: add_account(name, account) }
+}

@@ -12,10 +12,12 @@ import ./access { Role }
 import ./accounts
 import ./database
 import ./gears
+import ./vessels
 
 fn add_routes(edit router: http.Router<Text>) {
   accounts.add_routes(edit router)
   gears.add_routes(edit router)
+  vessels.add_routes(edit router)
   router.health("/healthz", () => true)
 }
 

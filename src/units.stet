@@ -1,6 +1,8 @@
 // The values that callers send. Each range is far beyond any real fishery, and is tested as the
 // value is read.
 
+pub type Name = Text where 1 <= it.char_count() <= 100
+
 // Names a gear, an area or a species. It has one spelling, so that "COD" can't split a rate from
 // "cod", and a spreadsheet can't take it for a formula.
 pub type Code = Text
