@@ -1,13 +1,16 @@
 // Who is calling, and which rows they may reach. A statement takes each table from one of these
 // functions, so a handler can't forget whose rows they are.
 
+import error
 import json { Json }
 import keys
 import sql { Row }
 import server/auth
-import server/http { Staff }
+import server/db { Tx }
+import server/http { SignedIn, Staff }
 import server/row_ids
 import server/tables
+import server/verbs
 
 // ## Callers
 
@@ -17,6 +20,36 @@ pub Role is Json
 pub Role is Row
 
 pub type Manager = Staff<Text>
+
+// The right to write one vessel's records. As a route's caller, it's that vessel's skipper.
+pub check ForVessel { pub vessel_id: Int }
+
+pub ForVessel is verbs.Caller<Text> {
+  checks = ["skipper"]
+  fn admit(take by: SignedIn<Text>, _given: (), edit tx: Tx) -> ForVessel {
+    ForVessel { vessel_id: vessel_of(by, edit tx) }
+  }
+}
+
+// Someone who may read vessels' records. A manager reads them all, and a skipper only their own.
+pub check Viewer { only_vessel: Int? }
+
+pub Viewer is verbs.Caller<Text> {
+  checks = ["skipper or manager"]
+  fn admit(take by: SignedIn<Text>, _given: (), edit tx: Tx) -> Viewer {
+    if by.role == Int(Role.manager) { return Viewer { only_vessel: none } }
+    Viewer { only_vessel: vessel_of(by, edit tx) }
+  }
+}
+
+// Fails with 403 unless the caller is a skipper.
+fn vessel_of(caller: SignedIn<Text>, edit tx: Tx) -> Int {
+  tx.one<Int>("""
+    select vessel_id from {Accounts.rows()}
+    where id = {caller.id}::bigint and vessel_id is not null
+    """)
+    else fail error.forbidden()
+}
 
 // The first migration adds this account, which is a manager.
 const admin_id: Str = "1"
@@ -62,3 +95,19 @@ pub Vessels is row_ids.Table {
 }
 
 pub fn vessels(_: Manager) -> sql.Writable<Vessels, sql.Everyone> { Vessels.rows() }
+
+pub type Hauls {}
+
+Hauls is tables.Shared {
+  name = "haul"
+  fixed = ["vessel_id"]
+}
+
+pub fn hauls_of(vessel: ForVessel) -> sql.Writable<Hauls, sql.Everyone> {
+  Hauls.rows().restrict_to("vessel_id = {vessel.vessel_id}")
+}
+
+pub fn visible_hauls(viewer: Viewer) -> sql.Rows<Hauls> {
+  id = viewer.only_vessel else return Hauls.rows().read_only()
+  Hauls.rows().where("vessel_id = {id}").read_only()
+}

@@ -1,5 +1,6 @@
 // The tables.
 import server/db
+import server/db_rules
 import server/idempotency_sql
 
 pub type Migrations {}
@@ -46,5 +47,22 @@ pub Migrations is db.Schema {
             check ((role = 'skipper') = (vessel_id is not null))
         """,
     ),
+    db.step(
+      "create_haul",
+      """
+        create table haul (
+          id bigserial primary key,
+          vessel_id bigint not null references vessel,
+          hauled_on date not null,
+          area text not null,
+          gear text not null,
+          effort numeric(10, 3) not null check (effort >= 0),
+          soak_minutes integer not null check (soak_minutes >= 0),
+          catch_kg jsonb not null,
+          landed_kg numeric(13, 3) not null check (landed_kg >= 0));
+        create index haul_by_vessel on haul (vessel_id, hauled_on)
+        """,
+    ),
+    db_rules.on_delete("haul_is_never_dropped", "haul", "false"),
   ]
 }

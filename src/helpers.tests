@@ -3,7 +3,7 @@
 import json
 import keys { FakeKeys }
 import server/db { Schema }
-import server/scenarios { TestClient, as_user }
+import server/scenarios { Reply, TestClient, as_user }
 import server/test_db
 import ./database
 import ./main
@@ -40,4 +40,24 @@ pub fn add_boat(name: Str) -> Boat {
   id = manager().post("/vessels", vessel).int_at("id")
   account = json.object().put("name", name).put("role", "skipper").put("vessel_id", id).finish()
   Boat { id, skipper: add_account(name, account) }
+}
+
+// The numbers are text, so that a test can send ones that don't fit.
+pub data Report {
+  hauled_on: Text = "2027-03-01",
+  area: Text = "4a",
+  gear: Text = "trawl",
+  effort: Text = "1",
+  soak_minutes: Text = "60",
+  catch_kg: Text = `{"cod":10}`,
+}
+
+pub fn Boat.report(self, haul: Report) -> Reply {
+  @skipper.post(
+    "/hauls",
+    """
+      \{"hauled_on":"{haul.hauled_on}","area":"{haul.area}","gear":"{haul.gear}",
+      "effort":{haul.effort},"soak_minutes":{haul.soak_minutes},"catch_kg":{haul.catch_kg}}
+      """,
+  )
 }

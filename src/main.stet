@@ -12,12 +12,14 @@ import ./access { Role }
 import ./accounts
 import ./database
 import ./gears
+import ./hauls
 import ./vessels
 
 fn add_routes(edit router: http.Router<Text>) {
   accounts.add_routes(edit router)
   gears.add_routes(edit router)
   vessels.add_routes(edit router)
+  hauls.add_routes(edit router)
   router.health("/healthz", () => true)
 }
 

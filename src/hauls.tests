@@ -1,0 +1,72 @@
+import keys { KeyChecks }
+import server/scenarios
+import server/test_db
+import ./helpers { Boat, Report, add_boat, add_scientist, manager, test_keys, with_server }
+
+with scenarios
+with Keys, KeyChecks = test_keys()
+
+test "a haul is kept as it was reported, and all of its species are landed" {
+  with_server(() => {
+    ann = add_boat("ann")
+    receipt = ann.report(Report { effort: "2.5", catch_kg: `{"cod":10.25,"had":4}` })
+    expect receipt.status() == 201 and receipt.json_at("landed_kg") == "14.250"
+
+    listed = ann.skipper.get("/hauls")
+    expect listed.json_at("items.0.effort") == "2.500"
+    expect listed.json_at("items.0.catch_kg") == `{"cod":10.250,"had":4.000}`
+  })
+}
+
+test "a manager sees every vessel's hauls, a skipper only their own, and a scientist none" {
+  with_server(() => {
+    (ann, bo, sam) = (add_boat("ann"), add_boat("bo"), add_scientist("sam"))
+    _ = ann.report(Report {})
+    expect manager().get("/hauls").int_at("items.size") == 1
+    expect manager().get("/hauls?vessel_id={bo.id}").int_at("items.size") == 0
+    expect bo.skipper.get("/hauls?vessel_id={ann.id}").int_at("items.size") == 0
+    expect sam.get("/hauls").status() == 403
+    expect Boat { id: ann.id, skipper: sam }.report(Report {}).status() == 403
+  })
+}
+
+test "a report that can't be true is refused" {
+  with_server(() => {
+    ann = add_boat("ann")
+    for haul in [
+      Report { effort: "-1" },
+      Report { soak_minutes: "-1" },
+      Report { catch_kg: `{"cod":-1}` },
+      Report { catch_kg: `{"COD":1}` },
+      Report { catch_kg: `{"cod":900,"cod":1}` },
+      Report { catch_kg: `{"cod":10000000,"had":0.001}` },
+      Report { hauled_on: "2027-03-03" },
+      Report { hauled_on: "0000-01-01" },
+    ] {
+      expect ann.report(haul).status() == 400
+    }
+
+    expect ann.report(Report { hauled_on: "2027-03-02", catch_kg: "\{}" }).status() == 201
+  })
+}
+
+test "a retry under one key doesn't land the catch twice, even if a reply is lost" {
+  with_server(() => {
+    boat = add_boat("ann")
+    ann = Boat { id: boat.id, skipper: boat.skipper.with_header("idempotency-key", "k") }
+    _ = simulate(only: [:lost_reply], () => ann.report(Report {}))
+    expect ann.report(Report {}).status() == 201
+    expect ann.skipper.get("/hauls").int_at("items.size") == 1
+  })
+}
+
+test "the database refuses to drop a haul" {
+  with_server(() => {
+    _ = add_boat("ann").report(Report {})
+    with db.Pool = db.new_pool(), db.Db = test_db.of_scene() {
+      expect db.transaction(tx => tx.execute("delete from haul")) fails _
+    }
+
+    expect manager().get("/hauls").int_at("items.size") == 1
+  })
+}
