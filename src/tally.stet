@@ -1,0 +1,68 @@
+// Adds up the hauls of one area and week. This is the only code that decides which hauls count
+// toward a rate.
+import ./effort { Conversion, Effort, StandardEffort }
+import ./units { Catch, Code, Kg, Minutes }
+
+pub data Haul { gear: Code, effort: Effort, soak_minutes: Minutes, catch_kg: Catch }
+
+// `hauls`, `effort` and `catch_kg` cover only the hauls that count.
+pub type Tally {
+  pub readonly hauls: Int = 0,
+  pub readonly effort: StandardEffort = 0,
+  pub readonly catch_kg: Map<Code, Kg> = Map(),
+  pub readonly hauls_without_factor: Int = 0,
+}
+  // So no rate divides by zero.
+  claim @catch_kg.is_empty() or @effort > 0
+
+pub fn Tally.new() -> Tally { Tally {} }
+
+pub fn Tally.add(edit self, haul: Haul, conversions: Map<Code, Conversion>) {
+  // A haul with no factor is counted as left out, and changes nothing else.
+  claim if not conversions.has(haul.gear) {
+    identical(self, Tally { ..old self, hauls_without_factor: old @hauls_without_factor + 1 })
+  }
+
+  // A haul with zero effort adds to no rate.
+  claim if haul.effort == 0 {
+    @hauls == old @hauls and @effort == old @effort and identical(@catch_kg, old @catch_kg)
+  }
+
+  // Otherwise its effort and its catch go in together, or neither does.
+  claim if conversions.get(haul.gear) is some(conversion) {
+    added = conversion.standardize(haul.effort, haul.soak_minutes)
+    if added == 0 {
+      identical(self, old self)
+    } else {
+      @hauls == old @hauls + 1
+        and @effort == old @effort + added
+        and @hauls_without_factor == old @hauls_without_factor
+        and every species: Code {
+          (@catch_kg.get(species) else 0)
+            == ((old @catch_kg).get(species) else 0) + (haul.catch_kg.get(species) else 0)
+        }
+    }
+  }
+
+  conversion = conversions.get(haul.gear) else {
+    @hauls_without_factor += 1
+    return
+  }
+
+  added = conversion.standardize(haul.effort, haul.soak_minutes)
+  if added == 0 { return }
+
+  @hauls += 1
+  @effort += added
+  for species, weight in haul.catch_kg { @catch_kg.get_or_insert(species, 0) += weight }
+}
+
+// In kilograms per standard unit. The effort is that of every haul that counts, including those
+// that caught none of this species. Returns none if no haul counts.
+pub fn Tally.rate(self, species: Code) -> F64? {
+  claim (result is none) == (@effort == 0)
+
+  if @effort == 0 { return none }
+  caught = @catch_kg.get(species) else 0
+  F64(caught) * F64(effort.billionths_per_unit) / F64(@effort)
+}
