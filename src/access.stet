@@ -21,6 +21,11 @@ pub Role is Row
 
 pub type Manager = Staff<Text>
 
+// A scientist or a manager.
+pub type Analyst = verbs.HasRole<Text, 1>
+
+expect Int(Role.scientist) == 1
+
 // The right to write one vessel's records. As a route's caller, it's that vessel's skipper.
 pub check ForVessel { pub vessel_id: Int }
 
@@ -111,3 +116,6 @@ pub fn visible_hauls(viewer: Viewer) -> sql.Rows<Hauls> {
   id = viewer.only_vessel else return Hauls.rows().read_only()
   Hauls.rows().where("vessel_id = {id}").read_only()
 }
+
+// Every vessel's. Nothing that's made from these may say which vessel a haul is from.
+pub fn hauls_for_rates(_: Analyst) -> sql.Rows<Hauls> { Hauls.rows().read_only() }

@@ -64,5 +64,6 @@ pub Migrations is db.Schema {
         """,
     ),
     db_rules.on_delete("haul_is_never_dropped", "haul", "false"),
+    db.step("index_hauls_by_day", "create index haul_by_day on haul (hauled_on)"),
   ]
 }

@@ -11,6 +11,12 @@ pub type StandardEffort = i128 where it >= 0
 
 pub const billionths_per_unit = 1_000_000_000
 
+// Writes it in standard units, exactly.
+pub fn in_units(standard: StandardEffort) -> Text {
+  fraction = Int(standard % billionths_per_unit).zero_pad(9)
+  "{standard / billionths_per_unit}.{fraction}".without_trailing_zeros()
+}
+
 pub type Factor = Decimal(6) where 0 < it <= 1_000_000
 pub type SoakSetting = Minutes where it > 0
 

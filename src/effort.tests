@@ -30,3 +30,6 @@ test "a longer soak is never less effort" (
 ) {
   expect gear.standardize(effort, min(a, b)) <= gear.standardize(effort, max(a, b))
 }
+
+expect in_units(0) == "0" and in_units(1) == "0.000000001"
+expect in_units(whole(100)) == "100" and in_units(12_500_000_000) == "12.5"

@@ -17,6 +17,10 @@ pub fn add_routes(edit router: http.Router<Text>) {
 
 data Gear is Json, Row { code: Code, conversion: Conversion }
 
+pub fn conversions() -> Map<Code, Conversion> {
+  Map.of(db.all<Gear>("select * from {access.gears()}"), gear => (copy gear.code, gear.conversion))
+}
+
 fn list_gears(_: SignedIn<Text>, paging: Paging) -> Page<Gear> {
   db.page<Gear>(access.gears(), "code", paging.page())
 }

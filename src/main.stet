@@ -13,6 +13,7 @@ import ./accounts
 import ./database
 import ./gears
 import ./hauls
+import ./rates
 import ./vessels
 
 fn add_routes(edit router: http.Router<Text>) {
@@ -20,6 +21,7 @@ fn add_routes(edit router: http.Router<Text>) {
   gears.add_routes(edit router)
   vessels.add_routes(edit router)
   hauls.add_routes(edit router)
+  rates.add_routes(edit router)
   router.health("/healthz", () => true)
 }
 

@@ -1,0 +1,127 @@
+// Publishes catch per standard unit by area and week, as CSV. Rates are worked out from the hauls
+// at each download, so a factor that's set or corrected later applies to earlier hauls too.
+import csv
+import json
+import sql { Row }
+import time { Date }
+import server/compression
+import server/db
+import server/http
+import server/verbs { Verbs }
+import ./access { Analyst, Hauls }
+import ./effort { Conversion, Effort }
+import ./gears
+import ./tally { Tally }
+import ./units { Catch, Code, Day, Minutes }
+
+pub fn add_routes(edit router: http.Router<Text>) {
+  router.stream("GET /catch-rates", download_rates)
+}
+
+// `from` and `to` each stand for their whole week, so that no rate covers part of one.
+data Filter is http.Query { from: Day? = none, to: Day? = none, area: Code? = none }
+
+fn chosen_hauls(analyst: Analyst, filter: Filter) -> sql.Rows<Hauls> {
+  var rows = access.hauls_for_rates(analyst)
+  if filter.from is some(day) { rows = rows.where("hauled_on >= {day.monday()}") }
+  if filter.to is some(day) { rows = rows.where("hauled_on < {day.monday()}::date + 7") }
+  if filter.area is some(area) { rows = rows.where("area = {area}") }
+  rows
+}
+
+const columns: List<Text> = [
+  "week", "area", "species", "catch_kg", "standard_effort", "kg_per_standard_unit", "hauls",
+  "hauls_without_factor",
+]
+
+// It reads a week at a time, so it holds one week in memory, and no connection while a slow client
+// reads. The factors are read once, so that the whole table is in one unit.
+fn download_rates(analyst: Analyst, edit out: http.Stream, request: http.Request, filter: Filter) {
+  hauls = chosen_hauls(analyst, filter)
+  conversions = gears.conversions()
+
+  // The table has no secret for its compressed length to give away.
+  compression.send_gzipped(request, edit out, http.download("catch-rates.csv", []), add => {
+    var writer = csv.Writer.for_programs(',')
+    writer.write_row(columns)
+    add(writer.take_text())
+
+    var next = db.one<Date>("select hauled_on from {hauls} order by hauled_on limit 1")
+    while next is some(day) {
+      week = day.monday()
+      areas = tally_week(hauls, week, conversions)
+      for area in areas.keys().sorted() {
+        write_area(edit writer, week, area, areas[area])
+        add(writer.take_text())
+      }
+
+      next = db.one<Date>("""
+        select hauled_on from {hauls} where hauled_on >= {week}::date + 7
+        order by hauled_on limit 1
+        """)
+    }
+  })
+}
+
+data HaulRow is Row {
+  area: Code,
+  gear: Code,
+  effort: Effort,
+  soak_minutes: Minutes,
+  catch_kg: json.AsText<Catch>,
+}
+
+fn tally_week(
+  hauls: sql.Rows<Hauls>,
+  week: Date,
+  conversions: Map<Code, Conversion>,
+) -> Map<Code, Tally> {
+  var areas = Map<Code, Tally>()
+  db.each_batch<HaulRow>(
+    """
+      select area, gear, effort, soak_minutes, catch_kg from {hauls}
+      where hauled_on >= {week} and hauled_on < {week}::date + 7
+      """,
+    batch => {
+      for found in take batch {
+        HaulRow { area, gear, effort: amount, soak_minutes, catch_kg } = take found
+        haul = tally.Haul { gear, effort: amount, soak_minutes, catch_kg: catch_kg.value }
+        areas.get_or_insert(area, Tally()).add(haul, conversions)
+      }
+    },
+  )
+
+  areas
+}
+
+// A row for each species. If there's none, one row with no species still shows the effort that
+// caught nothing, and the hauls that were left out.
+fn write_area(edit writer: csv.Writer, week: Date, area: Code, total: Tally) {
+  standard_effort = effort.in_units(total.effort)
+  if total.catch_kg.is_empty() and (total.hauls > 0 or total.hauls_without_factor > 0) {
+    writer.write_row([
+      "{week}",
+      area,
+      "",
+      "",
+      standard_effort,
+      "",
+      "{total.hauls}",
+      "{total.hauls_without_factor}",
+    ])
+  }
+
+  for species in total.catch_kg.keys().sorted() {
+    rate = total.rate(species) else panic("a tally that has a catch has effort")
+    writer.write_row([
+      "{week}",
+      area,
+      species,
+      "{total.catch_kg[species]}",
+      standard_effort,
+      "{rate}",
+      "{total.hauls}",
+      "{total.hauls_without_factor}",
+    ])
+  }
+}

@@ -1,0 +1,74 @@
+import keys { KeyChecks }
+import server/scenarios
+import ./helpers { Report, add_boat, add_scientist, manager, test_keys, with_server }
+
+with scenarios
+with Keys, KeyChecks = test_keys()
+
+fn set_gears() {
+  _ = manager().put("/gears/trawl", `{"factor":2}`)
+  _ = manager().put("/gears/pot", `{"factor":0.1,"standard_soak_minutes":1440}`)
+}
+
+// The rows, without the header.
+fn rows(query: Str = "") -> List<Text> {
+  reply = manager().get("/catch-rates{query}")
+  expect reply.status() == 200
+  reply.body.lines()[1..].map(line => Text(line))
+}
+
+test "vessels with different gears and soaks share one rate for each area, week and species" {
+  with_server(() => {
+    set_gears()
+    (ann, bo) = (add_boat("ann"), add_boat("bo"))
+    _ = ann.report(Report { area: "4b", effort: "0.25" })
+    _ = ann.report(Report { catch_kg: `{"had":5,"cod":100}` })
+    _ = bo.report(Report {
+      gear: "pot",
+      effort: "40",
+      soak_minutes: "2880",
+      catch_kg: `{"cod":20}`,
+    })
+
+    expect add_scientist("sam").get("/catch-rates").body.lines() == [
+      "week,area,species,catch_kg,standard_effort,kg_per_standard_unit,hauls,hauls_without_factor",
+      "2027-03-01,4a,cod,120.000,10,12,2,0",
+      "2027-03-01,4a,had,5.000,10,0.5,2,0",
+      "2027-03-01,4b,cod,10.000,0.5,20,1,0",
+    ]
+
+    expect ann.skipper.get("/catch-rates").status() == 403
+  })
+}
+
+test "a week runs from Monday to Sunday, and a filter takes whole weeks" {
+  with_server(() => {
+    set_gears()
+    ann = add_boat("ann")
+    for day in ["2027-01-04", "2027-01-03", "2026-12-28", "2026-12-27", "1900-01-01"] {
+      _ = ann.report(Report { hauled_on: day })
+    }
+
+    new_year = "2026-12-28,4a,cod,20.000,4,5,2,0"
+    expect rows().map(line => Text(line[..10]))
+      == ["1900-01-01", "2026-12-21", "2026-12-28", "2027-01-04"]
+    expect rows("?from=2026-12-31&to=2026-12-31") == [new_year]
+    expect rows("?from=1900-01-01&to=9999-12-31&area=4a").size == 4
+    expect rows("?area=4b").is_empty()
+  })
+}
+
+test "a haul with zero effort adds to no rate, and one that caught nothing adds its effort" {
+  with_server(() => {
+    set_gears()
+    ann = add_boat("ann")
+    _ = ann.report(Report { effort: "0" })
+    expect rows().is_empty()
+
+    _ = ann.report(Report { catch_kg: "\{}" })
+    expect rows() == ["2027-03-01,4a,,,2,,1,0"]
+
+    _ = ann.report(Report {})
+    expect rows() == ["2027-03-01,4a,cod,10.000,4,2.5,2,0"]
+  })
+}
