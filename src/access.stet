@@ -119,3 +119,19 @@ pub fn visible_hauls(viewer: Viewer) -> sql.Rows<Hauls> {
 
 // Every vessel's. Nothing that's made from these may say which vessel a haul is from.
 pub fn hauls_for_rates(_: Analyst) -> sql.Rows<Hauls> { Hauls.rows().read_only() }
+
+pub type Seasons {}
+
+Seasons is tables.Shared {
+  name = "season"
+  fixed = ["first_day", "last_day"]
+}
+
+pub Seasons is row_ids.Table {
+  Key = Int
+  fn column() -> row_ids.Column { Seasons.whole().ids_in("id") }
+}
+
+pub fn seasons() -> sql.Rows<Seasons> { Seasons.rows().read_only() }
+
+pub fn seasons_to_edit(_: Manager) -> sql.Writable<Seasons, sql.Everyone> { Seasons.rows() }

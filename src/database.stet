@@ -65,5 +65,17 @@ pub Migrations is db.Schema {
     ),
     db_rules.on_delete("haul_is_never_dropped", "haul", "false"),
     db.step("index_hauls_by_day", "create index haul_by_day on haul (hauled_on)"),
+    db.step(
+      "create_season",
+      """
+        create table season (
+          id bigserial primary key,
+          name text not null,
+          first_day date not null,
+          last_day date not null check (last_day >= first_day),
+          constraint seasons_never_overlap
+            exclude using gist (daterange(first_day, last_day, '[]') with &&))
+        """,
+    ),
   ]
 }

@@ -61,3 +61,8 @@ pub fn Boat.report(self, haul: Report) -> Reply {
       """,
   )
 }
+
+pub fn post_season(first_day: Str, last_day: Str) -> Reply {
+  season = json.object().put("name", "from {first_day}")
+  manager().post("/seasons", season.put("first_day", first_day).put("last_day", last_day).finish())
+}

@@ -14,6 +14,7 @@ import ./database
 import ./gears
 import ./hauls
 import ./rates
+import ./seasons
 import ./vessels
 
 fn add_routes(edit router: http.Router<Text>) {
@@ -22,6 +23,7 @@ fn add_routes(edit router: http.Router<Text>) {
   vessels.add_routes(edit router)
   hauls.add_routes(edit router)
   rates.add_routes(edit router)
+  seasons.add_routes(edit router)
   router.health("/healthz", () => true)
 }
 

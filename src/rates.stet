@@ -1,21 +1,23 @@
 // Publishes catch per standard unit by area and week, as CSV. Rates are worked out from the hauls
 // at each download, so a factor that's set or corrected later applies to earlier hauls too.
 import csv
-import json
+import json { Json }
 import sql { Row }
 import time { Date }
 import server/compression
-import server/db
+import server/db { Page }
 import server/http
 import server/verbs { Verbs }
 import ./access { Analyst, Hauls }
 import ./effort { Conversion, Effort }
 import ./gears
+import ./paging { Paging }
 import ./tally { Tally }
 import ./units { Catch, Code, Day, Minutes }
 
 pub fn add_routes(edit router: http.Router<Text>) {
   router.stream("GET /catch-rates", download_rates)
+  router.read("GET /hauls-without-factor", list_without_factor)
 }
 
 // `from` and `to` each stand for their whole week, so that no rate covers part of one.
@@ -124,4 +126,13 @@ fn write_area(edit writer: csv.Writer, week: Date, area: Code, total: Tally) {
       "{total.hauls_without_factor}",
     ])
   }
+}
+
+data LeftOut is Json, Row { id: Int, hauled_on: Date, area: Code, gear: Code }
+
+// The hauls that the table's last column counts, for the same filter.
+fn list_without_factor(analyst: Analyst, filter: Filter, paging: Paging) -> Page<LeftOut> {
+  rows = chosen_hauls(analyst, filter)
+    .where("not exists (select 1 from {access.gears()} known where known.code = haul.gear)")
+  db.page<LeftOut>(rows, "id", paging.page())
 }

@@ -72,3 +72,26 @@ test "a haul with zero effort adds to no rate, and one that caught nothing adds 
     expect rows() == ["2027-03-01,4a,cod,10.000,4,2.5,2,0"]
   })
 }
+
+test "a haul is left out and listed for as long as its gear has no factor" {
+  with_server(() => {
+    set_gears()
+    (ann, sam) = (add_boat("ann"), add_scientist("sam"))
+    _ = ann.report(Report {})
+    _ = ann.report(Report { gear: "seine", catch_kg: `{"cod":50}` })
+    _ = ann.report(Report { gear: "seine", area: "4b" })
+    without_seine: List<Text> = ["2027-03-01,4a,cod,10.000,2,5,1,1", "2027-03-01,4b,,,0,,0,1"]
+    expect rows() == without_seine
+    expect sam.get("/hauls-without-factor?area=4a").json_at("items")
+      == `[{"id":2,"hauled_on":"2027-03-01","area":"4a","gear":"seine"}]`
+    expect ann.skipper.get("/hauls-without-factor").status() == 403
+
+    _ = manager().put("/gears/seine", `{"factor":4}`)
+    expect rows() == ["2027-03-01,4a,cod,60.000,6,10,2,0", "2027-03-01,4b,cod,10.000,4,2.5,1,0"]
+    expect sam.get("/hauls-without-factor").int_at("items.size") == 0
+
+    _ = manager().delete("/gears/seine")
+    expect rows() == without_seine
+    expect sam.get("/hauls-without-factor").int_at("items.size") == 2
+  })
+}
