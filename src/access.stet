@@ -36,6 +36,8 @@ pub ForVessel is verbs.Caller<Text> {
   }
 }
 
+pub fn act_for(_: Manager, vessel_id: Int) -> ForVessel { ForVessel { vessel_id } }
+
 // Someone who may read vessels' records. A manager reads them all, and a skipper only their own.
 pub check Viewer { only_vessel: Int? }
 
@@ -135,3 +137,19 @@ pub Seasons is row_ids.Table {
 pub fn seasons() -> sql.Rows<Seasons> { Seasons.rows().read_only() }
 
 pub fn seasons_to_edit(_: Manager) -> sql.Writable<Seasons, sql.Everyone> { Seasons.rows() }
+
+pub type Quotas {}
+
+Quotas is tables.Shared {
+  name = "quota"
+  fixed = ["vessel_id", "season_id"]
+}
+
+pub fn quotas_of(vessel: ForVessel) -> sql.Writable<Quotas, sql.Everyone> {
+  Quotas.rows().restrict_to("vessel_id = {vessel.vessel_id}")
+}
+
+pub fn visible_quotas(viewer: Viewer) -> sql.Rows<Quotas> {
+  id = viewer.only_vessel else return Quotas.rows().read_only()
+  Quotas.rows().where("vessel_id = {id}").read_only()
+}

@@ -77,5 +77,18 @@ pub Migrations is db.Schema {
             exclude using gist (daterange(first_day, last_day, '[]') with &&))
         """,
     ),
+    db.step(
+      "create_quota",
+      """
+        create table quota (
+          vessel_id bigint not null references vessel,
+          season_id bigint not null references season,
+          limit_kg numeric(16, 3) not null check (limit_kg >= 0),
+          landed_kg numeric(19, 3) not null default 0,
+          primary key (vessel_id, season_id));
+        alter table haul add column is_over_quota boolean not null default false;
+        create index haul_over_quota on haul (id) where is_over_quota
+        """,
+    ),
   ]
 }

@@ -66,3 +66,14 @@ pub fn post_season(first_day: Str, last_day: Str) -> Reply {
   season = json.object().put("name", "from {first_day}")
   manager().post("/seasons", season.put("first_day", first_day).put("last_day", last_day).finish())
 }
+
+pub fn add_season() -> Int { post_season("2027-01-01", "2027-12-31").int_at("id") }
+
+pub fn Boat.set_quota(self, season_id: Int, limit_kg: Int) -> Reply {
+  manager()
+    .put("/vessels/{@id}/quotas/{season_id}", json.object().put("limit_kg", limit_kg).finish())
+}
+
+pub fn Boat.land(self, kg: Str, hauled_on: Str = "2027-03-01") -> Reply {
+  @report(Report { hauled_on, catch_kg: "\{\"cod\":{kg}}" })
+}

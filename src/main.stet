@@ -13,6 +13,7 @@ import ./accounts
 import ./database
 import ./gears
 import ./hauls
+import ./quotas
 import ./rates
 import ./seasons
 import ./vessels
@@ -24,6 +25,7 @@ fn add_routes(edit router: http.Router<Text>) {
   hauls.add_routes(edit router)
   rates.add_routes(edit router)
   seasons.add_routes(edit router)
+  quotas.add_routes(edit router)
   router.health("/healthz", () => true)
 }
 

@@ -23,6 +23,10 @@ pub data Season is Json, Row { id: Id<Seasons>, name: Text, first_day: Date, las
 data NewSeason is Json { name: Name, first_day: Day, last_day: Day }
   where first_day <= last_day, "last_day is before first_day"
 
+pub fn containing(edit tx: Tx, day: Date) -> Season? {
+  tx.one<Season>("select * from {access.seasons()} where {day} between first_day and last_day")
+}
+
 fn list_seasons(_: SignedIn<Text>, paging: Paging) -> Page<Season> {
   db.page<Season>(access.seasons(), "id", paging.page())
 }
@@ -38,6 +42,7 @@ fn add_season(manager: Manager, edit tx: Tx, new: NewSeason) -> Created<Season> 
   Created(added)
 }
 
+// A season that has quotas gets 409, from their foreign key.
 fn remove_season(manager: Manager, edit tx: Tx, id: Int) {
   tx.must_change("delete from {access.seasons_to_edit(manager)} where id = {id}")
 }

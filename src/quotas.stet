@@ -1,0 +1,74 @@
+// Tracks each vessel's landings against its quota for a season.
+import error
+import json { Json }
+import sql { Row }
+import server/db { Page, Tx }
+import server/http
+import server/row
+import server/verbs { Verbs }
+import ./access { ForVessel, Manager, Viewer }
+import ./limits { Limit }
+import ./paging { Paging }
+import ./seasons { Season }
+import ./units { Kg, Weight }
+import ./vessels
+
+pub fn add_routes(edit router: http.Router<Text>) {
+  router.query("GET /quotas", list_quotas)
+  router.change("PUT /vessels/:vessel_id/quotas/:season_id", set_quota)
+}
+
+pub data Quota is Json { vessel_id: Int, season_id: Int, limit_kg: Limit, landed_kg: Kg }
+Quota is Row { keyed_by = ["vessel_id", "season_id"] }
+
+data Landing is Row { id: Int, landed_kg: Weight, is_over_quota: Bool }
+
+// Brings the vessel's total and flags for the season up to date. Call it in any transaction that
+// adds a haul or changes a quota. It works from all of the season's hauls, so it doesn't matter
+// which of those came first. Returns none if the vessel has no quota for the season.
+pub fn review(edit tx: Tx, vessel: ForVessel, season: Season) -> Quota? {
+  (quotas, hauls) = (access.quotas_of(vessel), access.hauls_of(vessel))
+  before = try tx.one<Quota>("select * from {quotas} where season_id = {season.id}")
+  landings = tx.all<Landing>("""
+    select id, landed_kg, is_over_quota from {hauls}
+    where hauled_on between {season.first_day} and {season.last_day} order by id
+    """)
+
+  weights = landings.map(landing => landing.landed_kg)
+  var changed = List<Int>()
+  for at, is_over in limits.flags(before.limit_kg, weights) {
+    if is_over != landings[at].is_over_quota { changed.push(landings[at].id) }
+  }
+
+  if not changed.is_empty() {
+    tx.execute("update {hauls} set is_over_quota = not is_over_quota where id = any({changed})")
+  }
+
+  quota = Quota { ..copy before, landed_kg: weights.sum() }
+  tx.save(quotas, before, quota)
+  quota
+}
+
+data Terms is Json { limit_kg: Limit }
+
+fn set_quota(manager: Manager, edit tx: Tx, vessel_id: Int, season_id: Int, terms: Terms) -> Quota {
+  _ = vessels.find(manager, edit tx, vessel_id)
+  season = error.found(tx.find<Season>(access.seasons(), season_id))
+  vessel = access.act_for(manager, vessel_id)
+  tx.execute("""
+    insert into {access.quotas_of(vessel)} (vessel_id, season_id, limit_kg)
+    values ({vessel_id}, {season_id}, {terms.limit_kg})
+    on conflict (vessel_id, season_id) do update set limit_kg = excluded.limit_kg
+    """)
+
+  row.required(review(edit tx, vessel, season))
+}
+
+data Filter is http.Query { vessel_id: Int? = none, season_id: Int? = none }
+
+fn list_quotas(viewer: Viewer, edit tx: Tx, filter: Filter, paging: Paging) -> Page<Quota> {
+  var rows = access.visible_quotas(viewer)
+  if filter.vessel_id is some(id) { rows = rows.where("vessel_id = {id}") }
+  if filter.season_id is some(id) { rows = rows.where("season_id = {id}") }
+  tx.page<Quota>(rows, "vessel_id, season_id", paging.page())
+}

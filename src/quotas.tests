@@ -1,0 +1,95 @@
+import keys { KeyChecks }
+import tasks
+import server/scenarios
+import ./helpers {
+  Boat, Report, add_boat, add_season, manager, post_season, test_keys, with_server,
+}
+
+with scenarios
+with Keys, KeyChecks = test_keys()
+
+fn flagged_ids(boat: Boat) -> List<Int> {
+  page = boat.skipper.get("/hauls?is_over_quota=true")
+  List.filled_by(page.int_at("items.size"), at => page.int_at("items.{at}.id"))
+}
+
+fn landed(boat: Boat, season_id: Int) -> Text {
+  boat.skipper.get("/quotas?season_id={season_id}").json_at("items.0.landed_kg")
+}
+
+test "a landing that crosses the quota is recorded and flagged, and so are later ones" {
+  with_server(() => {
+    (ann, season) = (add_boat("ann"), add_season())
+    expect ann.set_quota(season, 100).status() == 200
+    expect ann.land("100").json_at("is_over_quota") == "false"
+
+    crossing = ann.land("0.001")
+    expect crossing.status() == 201 and crossing.json_at("is_over_quota") == "true"
+    _ = ann.land("50")
+    expect flagged_ids(ann) == [2, 3] and landed(ann, season) == "150.001"
+  })
+}
+
+test "a haul that's in no rate still counts against the quota" {
+  with_server(() => {
+    (ann, season) = (add_boat("ann"), add_season())
+    _ = ann.set_quota(season, 15)
+    _ = ann.report(Report { gear: "unknown" })
+    _ = ann.report(Report { effort: "0" })
+    expect flagged_ids(ann) == [2]
+  })
+}
+
+test "a landing counts only for its own vessel and season" {
+  with_server(() => {
+    (ann, bo) = (add_boat("ann"), add_boat("bo"))
+    (last, this) = (post_season("2026-06-01", "2026-12-31").int_at("id"), add_season())
+    for season in [last, this] { _ = ann.set_quota(season, 100) }
+    _ = bo.land("500")
+    _ = ann.land("1", "2026-05-31")
+    _ = ann.land("2", "2026-06-01")
+    _ = ann.land("4", "2026-12-31")
+    _ = ann.land("8", "2027-01-01")
+    expect landed(ann, last) == "6.000" and landed(ann, this) == "8.000"
+    expect flagged_ids(bo).is_empty() and bo.skipper.get("/quotas").int_at("items.size") == 0
+  })
+}
+
+test "the flags follow a quota that's set late or changed" {
+  with_server(() => {
+    ann = add_boat("ann")
+    for _ in 0..3 { _ = ann.land("40") }
+
+    season = add_season()
+    expect ann.set_quota(season, 100).json_at("landed_kg") == "120.000"
+    expect flagged_ids(ann) == [3]
+    _ = ann.set_quota(season, 50)
+    expect flagged_ids(ann) == [2, 3]
+    _ = ann.set_quota(season, 120)
+    expect flagged_ids(ann).is_empty()
+  })
+}
+
+test "only a manager sets a quota, for a vessel and a season that exist and then stay" {
+  with_server(() => {
+    (ann, season) = (add_boat("ann"), add_season())
+    expect ann.skipper.put("/vessels/{ann.id}/quotas/{season}", `{"limit_kg":9}`).status() == 403
+    expect manager().put("/vessels/9/quotas/{season}", `{"limit_kg":9}`).status() == 404
+    expect ann.set_quota(9, 100).status() == 404
+    expect ann.set_quota(season, -1).status() == 400
+    expect ann.set_quota(season, 0).status() == 200
+    expect manager().delete("/seasons/{season}").status() == 409
+  })
+}
+
+test "two landings and their quota all arrive at once, and the later landing is flagged" {
+  with_server(() => {
+    (ann, season) = (add_boat("ann"), add_season())
+    statuses = simulate(only: [], () => tasks.map_index(3, i => {
+      if i == 0 { ann.set_quota(season, 100).status() } else { ann.land("60").status() }
+    }))
+
+    expect statuses == [200, 201, 201] and landed(ann, season) == "120.000"
+    expect flagged_ids(ann) == [ann.skipper.get("/hauls").int_at("items.1.id")]
+  })
+}
