@@ -153,3 +153,19 @@ pub fn visible_quotas(viewer: Viewer) -> sql.Rows<Quotas> {
   id = viewer.only_vessel else return Quotas.rows().read_only()
   Quotas.rows().where("vessel_id = {id}").read_only()
 }
+
+pub type Warnings {}
+
+Warnings is tables.Shared {
+  name = "warning"
+  fixed = ["vessel_id", "season_id", "fraction"]
+}
+
+pub fn warnings_of(vessel: ForVessel) -> sql.Writable<Warnings, sql.Everyone> {
+  Warnings.rows().restrict_to("vessel_id = {vessel.vessel_id}")
+}
+
+pub fn visible_warnings(viewer: Viewer) -> sql.Rows<Warnings> {
+  id = viewer.only_vessel else return Warnings.rows().read_only()
+  Warnings.rows().where("vessel_id = {id}").read_only()
+}

@@ -90,5 +90,22 @@ pub Migrations is db.Schema {
         create index haul_over_quota on haul (id) where is_over_quota
         """,
     ),
+    db.step(
+      "create_warning",
+      """
+        alter table quota add column warning_fractions numeric(4, 3)[] not null default '\{0.8, 1}';
+        create table warning (
+          id bigserial primary key,
+          vessel_id bigint not null,
+          season_id bigint not null,
+          fraction numeric(4, 3) not null check (fraction > 0 and fraction <= 1),
+          limit_kg numeric(16, 3) not null,
+          landed_kg numeric(19, 3) not null check (landed_kg >= fraction * limit_kg),
+          raised_at timestamptz not null default now(),
+          foreign key (vessel_id, season_id) references quota,
+          constraint warned_once unique (vessel_id, season_id, fraction))
+        """,
+    ),
+    db_rules.on_delete("warning_is_never_forgotten", "warning", "false"),
   ]
 }

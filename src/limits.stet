@@ -3,6 +3,9 @@ import ./units { Kg, Weight }
 
 pub type Limit = Kg where 0 <= it <= 1_000_000_000_000
 
+// The share of a limit at which a vessel is warned.
+pub type Fraction = Decimal(3) where 0 < it <= 1
+
 // Says which of the landings, in the order they were reported, are flagged. Those are the one that
 // crosses the limit, and each later one that lands anything. Reaching the limit isn't crossing it.
 pub fn flags(limit: Limit, landings: [Weight]) -> List<Bool> {
@@ -21,4 +24,35 @@ pub fn flags(limit: Limit, landings: [Weight]) -> List<Bool> {
   }
 
   flagged
+}
+
+// Returns the thresholds that the landings have reached, apart from those already warned of.
+pub fn due_warnings(
+  limit: Limit,
+  landed: Kg,
+  thresholds: [Fraction],
+  warned: [Fraction],
+) -> List<Fraction> {
+  claim every fraction: Fraction {
+    result.has(fraction)
+      == (thresholds.has(fraction)
+        and not warned.has(fraction)
+        and landed.units * 1000 >= limit.units * fraction.units)
+  }
+
+  // Nobody is warned twice, even if a threshold is listed twice.
+  claim every fraction in result { result.count(other => other == fraction) == 1 }
+
+  // Nobody uses up a quota without every one of its warnings.
+  claim if landed >= limit {
+    every fraction in thresholds { warned.has(fraction) or result.has(fraction) }
+  }
+
+  var due = List<Fraction>()
+  for fraction in thresholds {
+    is_reached = i128(landed.units) * 1000 >= i128(limit.units) * fraction.units
+    if is_reached and not warned.has(fraction) { due.push_unique(fraction) }
+  }
+
+  due
 }

@@ -17,6 +17,7 @@ import ./quotas
 import ./rates
 import ./seasons
 import ./vessels
+import ./warnings
 
 fn add_routes(edit router: http.Router<Text>) {
   accounts.add_routes(edit router)
@@ -26,6 +27,7 @@ fn add_routes(edit router: http.Router<Text>) {
   rates.add_routes(edit router)
   seasons.add_routes(edit router)
   quotas.add_routes(edit router)
+  warnings.add_routes(edit router)
   router.health("/healthz", () => true)
 }
 

@@ -7,25 +7,33 @@ import server/http
 import server/row
 import server/verbs { Verbs }
 import ./access { ForVessel, Manager, Viewer }
-import ./limits { Limit }
+import ./limits { Fraction, Limit }
 import ./paging { Paging }
 import ./seasons { Season }
 import ./units { Kg, Weight }
 import ./vessels
+import ./warnings
 
 pub fn add_routes(edit router: http.Router<Text>) {
   router.query("GET /quotas", list_quotas)
   router.change("PUT /vessels/:vessel_id/quotas/:season_id", set_quota)
 }
 
-pub data Quota is Json { vessel_id: Int, season_id: Int, limit_kg: Limit, landed_kg: Kg }
+pub data Quota is Json {
+  vessel_id: Int,
+  season_id: Int,
+  limit_kg: Limit,
+  warning_fractions: List<Fraction>,
+  landed_kg: Kg,
+}
+
 Quota is Row { keyed_by = ["vessel_id", "season_id"] }
 
 data Landing is Row { id: Int, landed_kg: Weight, is_over_quota: Bool }
 
-// Brings the vessel's total and flags for the season up to date. Call it in any transaction that
-// adds a haul or changes a quota. It works from all of the season's hauls, so it doesn't matter
-// which of those came first. Returns none if the vessel has no quota for the season.
+// Brings the vessel's total, flags and warnings for the season up to date. Call it in any
+// transaction that adds a haul or changes a quota. It works from all of the season's hauls, so it
+// doesn't matter which came first. Returns none if the vessel has no quota for the season.
 pub fn review(edit tx: Tx, vessel: ForVessel, season: Season) -> Quota? {
   (quotas, hauls) = (access.quotas_of(vessel), access.hauls_of(vessel))
   before = try tx.one<Quota>("select * from {quotas} where season_id = {season.id}")
@@ -46,19 +54,23 @@ pub fn review(edit tx: Tx, vessel: ForVessel, season: Season) -> Quota? {
 
   quota = Quota { ..copy before, landed_kg: weights.sum() }
   tx.save(quotas, before, quota)
+  warnings.raise_due(edit tx, vessel, quota)
   quota
 }
 
-data Terms is Json { limit_kg: Limit }
+type Thresholds = List<Fraction> where not it.is_empty(), "needs at least one fraction"
+
+data Terms is Json { limit_kg: Limit, warning_fractions: Thresholds = [0.8, 1] }
 
 fn set_quota(manager: Manager, edit tx: Tx, vessel_id: Int, season_id: Int, terms: Terms) -> Quota {
   _ = vessels.find(manager, edit tx, vessel_id)
   season = error.found(tx.find<Season>(access.seasons(), season_id))
   vessel = access.act_for(manager, vessel_id)
   tx.execute("""
-    insert into {access.quotas_of(vessel)} (vessel_id, season_id, limit_kg)
-    values ({vessel_id}, {season_id}, {terms.limit_kg})
-    on conflict (vessel_id, season_id) do update set limit_kg = excluded.limit_kg
+    insert into {access.quotas_of(vessel)} (vessel_id, season_id, limit_kg, warning_fractions)
+    values ({vessel_id}, {season_id}, {terms.limit_kg}, {terms.warning_fractions}::numeric[])
+    on conflict (vessel_id, season_id) do update
+    set limit_kg = excluded.limit_kg, warning_fractions = excluded.warning_fractions
     """)
 
   row.required(review(edit tx, vessel, season))

@@ -1,0 +1,45 @@
+// A warning is a row that's added when a vessel's landings reach a threshold, and is never removed.
+// So each threshold is warned of once in a season, however the quota changes afterward.
+import json { Json }
+import sql { Row }
+import server/db { Page, Tx }
+import server/http
+import server/verbs { Verbs }
+import ./access { ForVessel, Viewer }
+import ./limits { Fraction, Limit }
+import ./paging { Paging }
+import ./quotas { Quota }
+import ./units { Kg }
+
+pub fn add_routes(edit router: http.Router<Text>) { router.query("GET /warnings", list_warnings) }
+
+pub fn raise_due(edit tx: Tx, vessel: ForVessel, quota: Quota) {
+  rows = access.warnings_of(vessel)
+  warned = tx.all<Fraction>("select fraction from {rows} where season_id = {quota.season_id}")
+  due = limits.due_warnings(quota.limit_kg, quota.landed_kg, quota.warning_fractions, warned)
+  for fraction in due {
+    tx.execute("""
+      insert into {rows} (vessel_id, season_id, fraction, limit_kg, landed_kg)
+      values ({quota.vessel_id}, {quota.season_id}, {fraction}, {quota.limit_kg}, {quota.landed_kg})
+      """)
+  }
+}
+
+// The weights are as they were when it was raised.
+pub data Warning is Json, Row {
+  id: Int,
+  vessel_id: Int,
+  season_id: Int,
+  fraction: Fraction,
+  limit_kg: Limit,
+  landed_kg: Kg,
+  raised_at: Moment,
+}
+
+data Filter is http.Query { vessel_id: Int? = none }
+
+fn list_warnings(viewer: Viewer, edit tx: Tx, filter: Filter, paging: Paging) -> Page<Warning> {
+  var rows = access.visible_warnings(viewer)
+  if filter.vessel_id is some(id) { rows = rows.where("vessel_id = {id}") }
+  tx.page<Warning>(rows, "id", paging.page())
+}
