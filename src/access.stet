@@ -169,3 +169,8 @@ pub fn visible_warnings(viewer: Viewer) -> sql.Rows<Warnings> {
   id = viewer.only_vessel else return Warnings.rows().read_only()
   Warnings.rows().where("vessel_id = {id}").read_only()
 }
+
+// These two have no caller. package.stet lets only mailer.stet use them.
+pub fn warnings_for_job() -> sql.Writable<Warnings, sql.Everyone> { Warnings.rows() }
+
+pub fn vessels_for_job() -> sql.Rows<Vessels> { Vessels.rows().read_only() }

@@ -2,6 +2,7 @@
 import server/db
 import server/db_rules
 import server/idempotency_sql
+import server/jobs_sql
 
 pub type Migrations {}
 
@@ -107,5 +108,21 @@ pub Migrations is db.Schema {
         """,
     ),
     db_rules.on_delete("warning_is_never_forgotten", "warning", "false"),
+    jobs_sql.create_calls_table,
+    db.step(
+      "deliver_warnings",
+      """
+        alter table warning
+          add column delivery text not null default 'waiting',
+          add column tries integer not null default 0,
+          add column due_at timestamptz default now();
+        create index warning_due on warning (due_at, id) where due_at is not null
+        """,
+    ),
+    db_rules.on_update(
+      "sent_is_final",
+      "warning",
+      "old.delivery <> 'sent' or new.delivery = 'sent'",
+    ),
   ]
 }

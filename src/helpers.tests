@@ -3,7 +3,7 @@
 import json
 import keys { FakeKeys }
 import server/db { Schema }
-import server/scenarios { Reply, TestClient, as_user }
+import server/scenarios { Reply, TestClient, as_user, mail_relay_address }
 import server/test_db
 import ./database
 import ./main
@@ -15,7 +15,15 @@ pub fn test_keys() -> FakeKeys {
   FakeKeys.with_keys([("DATABASE_URL", "".bytes), ("ADMIN_TOKEN", admin_token.bytes)])
 }
 
-pub fn with_server(scene: fn()) { test_db.run(main.main, database.Migrations.steps, scene) }
+pub fn with_server(scene: fn()) {
+  relay = "SMTP={mail_relay_address("smtp")}"
+  test_db.run(
+    main.main,
+    database.Migrations.steps,
+    settings: [relay, "MAIL_FROM=quota@example.com"],
+    scene,
+  )
+}
 
 fn with_token(name: Str, token: Str) -> TestClient {
   as_user(name).with_header("authorization", "Bearer {token}")

@@ -13,13 +13,16 @@ import ./accounts
 import ./database
 import ./gears
 import ./hauls
+import ./mailer { Mailer }
 import ./quotas
 import ./rates
 import ./seasons
 import ./vessels
 import ./warnings
 
-fn add_routes(edit router: http.Router<Text>) {
+fn add_routes(edit router: http.Router<Text>, outbox: Mailer) {
+  from outbox
+
   accounts.add_routes(edit router)
   gears.add_routes(edit router)
   vessels.add_routes(edit router)
@@ -28,6 +31,7 @@ fn add_routes(edit router: http.Router<Text>) {
   seasons.add_routes(edit router)
   quotas.add_routes(edit router)
   warnings.add_routes(edit router)
+  router.background(() => outbox.run())
   router.health("/healthz", () => true)
 }
 
@@ -45,6 +49,7 @@ pub fn main() {
 
   // Check the settings first, since a migration can't be undone.
   http_config.validate(host)
+  outbox = Mailer.from_settings()
 
   // Transactions behave as if they ran one at a time, across all copies of the server. So what a
   // handler has checked is still true when it commits.
@@ -61,7 +66,7 @@ pub fn main() {
         http_config,
         request => access.sign_in(request, admin_token),
         http.json_errors,
-        add_routes,
+        router => add_routes(edit router, outbox),
       )
     }
   })

@@ -25,6 +25,12 @@ pub fn raise_due(edit tx: Tx, vessel: ForVessel, quota: Quota) {
   }
 }
 
+// How far a warning's mail has got. An `unconfirmed` one may have arrived, so it's never sent
+// again.
+pub type Delivery = waiting | unconfirmed | sent | refused
+pub Delivery is Json
+pub Delivery is Row
+
 // The weights are as they were when it was raised.
 pub data Warning is Json, Row {
   id: Int,
@@ -34,12 +40,14 @@ pub data Warning is Json, Row {
   limit_kg: Limit,
   landed_kg: Kg,
   raised_at: Moment,
+  delivery: Delivery,
 }
 
-data Filter is http.Query { vessel_id: Int? = none }
+data Filter is http.Query { vessel_id: Int? = none, delivery: Delivery? = none }
 
 fn list_warnings(viewer: Viewer, edit tx: Tx, filter: Filter, paging: Paging) -> Page<Warning> {
   var rows = access.visible_warnings(viewer)
   if filter.vessel_id is some(id) { rows = rows.where("vessel_id = {id}") }
+  if filter.delivery is some(delivery) { rows = rows.where("delivery = {delivery}") }
   tx.page<Warning>(rows, "id", paging.page())
 }

@@ -1,0 +1,152 @@
+// Mails each warning in the background, at most once.
+//
+// A warning is saved as `unconfirmed` just before the line that completes its mail is sent. So a
+// crash before that point only delays it, and a crash after it can't lead to a second copy. It goes
+// back to `waiting` only when it's certain that the relay didn't take it.
+import error
+import settings
+import smtp
+import sql { Row }
+import time
+import server/db { Tx }
+import server/jobs
+import server/jobs_sql
+import server/mail
+import server/row
+import ./limits { Fraction }
+import ./seasons { Season }
+import ./vessels { Vessel }
+import ./warnings { Delivery, Warning }
+import ./access
+import ./units
+
+pub unique type Mailer { relay: mail.Relay, sender: smtp.Address }
+
+pub fn Mailer.from_settings() -> Mailer {
+  sender = settings.parsed("MAIL_FROM", text => smtp.Address.parse(text), "an email address")
+    else fail settings.invalid("MAIL_FROM", "it isn't set")
+  relay = mail.relay("SMTP")
+  Mailer {
+    relay: if settings.has("SMTP_LOGIN") { relay.with_login_from_env("SMTP_LOGIN") } else { relay },
+    sender,
+  }
+}
+
+pub fn Mailer.run(self) {
+  jobs_sql.run_due(
+    "warnings",
+    () => access.warnings_for_job(),
+    "due_at",
+    once_per: "id",
+    begin,
+    job => @send(job.value),
+    save,
+    jobs.Options { max_concurrent: 8, try_timeout: mail.try_timeout },
+  )
+}
+
+data Queued is Row { warning: Warning, tries: Int }
+data Letter { warning_id: Int, try_number: Int, to: Text, subject: Text, text: Text }
+data Outcome { try_number: Int, delivery: Delivery }
+
+fn begin(edit tx: Tx, queued: Queued, _was_cut_short: Bool) -> Letter? {
+  // No mail is written for a warning that may already have arrived.
+  claim if succeeds {
+    (result is not none) == (queued.warning.delivery is :waiting)
+  }
+
+  (rows, warning) = (access.warnings_for_job(), queued.warning)
+  if warning.delivery is not :waiting {
+    tx.execute("update {rows} set due_at = null where id = {warning.id}")
+    return none
+  }
+
+  try_number = queued.tries + 1
+  tx.execute("update {rows} set tries = {try_number} where id = {warning.id}")
+  vessel = row.required(tx.find<Vessel>(access.vessels_for_job(), warning.vessel_id))
+  season = row.required(tx.find<Season>(access.seasons(), warning.season_id))
+  Letter {
+    warning_id: warning.id,
+    try_number,
+    to: vessel.skipper_email,
+    subject: "{vessel.name} has reached {percent(warning.fraction)} of its quota for {season.name}",
+    text: wording(warning, vessel.name, season.name),
+  }
+}
+
+fn percent(fraction: Fraction) -> Text { "{"{fraction * 100}".without_trailing_zeros()}%" }
+
+fn kilograms(weight: units.Kg) -> Text {
+  "{weight.text().without_trailing_zeros().with_commas()} kg"
+}
+
+fn wording(warning: Warning, vessel: Str, season: Str) -> Text {
+  left = warning.limit_kg - warning.landed_kg
+  standing = if left < 0 { "{kilograms(-left)} over" } else { "{kilograms(left)} left" }
+  """
+    {vessel} has landed {kilograms(warning.landed_kg)} of its quota of {kilograms(warning.limit_kg)} for {season}.
+    That is {standing}, as of {time.date(warning.raised_at)}.
+
+    Keep reporting every haul. A landing that crosses the quota is recorded and flagged.
+    """
+}
+
+fn Mailer.send(self, letter: Letter) -> Outcome {
+  address =
+    smtp.Address.parse_international(letter.to) else panic("it was checked when it was saved")
+  message = smtp.Mail {
+    sender: smtp.Mailbox { name: "", address: @sender },
+    to: [smtp.Mailbox { name: "", address }],
+    subject: letter.subject,
+    text: letter.text,
+  }
+
+  verdict = mail.try_send_smtp_if(@relay, "", message, confirm: () => mark_unconfirmed(letter))
+  if verdict is :retry(e) | :busy(e) | :outcome_unknown(e) | :give_up(e, _) {
+    Log.line("the relay didn't confirm warning {letter.warning_id}: {e}")
+  }
+
+  Outcome { try_number: letter.try_number, delivery: delivery_after(verdict) }
+}
+
+// Only the latest try can do this, so a copy of the server that froze in an earlier one can't send.
+fn mark_unconfirmed(letter: Letter) -> Bool {
+  db.transaction(tx => {
+    marked = tx.execute_and_count("""
+      update {access.warnings_for_job()} set delivery = {Delivery.unconfirmed}
+      where id = {letter.warning_id} and tries = {letter.try_number}
+        and delivery = {Delivery.waiting}
+      """)
+
+    marked == 1
+  })
+}
+
+fn delivery_after(verdict: error.Verdict<Text>) -> Delivery {
+  // A mail that the relay took, or may have taken, is never in a state that's sent again.
+  claim if verdict is :done(_) | :outcome_unknown(_) { result is :sent | :unconfirmed }
+
+  match verdict {
+    :done(_) => :sent
+    :outcome_unknown(_) => :unconfirmed
+    :give_up(_, _) => :refused
+    :retry(_) | :busy(_) => :waiting
+  }
+}
+
+// The tries never stop, since a late warning is better than none.
+fn wait_after(tries: Int) -> Duration { 30s * min(tries, 30) }
+
+fn save(edit tx: Tx, found: Queued?, outcome: Outcome) {
+  queued = found else panic("a warning is never deleted")
+  due_at = if outcome.delivery is :waiting {
+    some(Clock.now() + wait_after(queued.tries))
+  } else {
+    none
+  }
+
+  tx.execute("""
+    update {access.warnings_for_job()} set delivery = {outcome.delivery}, due_at = {due_at}
+    where id = {queued.warning.id} and tries = {outcome.try_number}
+    """)
+}

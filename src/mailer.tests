@@ -1,0 +1,85 @@
+import keys { KeyChecks }
+import server/scenarios {
+  becomes_true, checkpoint, consistently, kill, last_as_reply, set_peer, start, wait,
+}
+import ./helpers { Boat, add_boat, add_season, manager, test_keys, with_server }
+
+with scenarios
+with Keys, KeyChecks = test_keys()
+
+fn boat_with_quota() -> Boat {
+  ann = add_boat("ann")
+  _ = ann.set_quota(add_season(), 10_000)
+  ann
+}
+
+fn delivery(boat: Boat) -> Text { boat.skipper.get("/warnings").text_at("items.0.delivery") }
+
+test "the skipper is mailed once at each threshold, and told where they stand" {
+  with_server(() => {
+    (ann, since) = (boat_with_quota(), checkpoint())
+    _ = ann.land("8000.5")
+    expect becomes_true(10s, () => delivery(ann) == "sent")
+    first = last_as_reply(since.outgoing_calls("MAIL ann@example.com"))
+    expect first.header("subject") == "ann has reached 80% of its quota for from 2027-01-01"
+    expect first.contains("has landed 8,000.5 kg of its quota of 10,000 kg")
+    expect first.contains("1,999.5 kg left, as of 2027-03-01")
+
+    _ = ann.land("2100")
+    expect becomes_true(10s, () => since.outgoing_calls("MAIL").size == 2)
+    expect last_as_reply(since.outgoing_calls("MAIL")).contains("100.5 kg over")
+
+    _ = ann.land("1")
+    expect consistently(1m, () => since.outgoing_calls("MAIL").size == 2)
+  })
+}
+
+test "a warning outlasts a relay that's down and a restart" {
+  with_server(() => {
+    (ann, since) = (boat_with_quota(), checkpoint())
+    set_peer("smtp", :down)
+    expect ann.land("8000").status() == 201
+    wait(2m)
+    expect manager().get("/warnings?delivery=waiting").int_at("items.size") == 1
+
+    kill()
+    set_peer("smtp", :ok)
+    start([])
+    expect becomes_true(3m, () => delivery(ann) == "sent")
+    expect since.outgoing_calls("MAIL").size == 1
+  })
+}
+
+test "a mail that the relay took without answering isn't sent again" {
+  with_server(() => {
+    (ann, since) = (boat_with_quota(), checkpoint())
+    set_peer("smtp", each(:drop, :stall))
+    _ = ann.land("8000")
+    wait(5s)
+    kill()
+    set_peer("smtp", :ok)
+    start([])
+    wait(2m)
+    expect since.outgoing_calls("MAIL").size == 1
+    expect manager().get("/warnings?delivery=unconfirmed").int_at("items.size") == 1
+  })
+}
+
+test "whatever fails, a warning is mailed once, or else is listed as unconfirmed" {
+  set_time_limit(10m)
+  with_server(() => {
+    (boat, since) = (boat_with_quota(), checkpoint())
+    ann = Boat { id: boat.id, skipper: boat.skipper.with_header("idempotency-key", "k") }
+    simulate(() => {
+      _ = ann.land("8000")
+      wait(1s)
+    })
+
+    expect ann.land("8000").status() == 201
+    expect becomes_true(20m, () => delivery(ann) != "waiting")
+    wait(1m)
+    mails = since.outgoing_calls("MAIL").size
+    expect (delivery(ann) == "sent" and mails == 1)
+      or (delivery(ann) == "unconfirmed" and mails <= 1)
+  })
+}
