@@ -65,6 +65,40 @@ test "a mail that the relay took without answering isn't sent again" {
   })
 }
 
+test "a mail that the relay put off is tried again" {
+  with_server(() => {
+    ann = boat_with_quota()
+    set_peer("smtp", :status(451))
+    _ = ann.land("8000")
+    wait(10s)
+    expect delivery(ann) == "waiting"
+
+    set_peer("smtp", :ok)
+    since = checkpoint()
+    expect becomes_true(1m, () => delivery(ann) == "sent")
+    expect since.outgoing_calls("MAIL").size == 1
+  })
+}
+
+test "a refused warning goes to the corrected address, and a sent one isn't repeated" {
+  with_server(() => {
+    ann = boat_with_quota()
+    set_peer("smtp", :status(550))
+    _ = ann.land("8000")
+    expect becomes_true(10s, () => delivery(ann) == "refused")
+
+    set_peer("smtp", :ok)
+    since = checkpoint()
+    for _ in 0..2 {
+      _ = manager().put("/vessels/{ann.id}", `{"name":"ann","skipper_email":"new@example.com"}`)
+      wait(10s)
+    }
+
+    expect delivery(ann) == "sent" and since.outgoing_calls("MAIL").size == 1
+    expect since.outgoing_calls("MAIL new@example.com").size == 1
+  })
+}
+
 test "whatever fails, a warning is mailed once, or else is listed as unconfirmed" {
   set_time_limit(10m)
   with_server(() => {

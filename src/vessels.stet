@@ -11,6 +11,7 @@ import server/verbs { Verbs }
 import ./access { Manager, Vessels }
 import ./paging { Paging }
 import ./units { Name }
+import ./warnings
 
 pub fn add_routes(edit router: http.Router<Text>) {
   router.read("GET /vessels", list_vessels)
@@ -40,6 +41,8 @@ fn add_vessel(manager: Manager, edit tx: Tx, new: VesselDetails) -> Created<Vess
 }
 
 fn replace_vessel(manager: Manager, edit tx: Tx, id: Int, new: VesselDetails) -> Vessel {
+  // The address may have been why they were refused.
+  warnings.retry_refused(edit tx, access.act_for(manager, id))
   error.found(tx.execute_one<Vessel>("""
     update {access.vessels(manager)} set name = {new.name}, skipper_email = {new.skipper_email}
     where id = {id} returning *
