@@ -1,6 +1,8 @@
 // Who may do what.
+import json
+import server/access_test { Customer }
 import server/scenarios { anonymous }
-import ./helpers { add_scientist, manager, test_keys, with_server }
+import ./helpers { Report, add_boat, add_scientist, manager, post_season, test_keys, with_server }
 
 with scenarios
 with Keys, KeyChecks = test_keys()
@@ -10,7 +12,65 @@ test "only managers hand out tokens, and a new token ends the last one" {
     sam = add_scientist("sam")
     expect anonymous().post("/accounts/2/token", "").status() == 401
     expect sam.post("/accounts/2/token", "").status() == 403
+    expect add_boat("ann").skipper.post("/accounts/2/token", "").status() == 403
     expect manager().post("/accounts/2/token", "").status() == 201
     expect sam.post("/accounts/2/token", "").status() == 401
+  })
+}
+
+fn with_two_seasons(scene: fn()) {
+  with_server(() => {
+    for year in [2026, 2027] { _ = post_season("{year}-01-01", "{year}-12-31") }
+    scene()
+  })
+}
+
+fn set_up_vessel(name: Str) -> Customer {
+  (boat, seasons) = (add_boat(name), manager().get("/seasons"))
+  for at, hauled_on in ["2026-03-01", "2027-03-01"] {
+    _ = boat.set_quota(seasons.int_at("items.{at}.id"), 10)
+    _ = boat.report(Report { hauled_on, area: name })
+  }
+
+  for list in ["/hauls", "/quotas", "/warnings"] {
+    _ = boat.skipper.get("{list}?after={boat.skipper.get("{list}?limit=1").text_at("next")}")
+  }
+
+  for role in ["scientist", "manager"] {
+    _ = manager().post("/accounts", json.object().put("name", role).put("role", role).finish())
+  }
+
+  Customer {
+    people: [boat.skipper],
+    staff: [manager()],
+    staff_only: ["/accounts/*", "/vessels/*", "/catch-rates", "/hauls-without-factor"],
+  }
+}
+
+// This finds each route by itself, including any that are added later.
+test "each route keeps vessels apart" {
+  set_time_limit(5m)
+  access_test.run(with_two_seasons, set_up_vessel, [
+    :shared("/gears/*"),
+    :shared("/seasons/*"),
+    // A manager's call would sign the skipper out of the rest of this test. It has its own, above.
+    :untested("POST /accounts/:id/token"),
+  ])
+}
+
+test "a scientist reads no vessel's records, and only a manager changes the settings" {
+  with_server(() => {
+    (ann, sam) = (add_boat("ann").skipper, add_scientist("sam"))
+    for path in ["/vessels", "/hauls", "/quotas", "/warnings"] {
+      expect sam.get(path).status() == 403
+    }
+
+    for client in [ann, sam] {
+      expect client.put("/gears/pot", `{"factor":1}`).status() == 403
+      expect client.delete("/gears/pot").status() == 403
+      expect client.post("/seasons", "").status() == 403
+      expect client.delete("/seasons/1").status() == 403
+      expect client.put("/vessels/1/quotas/1", `{"limit_kg":1}`).status() == 403
+    }
   })
 }
