@@ -1,0 +1,186 @@
+#!/usr/bin/env python3
+"""Runs the built server while a fleet reports at once, and compares what it publishes with exact
+fractions. Then it sends the largest values that a report may have."""
+import csv
+import datetime
+import gzip
+import io
+import json
+import math
+import os
+import random
+import subprocess
+import time
+import urllib.error
+import urllib.request
+from collections import defaultdict
+from concurrent.futures import ThreadPoolExecutor
+from fractions import Fraction
+
+URL = os.environ["URL"]
+ADMIN = "a token for this script only"
+VESSELS, HAULS_EACH, LIMIT_KG = 12, 200, 100_000
+GEARS = {
+    "trawl": {"factor": 2.5},
+    "gillnet": {"factor": 0.0007, "standard_soak_minutes": 700},
+    "pot": {"factor": 0.03, "standard_soak_minutes": 1440, "saturation_minutes": 2880},
+}
+
+
+def send(method, path, body=None, token=ADMIN, headers={}):
+    headers = {"authorization": f"Bearer {token}", "content-type": "application/json", **headers}
+    data = None if body is None else json.dumps(body, separators=(",", ":")).encode()
+    return urllib.request.urlopen(urllib.request.Request(URL + path, data, headers, method=method))
+
+
+def call(method, path, body=None, token=ADMIN):
+    return json.load(send(method, path, body, token), parse_float=Fraction)
+
+
+def list_all(path):
+    page = call("GET", f"{path}?")
+    yield from page["items"]
+    while "next" in page:
+        page = call("GET", f"{path}?after={page['next']}")
+        yield from page["items"]
+
+
+def download(query=""):
+    reply = send("GET", f"/catch-rates{query}", headers={"accept-encoding": "gzip"})
+    assert reply.headers["content-encoding"] == "gzip"
+    text = gzip.decompress(reply.read())
+    assert text == send("GET", f"/catch-rates{query}").read()
+    return list(csv.DictReader(io.StringIO(text.decode())))
+
+
+def wait_until(is_done):
+    for _ in range(600):
+        try:
+            if is_done():
+                return
+        except urllib.error.URLError:
+            pass
+        time.sleep(0.1)
+    raise TimeoutError
+
+
+def add_vessel(name, season):
+    vessel = call("POST", "/vessels", {"name": name, "skipper_email": f"{name}@example.com"})["id"]
+    call("PUT", f"/vessels/{vessel}/quotas/{season}", {"limit_kg": LIMIT_KG})
+    account = call("POST", "/accounts", {"name": name, "role": "skipper", "vessel_id": vessel})
+    return call("POST", f"/accounts/{account['id']}/token")["token"]
+
+
+def random_haul(rng):
+    caught = rng.sample(["cod", "had", "ple", "cre"], rng.randrange(4))
+    return {
+        "hauled_on": str(datetime.date(2024, 1, 1) + datetime.timedelta(rng.randrange(366))),
+        "area": rng.choice(["4a", "4b", "6a", "7.d", "7-d"]),
+        "gear": rng.choice([*GEARS, "seine"]),
+        "effort": 0 if rng.random() < 0.1 else rng.randrange(1, 500_000) / 1000,
+        "soak_minutes": 0 if rng.random() < 0.1 else rng.randrange(5000),
+        "catch_kg": {species: rng.randrange(900_000) / 1000 for species in caught},
+    }
+
+
+def exact(number):
+    return Fraction(str(number))
+
+
+def standard_effort(haul):
+    gear = GEARS[haul["gear"]]
+    effort = exact(haul["effort"]) * exact(gear["factor"])
+    if "standard_soak_minutes" in gear:
+        soak = min(haul["soak_minutes"], gear.get("saturation_minutes", math.inf))
+        effort *= Fraction(soak, gear["standard_soak_minutes"])
+    return Fraction(math.ceil(effort * 10**9), 10**9)
+
+
+def check_rates(hauls):
+    cells = defaultdict(list)
+    for haul in hauls:
+        day = datetime.date.fromisoformat(haul["hauled_on"])
+        cells[str(day - datetime.timedelta(day.weekday())), haul["area"]].append(haul)
+
+    rows = iter(download())
+    for (week, area), cell in sorted(cells.items()):
+        left_out = [haul for haul in cell if haul["gear"] not in GEARS]
+        counted = [haul for haul in cell if haul["gear"] in GEARS and standard_effort(haul) > 0]
+        if not counted and not left_out:
+            continue
+        effort = sum(map(standard_effort, counted))
+        for species in sorted({name for haul in counted for name in haul["catch_kg"]}) or [""]:
+            row = next(rows)
+            assert (row["week"], row["area"], row["species"]) == (week, area, species), row
+            assert Fraction(row["standard_effort"]) == effort, row
+            assert int(row["hauls"]) == len(counted), row
+            assert int(row["hauls_without_factor"]) == len(left_out), row
+            if species:
+                kg = sum(exact(haul["catch_kg"].get(species, 0)) for haul in counted)
+                assert Fraction(row["catch_kg"]) == kg, row
+                assert math.isclose(float(row["kg_per_standard_unit"]), kg / effort, rel_tol=1e-14)
+
+    assert next(rows, None) is None
+    listed = list(list_all("/hauls-without-factor"))
+    assert len(listed) == sum(haul["gear"] not in GEARS for haul in hauls)
+
+
+def check_quotas(reports):
+    hauls = list(list_all("/hauls"))
+    assert len(hauls) == len(reports)
+    landed = defaultdict(Fraction)
+    for haul in hauls:
+        kg = sum(haul["catch_kg"].values())
+        landed[haul["vessel_id"]] += kg
+        assert haul["is_over_quota"] == (kg > 0 and landed[haul["vessel_id"]] > LIMIT_KG), haul
+
+    assert {quota["vessel_id"]: quota["landed_kg"] for quota in list_all("/quotas")} == landed
+    due = sorted(
+        (vessel, fraction)
+        for vessel, kg in landed.items()
+        for fraction in [Fraction(4, 5), 1]
+        if kg >= fraction * LIMIT_KG
+    )
+    assert due and due == sorted((it["vessel_id"], it["fraction"]) for it in list_all("/warnings"))
+    wait_until(lambda: all(it["delivery"] == "sent" for it in list_all("/warnings")))
+
+
+def check_largest(token):
+    call("PUT", "/gears/huge", {"factor": 1_000_000, "standard_soak_minutes": 1})
+    catch = {f"s{n}": 2000 for n in range(5000)}  # 10,000,000 kg, in nearly 64 KiB
+    haul = {"hauled_on": "2024-06-03", "area": "z" * 40, "gear": "huge", "catch_kg": catch}
+    for _ in range(20):
+        call("POST", "/hauls", {**haul, "effort": 1_000_000, "soak_minutes": 527_040}, token)
+
+    rows = download(f"?area={haul['area']}")
+    assert len(rows) == 5000 and rows[0]["catch_kg"] == "40000.000"
+    assert rows[0]["standard_effort"] == str(20 * 527_040 * 10**12)
+    assert len(list(list_all("/hauls"))) == VESSELS * HAULS_EACH + 20
+
+
+def main():
+    wait_until(lambda: send("GET", "/healthz"))
+    for code, conversion in GEARS.items():
+        call("PUT", f"/gears/{code}", conversion)
+    season = {"name": "2024", "first_day": "2024-01-01", "last_day": "2024-12-31"}
+    season_id = call("POST", "/seasons", season)["id"]
+    tokens = [add_vessel(f"boat{n}", season_id) for n in range(VESSELS)]
+
+    rng = random.Random(1)
+    reports = [(random_haul(rng), token) for token in tokens for _ in range(HAULS_EACH)]
+    rng.shuffle(reports)
+    with ThreadPoolExecutor(16) as pool:
+        list(pool.map(lambda report: call("POST", "/hauls", *report), reports))
+
+    check_rates([haul for haul, _ in reports])
+    check_quotas(reports)
+    check_largest(tokens[0])
+
+
+settings = {"ADMIN_TOKEN": ADMIN, "SMTP": "log", "MAIL_FROM": "quota@example.com"}
+server = subprocess.Popen([os.environ["PROGRAM"]], env={**os.environ, **settings})
+try:
+    main()
+finally:
+    server.terminate()
+    server.wait()
