@@ -23,3 +23,38 @@ SPEC.md leaves these open. Each says what the program does for now.
 4. A vessel gets at most one warning for each threshold in a season.
 5. A landing that crosses a quota is recorded and flagged, never dropped.
 6. A skipper can't see or add to another vessel's hauls, quotas or warnings.
+
+## Other rules
+Hauls
+- A haul dated after tomorrow, in UTC, is refused. No date may be before 1900.
+- A gear, area or species is any code of up to 40 lower-case letters, digits, `.`, `_` and `-` that
+  starts with a letter or a digit. There's no list of valid ones.
+- Effort and weights have up to three decimal places, and a factor six. More are refused, not rounded.
+- A haul has at most 1,000,000 units of effort, 366 days of soak and 10,000,000 kg, and a request at
+  most 64 KiB. A factor is above 0 and at most 1,000,000.
+
+Rates
+- A week runs from Monday to Sunday, and is named by its Monday. `from` and `to` take in their whole
+  weeks.
+- Setting, changing or withdrawing a factor applies to earlier hauls too.
+- A haul's standard effort is rounded up to a billionth of a unit. If its gear is scaled by soak and
+  it had none, its effort is zero.
+- An area and week whose counted hauls caught nothing, or that has only hauls with no factor, gets
+  one row with no species.
+- A download uses the factors as they were when it began, and each week's hauls as they are when it
+  reaches that week.
+- Scientists aren't told which vessel a haul is from.
+
+Quotas
+- A haul counts against the quota even if it's in no rate. If it's in no season, or the vessel has no
+  quota for that season, it's recorded, and counts once there is one.
+- Landings are added up in the order they were reported. Reaching the quota exactly isn't crossing it.
+- Flags follow the quota as it now is, so raising it can clear them.
+- A season's days can't be changed, and it can be deleted only while it has no quotas.
+
+Warnings
+- Setting or lowering a quota warns of any threshold that's then reached. Raising it doesn't allow a
+  second warning at the same fraction.
+- A haul that passes several thresholds brings a mail for each, even if it also crosses the quota.
+- A mail that the relay hasn't taken is tried again without end, at most 15 minutes apart. If the
+  relay refuses it for good, it's tried again when a manager next saves the vessel's details.
