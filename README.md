@@ -73,7 +73,7 @@ bearer token.
 | `PUT /vessels/:vessel_id/quotas/:season_id` | Manager | `warning_fractions` is `[0.8, 1]` if it's left out |
 | `POST /accounts`, `POST /accounts/:id/token` | Manager | A new token ends the account's last one |
 
-A skipper sees only their own vessel. A JSON list has up to 1,000 `items`, or `limit`. If it has a
+A skipper sees only their own vessel. A JSON list has up to 100 `items`, or `limit`. If it has a
 `next`, pass that as `after` for more.
 
 ## What's proved, and what's tested

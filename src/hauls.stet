@@ -16,7 +16,9 @@ import ./units { Catch, Code, Day, Minutes, Weight }
 
 pub fn add_routes(edit router: http.Router<Text>) {
   router.change("POST /hauls", report_haul)
-  router.query("GET /hauls", list_hauls)
+
+  // A page of the largest hauls has 750,000 weights.
+  router.with(http.Options { cpu: 2s }, group => group.query("GET /hauls", list_hauls))
 }
 
 data NewHaul is Json {

@@ -147,15 +147,16 @@ def check_quotas(reports):
 
 def check_largest(token):
     call("PUT", "/gears/huge", {"factor": 1_000_000, "standard_soak_minutes": 1})
-    catch = {f"s{n}": 2000 for n in range(5000)}  # 10,000,000 kg, in nearly 64 KiB
+    catch = {f"{n:x}": 1 for n in range(7500)}  # nearly 64 KiB
+    catch["0"] = 10_000_000 - 7499
     haul = {"hauled_on": "2024-06-03", "area": "z" * 40, "gear": "huge", "catch_kg": catch}
-    for _ in range(20):
+    for _ in range(200):
         call("POST", "/hauls", {**haul, "effort": 1_000_000, "soak_minutes": 527_040}, token)
 
     rows = download(f"?area={haul['area']}")
-    assert len(rows) == 5000 and rows[0]["catch_kg"] == "40000.000"
-    assert rows[0]["standard_effort"] == str(20 * 527_040 * 10**12)
-    assert len(list(list_all("/hauls"))) == VESSELS * HAULS_EACH + 20
+    assert len(rows) == 7500 and rows[0]["catch_kg"] == f"{200 * catch['0']}.000"
+    assert rows[0]["standard_effort"] == str(200 * 527_040 * 10**12)
+    assert len(list(list_all("/hauls"))) == VESSELS * HAULS_EACH + 200
 
 
 def main():
