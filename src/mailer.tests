@@ -2,6 +2,7 @@ import keys { KeyChecks }
 import server/scenarios {
   becomes_true, checkpoint, consistently, kill, last_as_reply, set_peer, start, wait,
 }
+import server/test_db
 import ./helpers { Boat, add_boat, add_season, manager, test_keys, with_server }
 
 with scenarios
@@ -96,6 +97,19 @@ test "a refused warning goes to the corrected address, and a sent one isn't repe
 
     expect delivery(ann) == "sent" and since.outgoing_calls("MAIL").size == 1
     expect since.outgoing_calls("MAIL new@example.com").size == 1
+  })
+}
+
+test "the database refuses to queue a sent warning again" {
+  with_server(() => {
+    ann = boat_with_quota()
+    _ = ann.land("8000")
+    expect becomes_true(10s, () => delivery(ann) == "sent")
+    with db.Pool = db.new_pool(), db.Db = test_db.of_scene() {
+      expect db.transaction(tx => tx.execute("update warning set delivery = 'waiting'")) fails _
+    }
+
+    expect delivery(ann) == "sent"
   })
 }
 
