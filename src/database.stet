@@ -124,5 +124,25 @@ pub Migrations is db.Schema {
       "warning",
       "old.delivery <> 'sent' or new.delivery = 'sent'",
     ),
+    // An edit could take a haul off its quota as surely as a delete. Only its flag may change.
+    db_rules.on_update(
+      "haul_is_final",
+      "haul",
+      """
+        (new.id, new.vessel_id, new.hauled_on, new.area, new.gear, new.effort, new.soak_minutes,
+          new.catch_kg, new.landed_kg)
+        = (old.id, old.vessel_id, old.hauled_on, old.area, old.gear, old.effort, old.soak_minutes,
+          old.catch_kg, old.landed_kg)
+        """,
+    ),
+    db_rules.on_insert(
+      "whole_catch_is_landed",
+      "haul",
+      """
+        (select new.landed_kg = coalesce(sum(caught.value::numeric), 0)
+            and coalesce(min(caught.value::numeric), 0) >= 0
+          from jsonb_each(new.catch_kg) caught)
+        """,
+    ),
   ]
 }

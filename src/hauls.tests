@@ -1,7 +1,10 @@
 import keys { KeyChecks }
+import sql { Sql }
 import server/scenarios
 import server/test_db
-import ./helpers { Boat, Report, add_boat, add_scientist, manager, test_keys, with_server }
+import ./helpers {
+  Boat, Report, add_boat, add_scientist, manager, test_keys, with_server, write_directly,
+}
 
 with scenarios
 with Keys, KeyChecks = test_keys()
@@ -69,4 +72,54 @@ test "the database refuses to drop a haul" {
 
     expect manager().get("/hauls").int_at("items.size") == 1
   })
+}
+
+test "the database refuses to change what was reported" {
+  with_server(() => {
+    (ann, _) = (add_boat("ann"), add_boat("bo"))
+    _ = ann.report(Report {})
+    before = manager().get("/hauls").body
+    changes: List<Sql> = [
+      "id = 9",
+      "vessel_id = 2",
+      "hauled_on = '2020-01-01'",
+      "area = '4b'",
+      "gear = 'pot'",
+      "effort = 0",
+      "soak_minutes = 0",
+      "catch_kg = '\{}'",
+      "landed_kg = 0",
+      "catch_kg = '\{}', landed_kg = 0",
+    ]
+
+    for change in changes {
+      expect write_directly(["update haul set {change}"]).contains("haul_is_final")
+    }
+
+    expect manager().get("/hauls").body == before
+  })
+}
+
+test "the database refuses a haul that lands more or less than its catch" {
+  with_server(() => {
+    _ = add_boat("ann")
+    for (catch_kg, landed_kg) in [
+      (`{"cod":7,"had":3.001}`, 10),
+      (`{"cod":7}`, 10),
+      (`{}`, 10),
+      (`{"cod":7,"had":-7}`, 0),
+      (`{"cod":null}`, 0),
+    ] {
+      expect write_directly([insert_haul(catch_kg, landed_kg)]).contains("whole_catch_is_landed")
+    }
+
+    expect write_directly([insert_haul(`{"cod":7,"had":3}`, 10)]) == "saved"
+  })
+}
+
+fn insert_haul(catch_kg: Str, landed_kg: Int) -> Sql {
+  """
+    insert into haul (vessel_id, hauled_on, area, gear, effort, soak_minutes, catch_kg, landed_kg)
+    values (1, '2027-03-01', '4a', 'trawl', 1, 60, {catch_kg}, {landed_kg})
+    """
 }

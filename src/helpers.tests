@@ -2,6 +2,7 @@
 // clock. The clock starts on Monday 2027-03-01.
 import json
 import keys { FakeKeys }
+import sql { Sql }
 import server/db { Schema }
 import server/scenarios { Reply, TestClient, as_user, mail_relay_address }
 import server/test_db
@@ -84,4 +85,18 @@ pub fn Boat.set_quota(self, season_id: Int, limit_kg: Int) -> Reply {
 
 pub fn Boat.land(self, kg: Str, hauled_on: Str = "2027-03-01") -> Reply {
   @report(Report { hauled_on, catch_kg: "\{\"cod\":{kg}}" })
+}
+
+// Writes straight to the scene's database, in one transaction, as a faulty route or another program
+// might. Returns why it was refused, which names the rule or the constraint, or else "saved".
+pub fn write_directly(statements: [Sql]) -> Text {
+  with db.Pool = db.new_pool(), db.Db = test_db.of_scene() {
+    db.transaction(tx => {
+      for statement in statements { tx.execute(db.unchecked(statement)) }
+    }) catch e {
+      return "{e}"
+    }
+  }
+
+  "saved"
 }
