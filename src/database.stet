@@ -144,5 +144,73 @@ pub Migrations is db.Schema {
           from jsonb_each(new.catch_kg) caught)
         """,
     ),
+    // A rule that read the season table would make the whole fleet's reports take turns. So each
+    // quota has a copy of its season's days, which the database fills in and keeps true.
+    db.step("make_season_days_a_key", "alter table season add unique (id, first_day, last_day)"),
+    db.step(
+      "copy_season_days_to_quota",
+      """
+        alter table quota add column first_day date, add column last_day date;
+        update quota set first_day = season.first_day, last_day = season.last_day
+          from season where season.id = quota.season_id;
+        alter table quota
+          alter first_day set not null,
+          alter last_day set not null,
+          add constraint quota_has_its_seasons_days
+            foreign key (season_id, first_day, last_day) references season (id, first_day, last_day);
+        create function copy_season_days() returns trigger language plpgsql as $$
+          begin
+            select first_day, last_day into new.first_day, new.last_day
+              from season where id = new.season_id;
+            return new;
+          end $$;
+        create trigger copy_season_days before insert on quota
+          for each row execute function copy_season_days()
+        """,
+    ),
+    // With these, a season's landings are read from the index alone, which pays for checking them.
+    db.step(
+      "index_landings",
+      """
+        create index concurrently if not exists haul_landings
+          on haul (vessel_id, hauled_on) include (id, landed_kg, is_over_quota)
+        """,
+    ),
+    db.step("drop_haul_by_vessel", "drop index concurrently if exists haul_by_vessel"),
+    db.step(
+      "vacuum_new_hauls_sooner",
+      "alter table haul set (autovacuum_vacuum_insert_scale_factor = 0)",
+    ),
+    // A quota's total is the sum of its season's hauls. Hauls and days never change, so only these
+    // three writes could break that. One `always` would add up all of the vessel's past seasons at
+    // each report.
+    db_rules.on_insert(
+      "new_haul_is_in_total",
+      "haul",
+      """
+        not exists (
+          select 1 from quota
+          where quota.vessel_id = new.vessel_id
+            and new.hauled_on between quota.first_day and quota.last_day
+            and quota.landed_kg <> (
+              select coalesce(sum(haul.landed_kg), 0) from haul
+              where haul.vessel_id = quota.vessel_id
+                and haul.hauled_on between quota.first_day and quota.last_day))
+        """,
+    ),
+    db_rules.on_insert("new_quota_adds_up", "quota", quota_adds_up),
+    db_rules.on_update("changed_quota_adds_up", "quota", quota_adds_up),
   ]
 }
+
+// It reads the quota again, since `new` is the row before it was reviewed. Migrations that have run
+// use this, so never edit it.
+const quota_adds_up: Literal = """
+  not exists (
+    select 1 from quota
+    where quota.vessel_id = new.vessel_id and quota.season_id = new.season_id
+      and quota.landed_kg <> (
+        select coalesce(sum(haul.landed_kg), 0) from haul
+        where haul.vessel_id = quota.vessel_id
+          and haul.hauled_on between quota.first_day and quota.last_day))
+  """

@@ -3,7 +3,8 @@ import sql { Sql }
 import server/scenarios
 import server/test_db
 import ./helpers {
-  Boat, Report, add_boat, add_scientist, manager, test_keys, with_server, write_directly,
+  Boat, Report, add_boat, add_scientist, insert_haul, manager, test_keys, with_server,
+  write_directly,
 }
 
 with scenarios
@@ -115,11 +116,4 @@ test "the database refuses a haul that lands more or less than its catch" {
 
     expect write_directly([insert_haul(`{"cod":7,"had":3}`, 10)]) == "saved"
   })
-}
-
-fn insert_haul(catch_kg: Str, landed_kg: Int) -> Sql {
-  """
-    insert into haul (vessel_id, hauled_on, area, gear, effort, soak_minutes, catch_kg, landed_kg)
-    values (1, '2027-03-01', '4a', 'trawl', 1, 60, {catch_kg}, {landed_kg})
-    """
 }

@@ -16,12 +16,16 @@ pub fn test_keys() -> FakeKeys {
   FakeKeys.with_keys([("DATABASE_URL", "".bytes), ("ADMIN_TOKEN", admin_token.bytes)])
 }
 
-pub fn with_server(scene: fn()) {
+pub fn with_server(scene: fn()) { with_old_database(database.Migrations.steps, [], scene) }
+
+// The database has had `steps` and then `inserts`. The server runs any other steps as it starts.
+pub fn with_old_database(steps: [db.Step], inserts: [Sql], scene: fn()) {
   relay = "SMTP={mail_relay_address("smtp")}"
   test_db.run(
     main.main,
-    database.Migrations.steps,
+    steps,
     settings: [relay, "MAIL_FROM=quota@example.com"],
+    inserts: inserts,
     scene,
   )
 }
@@ -99,4 +103,18 @@ pub fn write_directly(statements: [Sql]) -> Text {
   }
 
   "saved"
+}
+
+// It's the first vessel's.
+pub fn insert_haul(
+  catch_kg: Str,
+  landed_kg: Int,
+  hauled_on: Str = "2027-03-01",
+  is_over_quota: Bool = false,
+) -> Sql {
+  """
+    insert into haul
+      (vessel_id, hauled_on, area, gear, effort, soak_minutes, catch_kg, landed_kg, is_over_quota)
+    values (1, {hauled_on}, '4a', 'trawl', 1, 60, {catch_kg}, {landed_kg}, {is_over_quota})
+    """
 }

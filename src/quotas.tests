@@ -1,8 +1,10 @@
 import keys { KeyChecks }
+import sql { Sql }
 import tasks
 import server/scenarios
 import ./helpers {
-  Boat, Report, add_boat, add_season, manager, post_season, test_keys, with_server,
+  Boat, Report, add_boat, add_season, insert_haul, manager, post_season, test_keys, with_server,
+  write_directly,
 }
 
 with scenarios
@@ -91,5 +93,43 @@ test "two landings and their quota all arrive at once, and the later landing is 
 
     expect statuses == [200, 201, 201] and landed(ann, season) == "120.000"
     expect flagged_ids(ann) == [ann.skipper.get("/hauls").int_at("items.1.id")]
+  })
+}
+
+test "the database refuses a total that isn't the sum of the season's hauls" {
+  with_server(() => {
+    (ann, bo, season) = (add_boat("ann"), add_boat("bo"), add_season())
+    _ = ann.set_quota(season, 100)
+    for boat in [ann, bo] { _ = boat.land("10") }
+
+    // These are what a route would do if it forgot to review the quota.
+    for day in ["2027-01-01", "2027-12-31"] {
+      expect write_directly([insert_haul(`{"cod":5}`, 5, day)]).contains("new_haul_is_in_total")
+    }
+
+    new_quota: Sql = "insert into quota (vessel_id, season_id, limit_kg) values (2, 1, 100)"
+    expect write_directly([new_quota]).contains("new_quota_adds_up")
+
+    for kg in [9, 11] {
+      expect write_directly(["update quota set landed_kg = {kg}"]).contains("changed_quota_adds_up")
+    }
+
+    expect write_directly([insert_haul(`{"cod":5}`, 5, "2026-12-31")]) == "saved"
+    expect write_directly([insert_haul(`{"cod":5}`, 5), "update quota set landed_kg = 15"])
+      == "saved"
+  })
+}
+
+test "the database refuses to move a quota's days, which would take hauls off it" {
+  with_server(() => {
+    _ = add_boat("ann").set_quota(add_season(), 100)
+    moves: List<Sql> = [
+      "update season set first_day = '2027-06-01'",
+      "update quota set last_day = '2027-01-02'",
+    ]
+
+    for move in moves {
+      expect write_directly([move]).contains("a link to another record")
+    }
   })
 }

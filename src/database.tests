@@ -1,0 +1,33 @@
+import keys { KeyChecks }
+import sql { Sql }
+import server/db { Schema }
+import server/scenarios
+import ./helpers { manager, test_keys, with_old_database }
+
+with scenarios
+with Keys, KeyChecks = test_keys()
+
+// The first release ended with the step sent_is_final.
+const first_release_steps = 15
+
+test "a database from the first release is upgraded, and its quotas go on" {
+  old_rows: Sql = """
+    insert into vessel (name, skipper_email) values ('ann', 'ann@example.com');
+    insert into season (name, first_day, last_day) values ('2027', '2027-01-01', '2027-12-31');
+    insert into quota (vessel_id, season_id, limit_kg, landed_kg) values (1, 1, 100, 120);
+    insert into haul
+      (vessel_id, hauled_on, area, gear, effort, soak_minutes, catch_kg, landed_kg, is_over_quota)
+    values
+      (1, '2027-01-01', '4a', 'trawl', 1, 60, '\{"cod":60}', 60, false),
+      (1, '2027-02-01', '4a', 'trawl', 1, 60, '\{"cod":60}', 60, true);
+    insert into warning (vessel_id, season_id, fraction, limit_kg, landed_kg, delivery, tries, due_at)
+    values (1, 1, 0.8, 100, 120, 'sent', 1, null), (1, 1, 1, 100, 120, 'unconfirmed', 1, null)
+    """
+
+  with_old_database(Migrations.steps[..first_release_steps], [old_rows], () => {
+    quota = manager().put("/vessels/1/quotas/1", `{"limit_kg":50}`)
+    expect quota.status() == 200 and quota.json_at("landed_kg") == "120.000"
+    expect manager().get("/hauls?is_over_quota=true").int_at("items.size") == 2
+    expect manager().get("/warnings").int_at("items.size") == 2
+  })
+}
