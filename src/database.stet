@@ -200,6 +200,42 @@ pub Migrations is db.Schema {
     ),
     db_rules.on_insert("new_quota_adds_up", "quota", quota_adds_up),
     db_rules.on_update("changed_quota_adds_up", "quota", quota_adds_up),
+    db.step(
+      "index_flagged_hauls",
+      """
+        create index concurrently if not exists haul_flagged
+          on haul (vessel_id, hauled_on) where is_over_quota
+        """,
+    ),
+    // These two say which hauls are flagged, and only read a whole season if it's over its quota.
+    db_rules.always(
+      "only_overruns_are_flagged",
+      "vessel",
+      """
+        not exists (
+          select 1 from haul
+          where haul.vessel_id = vessel.id and haul.is_over_quota
+            and not exists (
+              select 1 from quota
+              where quota.vessel_id = vessel.id and quota.landed_kg > quota.limit_kg
+                and haul.hauled_on between quota.first_day and quota.last_day))
+        """,
+    ),
+    db_rules.always(
+      "overrun_is_flagged_from_its_crossing",
+      "quota",
+      """
+        case when quota.landed_kg <= quota.limit_kg then true else (
+          select bool_and(landing.is_flagged = (landing.kg > 0 and landing.so_far > quota.limit_kg))
+          from (
+            select haul.is_over_quota as is_flagged, haul.landed_kg as kg,
+              sum(haul.landed_kg) over (order by haul.id rows unbounded preceding) as so_far
+            from haul
+            where haul.vessel_id = quota.vessel_id
+              and haul.hauled_on between quota.first_day and quota.last_day) landing)
+        end
+        """,
+    ),
   ]
 }
 

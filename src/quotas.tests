@@ -133,3 +133,46 @@ test "the database refuses to move a quota's days, which would take hauls off it
     }
   })
 }
+
+test "the database refuses an overrun that isn't flagged from the landing that crossed the quota" {
+  with_server(() => {
+    ann = add_boat("ann")
+    _ = ann.set_quota(add_season(), 100)
+    for kg in ["60", "40", "1", "0", "5"] { _ = ann.land(kg) }
+
+    rule = "overrun_is_flagged_from_its_crossing"
+    for id in 1..=5 {
+      flip: Sql = "update haul set is_over_quota = not is_over_quota where id = {id}"
+      expect write_directly([flip]).contains(rule)
+    }
+
+    for limit_kg in [99, 101] {
+      expect write_directly(["update quota set limit_kg = {limit_kg}"]).contains(rule)
+    }
+
+    counted: Sql = "update quota set landed_kg = 111"
+    expect write_directly([insert_haul(`{"cod":5}`, 5), counted]).contains(rule)
+    expect flagged_ids(ann) == [3, 5]
+  })
+}
+
+test "the database refuses a flag on a vessel that's within its quota, or has none" {
+  with_server(() => {
+    (ann, bo, season) = (add_boat("ann"), add_boat("bo"), add_season())
+    for boat in [ann, bo] { _ = boat.set_quota(season, 100) }
+    _ = ann.land("101")
+    _ = ann.land("500", "2026-12-31")
+    _ = bo.land("100")
+
+    writes: List<Sql> = [
+      "update quota set limit_kg = 101 where vessel_id = 1",
+      "update haul set is_over_quota = true where id = 2",
+      "update haul set is_over_quota = true where id = 3",
+      insert_haul(`{"cod":5}`, 5, "2026-12-31", is_over_quota: true),
+    ]
+
+    for write in writes {
+      expect write_directly([write]).contains("only_overruns_are_flagged")
+    }
+  })
+}
