@@ -236,6 +236,40 @@ pub Migrations is db.Schema {
         end
         """,
     ),
+    db_rules.always(
+      "reached_threshold_is_warned_of",
+      "quota",
+      """
+        not exists (
+          select 1 from unnest(quota.warning_fractions) threshold (fraction)
+          where quota.landed_kg >= threshold.fraction * quota.limit_kg
+            and not exists (
+              select 1 from warning
+              where warning.vessel_id = quota.vessel_id and warning.season_id = quota.season_id
+                and warning.fraction = threshold.fraction))
+        """,
+    ),
+    // A warning's own check says that its weights reach its fraction. This says that they're real.
+    db_rules.on_insert(
+      "warning_is_never_early",
+      "warning",
+      """
+        exists (
+          select 1 from quota
+          where quota.vessel_id = new.vessel_id and quota.season_id = new.season_id
+            and quota.limit_kg = new.limit_kg and quota.landed_kg = new.landed_kg
+            and new.fraction = any(quota.warning_fractions))
+        """,
+    ),
+    // Moving a warning to another threshold would make room for a second one.
+    db_rules.on_update(
+      "warning_is_final",
+      "warning",
+      """
+        (new.id, new.vessel_id, new.season_id, new.fraction, new.limit_kg, new.landed_kg)
+        = (old.id, old.vessel_id, old.season_id, old.fraction, old.limit_kg, old.landed_kg)
+        """,
+    ),
   ]
 }
 

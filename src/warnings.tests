@@ -1,8 +1,11 @@
 import keys { KeyChecks }
+import sql { Sql }
 import tasks
 import server/scenarios
-import server/test_db
-import ./helpers { Boat, add_boat, add_season, manager, post_season, test_keys, with_server }
+import ./helpers {
+  Boat, add_boat, add_season, insert_haul, manager, post_season, test_keys, with_server,
+  write_directly,
+}
 
 with scenarios
 with Keys, KeyChecks = test_keys()
@@ -69,19 +72,62 @@ test "landings that reach a threshold at once raise one warning" {
   })
 }
 
-test "the database refuses to repeat or forget a warning" {
+fn insert_warning(fraction: limits.Fraction, limit_kg: Int, landed_kg: Int) -> Sql {
+  """
+    insert into warning (vessel_id, season_id, fraction, limit_kg, landed_kg)
+    values (1, 1, {fraction}, {limit_kg}, {landed_kg})
+    """
+}
+
+test "the database refuses to repeat, forget or move a warning" {
   with_server(() => {
-    ann = add_boat("ann")
-    _ = ann.set_quota(add_season(), 100)
+    (ann, season) = (add_boat("ann"), add_season())
+    _ = ann.set_quota(season, 100)
     _ = ann.land("80")
-    with db.Pool = db.new_pool(), db.Db = test_db.of_scene() {
-      expect db.transaction(tx => tx.execute("delete from warning")) fails _
-      expect db.transaction(tx => tx.execute("""
-        insert into warning (vessel_id, season_id, fraction, limit_kg, landed_kg)
-        values (1, 1, 0.8, 100, 90)
-        """)) fails _
+    expect write_directly([insert_warning(0.8, 100, 80)]).contains("already")
+
+    // No threshold is reached now, so only the rule that's named can refuse each of these.
+    _ = ann.set_quota(season, 1000)
+    expect write_directly(["delete from warning"]).contains("warning_is_never_forgotten")
+    changes: List<Sql> = ["id = 9", "fraction = 0.5", "limit_kg = 1", "landed_kg = 99"]
+    for change in changes {
+      expect write_directly(["update warning set {change}"]).contains("warning_is_final")
     }
 
     expect warned_of(ann) == ["0.800"]
+  })
+}
+
+test "the database refuses to leave a reached threshold without its warning" {
+  with_server(() => {
+    ann = add_boat("ann")
+    _ = ann.set_quota(add_season(), 100)
+    _ = ann.land("72")
+
+    rule = "reached_threshold_is_warned_of"
+    expect write_directly(["update quota set limit_kg = 90"]).contains(rule)
+    expect write_directly(["update quota set warning_fractions = '\{0.72, 1}'"]).contains(rule)
+
+    landing: List<Sql> = [insert_haul(`{"cod":8}`, 8), "update quota set landed_kg = 80"]
+    expect write_directly(landing).contains(rule)
+    expect write_directly(landing + [insert_warning(0.8, 100, 80)]) == "saved"
+  })
+}
+
+test "the database refuses a warning that isn't due" {
+  with_server(() => {
+    ann = add_boat("ann")
+    _ = ann.set_quota(add_season(), 100)
+    _ = ann.land("72")
+    for early in [
+      insert_warning(0.8, 100, 80),
+      insert_warning(0.8, 90, 72),
+      insert_warning(0.5, 100, 72),
+    ] {
+      expect write_directly([early]).contains("warning_is_never_early")
+    }
+
+    expect write_directly([insert_warning(0.8, 100, 72)]) != "saved"
+    expect warned_of(ann).is_empty()
   })
 }
