@@ -270,6 +270,21 @@ pub Migrations is db.Schema {
         = (old.id, old.vessel_id, old.season_id, old.fraction, old.limit_kg, old.landed_kg)
         """,
     ),
+    db.step(
+      "record_declined_try",
+      "alter table warning add column declined_try integer not null default 0",
+    ),
+    // Every mail is `unconfirmed` until the relay answers, so the try that sent it has to be able
+    // to take that back. It does so by recording that the relay declined it, which nothing else
+    // does.
+    db_rules.on_update(
+      "unconfirmed_is_not_queued_again",
+      "warning",
+      """
+        old.delivery <> 'unconfirmed' or new.delivery in ('unconfirmed', 'sent')
+          or (new.declined_try = old.tries and old.declined_try < old.tries)
+        """,
+    ),
   ]
 }
 

@@ -45,7 +45,7 @@ pub fn Mailer.run(self) {
   )
 }
 
-data Queued is Row { warning: Warning, tries: Int }
+data Queued is Row { warning: Warning, tries: Int, declined_try: Int }
 data Letter { warning_id: Int, try_number: Int, to: Text, subject: Text, text: Text }
 data Outcome { try_number: Int, delivery: Delivery }
 
@@ -126,6 +126,10 @@ fn delivery_after(verdict: error.Verdict<Text>) -> Delivery {
   // A mail that the relay took, or may have taken, is never in a state that's sent again.
   claim if verdict is :done(_) | :outcome_unknown(_) { result is :sent | :unconfirmed }
 
+  // Nor is a mail said to be sent when it wasn't, or left untried when the relay only put it off.
+  claim (result is :sent) == (verdict is :done(_))
+  claim (result is :waiting) == (verdict is :retry(_) | :busy(_))
+
   match verdict {
     :done(_) => :sent
     :outcome_unknown(_) => :unconfirmed
@@ -145,8 +149,16 @@ fn save(edit tx: Tx, found: Queued?, outcome: Outcome) {
     none
   }
 
+  // Without this, the database wouldn't let an unconfirmed warning be tried again.
+  declined_try = if outcome.delivery is :waiting | :refused {
+    outcome.try_number
+  } else {
+    queued.declined_try
+  }
+
   tx.execute("""
-    update {access.warnings_for_job()} set delivery = {outcome.delivery}, due_at = {due_at}
+    update {access.warnings_for_job()}
+    set delivery = {outcome.delivery}, due_at = {due_at}, declined_try = {declined_try}
     where id = {queued.warning.id} and tries = {outcome.try_number}
     """)
 }

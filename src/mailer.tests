@@ -1,9 +1,9 @@
 import keys { KeyChecks }
 import server/scenarios {
-  becomes_true, checkpoint, consistently, kill, last_as_reply, set_peer, start, wait,
+  PeerResponse, becomes_true, checkpoint, consistently, kill, last_as_reply, set_peer, start, wait,
 }
 import server/test_db
-import ./helpers { Boat, add_boat, add_season, manager, test_keys, with_server }
+import ./helpers { Boat, add_boat, add_season, manager, test_keys, with_server, write_directly }
 
 with scenarios
 with Keys, KeyChecks = test_keys()
@@ -110,6 +110,62 @@ test "the database refuses to queue a sent warning again" {
     }
 
     expect delivery(ann) == "sent"
+  })
+}
+
+// Leaves a warning whose mail the relay has taken without saying so. With `:drop` that try is over,
+// and with `:stall` it's still waiting for the answer.
+fn boat_with_unconfirmed_warning(relay: PeerResponse) -> Boat {
+  ann = boat_with_quota()
+  set_peer("smtp", relay)
+  _ = ann.land("8000")
+  wait(5s)
+  expect delivery(ann) == "unconfirmed"
+  ann
+}
+
+test "nothing that a manager or a skipper does sends an unconfirmed warning again" {
+  with_server(() => {
+    since = checkpoint()
+    ann = boat_with_unconfirmed_warning(each(:drop, :stall))
+    if each(false, true) {
+      kill()
+      start([])
+    }
+
+    set_peer("smtp", :ok)
+    details = `{"name":"ann","skipper_email":"new@example.com"}`
+    expect manager().put("/vessels/{ann.id}", details).status() == 200
+    expect ann.set_quota(1, 9000).status() == 200 and ann.land("1").status() == 201
+    wait(1m)
+    expect delivery(ann) == "unconfirmed" and since.outgoing_calls("MAIL").size == 1
+  })
+}
+
+test "the database refuses to queue an unconfirmed warning again" {
+  with_server(() => {
+    ann = boat_with_unconfirmed_warning(each(:drop, :stall))
+    for state in [Delivery.waiting, :refused] {
+      expect write_directly(["update warning set delivery = {state}, due_at = now()"])
+        .contains("unconfirmed_is_not_queued_again")
+    }
+
+    expect delivery(ann) == "unconfirmed"
+  })
+}
+
+test "that the relay declined one try doesn't let a later one be repeated" {
+  with_server(() => {
+    ann = boat_with_quota()
+    set_peer("smtp", :status(451))
+    _ = ann.land("8000")
+    wait(10s)
+    set_peer("smtp", :drop)
+    wait(1m)
+    expect test_db.rows("select delivery, tries, declined_try from warning")
+      == [["unconfirmed", "2", "1"]]
+    expect write_directly(["update warning set delivery = 'waiting'"])
+      .contains("unconfirmed_is_not_queued_again")
   })
 }
 
