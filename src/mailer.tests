@@ -169,6 +169,28 @@ test "that the relay declined one try doesn't let a later one be repeated" {
   })
 }
 
+// The library cancels a try whose lease has ended, so two real copies seldom get this far.
+test "a try that another has overtaken can't complete its mail, or undo the other's" {
+  with_server(() => {
+    ann = boat_with_quota()
+    _ = ann.land("8000")
+    kill()
+    with db.Pool = db.new_pool(), db.Db = test_db.of_scene() {
+      stale = db.transaction(tx => begin(edit tx, only_warning(edit tx), false)) else panic("due")
+      latest = db.transaction(tx => begin(edit tx, only_warning(edit tx), true)) else panic("due")
+      expect not mark_unconfirmed(stale)
+      expect mark_unconfirmed(latest)
+      expect not mark_unconfirmed(latest)
+
+      outcome = Outcome { try_number: stale.try_number, delivery: each(Delivery.all) }
+      db.transaction(tx => save(edit tx, only_warning(edit tx), outcome))
+      expect db.transaction(tx => only_warning(edit tx)).warning.delivery == :unconfirmed
+    }
+  })
+}
+
+fn only_warning(edit tx: Tx) -> Queued { row.required(tx.one<Queued>("select * from warning")) }
+
 test "whatever fails, a warning is mailed once, or else is listed as unconfirmed" {
   set_time_limit(10m)
   with_server(() => {
