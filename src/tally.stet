@@ -14,8 +14,14 @@ pub type Tally {
 }
   // So no rate divides by zero.
   claim @catch_kg.is_empty() or @effort > 0
+  claim every _, weight in @catch_kg { weight >= 0 }
 
-pub fn Tally.new() -> Tally { Tally {} }
+pub fn Tally.new() -> Tally {
+  claim result.hauls == 0 and result.effort == 0 and result.catch_kg.is_empty()
+  claim result.hauls_without_factor == 0
+
+  Tally {}
+}
 
 pub fn Tally.add(edit self, haul: Haul, conversions: Map<Code, Conversion>) {
   // A haul with no factor is counted as left out, and changes nothing else.
@@ -62,7 +68,22 @@ pub fn Tally.add(edit self, haul: Haul, conversions: Map<Code, Conversion>) {
 pub fn Tally.rate(self, species: Code) -> F64? {
   claim (result is none) == (@effort == 0)
 
+  // The rate times the effort gives back the catch, to 14 digits, and no rate is below zero.
+  claim if result is some(rate) {
+    kg = F64(@catch_kg.get(species) else 0)
+    rate >= 0.0 and (rate * F64(@effort) / 1e9 - kg).abs() <= kg * 1e-14 + 1e-20
+  }
+
   if @effort == 0 { return none }
   caught = @catch_kg.get(species) else 0
-  F64(caught) * F64(effort.billionths_per_unit) / F64(@effort)
+  kg_per_unit(F64(caught), F64(@effort))
+}
+
+fn kg_per_unit(kg: F64, billionths: F64) -> F64 {
+  // Every Kg and StandardEffort is under these. The prover can't follow their conversion to floats.
+  require 0.0 <= kg <= 1e16, 1.0 <= billionths <= 1e39
+
+  claim result >= 0.0 and (result * billionths / 1e9 - kg).abs() <= kg * 1e-14 + 1e-20
+
+  kg * F64(effort.billionths_per_unit) / billionths
 }

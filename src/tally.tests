@@ -38,3 +38,17 @@ test "a haul with no factor, no effort or no soak leaves the rate alone" {
   expect tally_of([left_out]).rate("cod") is none
   expect tally_of([haul("trawl", 1, 60, "cod", 100), left_out]).rate("cod") == 50.0
 }
+
+fn rate_of(kg: Kg, standard: StandardEffort) -> F64? {
+  require kg >= 0, standard > 0
+
+  var catch_kg = Map<Code, Kg>()
+  catch_kg["cod"] = kg
+  Tally { hauls: 1, effort: standard, catch_kg }.rate("cod")
+}
+
+test "the least and the greatest totals have a rate" {
+  expect rate_of(9_223_372_036_854_775.807, 1) == 9.223372036854776e24
+  expect rate_of(0.001, i128.max_value()) == 5.8774717541114375e-33
+  expect rate_of(0, 1) == 0.0
+}
