@@ -285,6 +285,10 @@ pub Migrations is db.Schema {
           or (new.declined_try = old.tries and old.declined_try < old.tries)
         """,
     ),
+    db.step(
+      "index_warnings_by_time",
+      "create index concurrently if not exists warning_by_time on warning (raised_at, fraction, id)",
+    ),
   ]
 }
 

@@ -1,8 +1,11 @@
 // Who may do what.
 import json
 import server/access_test { Customer }
-import server/scenarios { anonymous }
-import ./helpers { Report, add_boat, add_scientist, manager, post_season, test_keys, with_server }
+import server/scenarios { Reply, anonymous }
+import server/two_worlds
+import ./helpers {
+  Boat, Report, add_boat, add_scientist, add_season, manager, post_season, test_keys, with_server,
+}
 
 with scenarios
 with Keys, KeyChecks = test_keys()
@@ -72,5 +75,52 @@ test "a scientist reads no vessel's records, and only a manager changes the sett
       expect client.delete("/seasons/1").status() == 403
       expect client.put("/vessels/1/quotas/1", `{"limit_kg":1}`).status() == 403
     }
+  })
+}
+
+test "nothing that a skipper is sent depends on what another vessel caught" {
+  set_time_limit(5m)
+  two_worlds.run(with_server, worlds => {
+    (ann, bo, season) = (add_boat("ann"), add_boat("bo"), add_season())
+    for boat in [ann, bo] { _ = boat.set_quota(season, 100) }
+    _ = worlds.secretly_either(
+      owner: ann.skipper,
+      outsiders: [bo.skipper, anonymous()],
+      () => ann.land("1"),
+      () => ann.report(Report { area: "4b", gear: "pot", catch_kg: `{"had":500}` }),
+    )
+
+    _ = bo.land("90")
+    for outsider in [bo.skipper, anonymous()] { _ = outsider.delete("/seasons/{season}") }
+    worlds.also_get([
+      "/hauls?vessel_id={ann.id}",
+      "/hauls?is_over_quota=true",
+      "/quotas?vessel_id={ann.id}",
+      "/warnings?vessel_id={ann.id}",
+    ])
+  })
+}
+
+// One haul is in a rate, and the other is listed for having no factor.
+fn report_trawl_and_seine(boat: Boat) -> Reply {
+  _ = boat.report(Report {})
+  boat.report(Report { gear: "seine" })
+}
+
+test "nothing that a scientist is sent says which vessel a haul is from" {
+  set_time_limit(5m)
+  two_worlds.run(with_server, worlds => {
+    (ann, bo, sam) = (add_boat("ann"), add_boat("bo"), add_scientist("sam"))
+    _ = ann.set_quota(add_season(), 10)
+    _ = manager().put("/gears/trawl", `{"factor":2}`)
+
+    _ = worlds.secretly_either(
+      owner: manager(),
+      outsiders: [sam],
+      () => report_trawl_and_seine(ann),
+      () => report_trawl_and_seine(bo),
+    )
+
+    _ = sam.delete("/seasons/1")
   })
 }

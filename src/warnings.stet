@@ -19,11 +19,16 @@ pub fn raise_due(edit tx: Tx, vessel: ForVessel, quota: Quota) {
   due = limits.due_warnings(quota.limit_kg, quota.landed_kg, quota.warning_fractions, warned)
   for fraction in due {
     tx.execute("""
-      insert into {rows} (vessel_id, season_id, fraction, limit_kg, landed_kg)
-      values ({quota.vessel_id}, {quota.season_id}, {fraction}, {quota.limit_kg}, {quota.landed_kg})
+      insert into {rows} (id, vessel_id, season_id, fraction, limit_kg, landed_kg)
+      values ({new_id()}, {quota.vessel_id}, {quota.season_id}, {fraction}, {quota.limit_kg},
+        {quota.landed_kg})
       """)
   }
 }
+
+// A gap in counted ids would tell a skipper that other vessels had reached their thresholds. It has
+// 53 bits, so that JavaScript reads it exactly.
+fn new_id() -> Int { Random.below(1 << 53) }
 
 // The relay delivered none of these, so another try can't make a second copy.
 pub fn retry_refused(edit tx: Tx, vessel: ForVessel) {
@@ -57,5 +62,5 @@ fn list_warnings(viewer: Viewer, edit tx: Tx, filter: Filter, paging: Paging) ->
   var rows = access.visible_warnings(viewer)
   if filter.vessel_id is some(id) { rows = rows.where("vessel_id = {id}") }
   if filter.delivery is some(delivery) { rows = rows.where("delivery = {delivery}") }
-  tx.page<Warning>(rows, "id", paging.page())
+  tx.page<Warning>(rows, "raised_at, fraction, id", paging.page())
 }

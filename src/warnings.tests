@@ -62,6 +62,23 @@ test "a manager chooses the thresholds, and each season has its own warnings" {
   })
 }
 
+test "a manager pages through warnings in the order they were raised, lowest threshold first" {
+  with_server(() => {
+    (boats, season) = ([add_boat("ann"), add_boat("bo")], add_season())
+    for boat in reverse boats {
+      _ = manager()
+        .put("/vessels/{boat.id}/quotas/{season}", `{"limit_kg":0,"warning_fractions":[1,0.5]}`)
+    }
+
+    var query = "limit=1"
+    for at, expected in ["2 0.500", "2 1.000", "1 0.500", "1 1.000"] {
+      page = manager().get("/warnings?{query}")
+      expect "{page.int_at("items.0.vessel_id")} {page.json_at("items.0.fraction")}" == expected
+      if at < 3 { query = "limit=1&after={page.text_at("next")}" }
+    }
+  })
+}
+
 test "landings that reach a threshold at once raise one warning" {
   with_server(() => {
     ann = add_boat("ann")
