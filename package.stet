@@ -10,3 +10,6 @@ limits src/main.stet
   only src/access may use server/tables
   only src/mailer may use src/access.warnings_for_job, src/access.vessels_for_job
   nobody may use db.unchecked
+
+  // Mail from anywhere else would go round the mailer's guard against a second copy.
+  only src/mailer may use server/mail
