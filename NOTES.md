@@ -14,6 +14,9 @@ SPEC.md leaves these open. Each says what the program does for now.
   It's listed as `unconfirmed`, for a manager to follow up.
 - **How is a mistyped haul corrected?** It can't be. SPEC.md says that a landing is never dropped,
   and doesn't say who could amend one.
+- **May a skipper know how many hauls the rest of the fleet has reported?** Hauls are numbered across
+  the fleet, so the gaps in a vessel's ids count the others'. They don't say whose, or what was
+  caught. Hiding that would take new ids for hauls.
 
 ## Rules that must always hold
 1. A haul whose gear has no conversion factor is left out of the rates and listed. It's never
@@ -55,6 +58,8 @@ Quotas
 Warnings
 - Setting or lowering a quota warns of any threshold that's then reached. Raising it doesn't allow a
   second warning at the same fraction.
+- Warnings are listed in the order they were raised, and those raised together lowest threshold
+  first. Their ids are in no order.
 - A haul that passes several thresholds brings a mail for each, even if it also crosses the quota.
 - A mail that the relay hasn't taken is tried again without end, at most 15 minutes apart. If the
   relay refuses it for good, it's tried again when a manager next saves the vessel's details.

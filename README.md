@@ -76,22 +76,48 @@ bearer token.
 A skipper sees only their own vessel. A JSON list has up to 100 `items`, or `limit`. If it has a
 `next`, pass that as `after` for more.
 
-## What's proved, and what's tested
-These are proved of the functions that decide them, for every input:
+## What's proved, what's checked, and what's tested
+**Proved** of the functions that decide them, for every input:
 - Standard effort follows the formula above, to a billionth of a unit, and is never below zero.
-- A haul with no factor is counted as left out, and adds nothing to its area's catch or effort. Nor
-  does one with zero standard effort. Any other adds exactly its catch and its standard effort.
+- An area and week's tally starts empty. A haul with no factor is counted as left out, and adds
+  nothing to its catch or effort. Nor does one with zero standard effort. Any other adds exactly its
+  catch and its standard effort.
+- A species' rate is the tally's catch over its effort, to 14 digits, and is never below zero. The
+  proof starts from those two totals as floats.
 - Given a season's landings, the flagged ones are exactly those that land something and leave the
   total over the quota.
 - Given a vessel's total and its earlier warnings, it gets one new warning for each threshold that
   it has reached and hasn't been warned of, and no other.
-- No mail is written for a warning that's marked as sent or unconfirmed.
+- No mail is written for a warning that's marked as sent or unconfirmed. A try counts as sent exactly
+  when the mail library says that the relay took it, and as waiting exactly when it says to try again.
 
-The database checks on every write that no haul or warning is deleted, that a vessel has one warning
-at most for each threshold and season, that a sent warning stays sent, and that seasons don't overlap.
+The proofs stop at those functions, and say nothing of the SQL around them.
 
-The rest is only tested. That includes finding the hauls and warnings for those functions and saving
-their answers, grouping by area and week, the rate's division, the list of hauls with no factor, and
-who may see what. That a warning is mailed at most once is tested under simulated crashes, outages
-and lost replies. test/fleet.py has a fleet report at once to the built server, and compares the
-table with exact fractions.
+**Checked at run time** by the database, which refuses any commit that would break one of these,
+whichever route, job or program made it:
+- A haul is never deleted, and only its flag can change. A new one lands exactly its catch.
+- When a haul is added or a quota is written, that quota's total is the sum of its season's hauls.
+  Seasons don't overlap, and one that has a quota can't have its days changed.
+- The flagged hauls are exactly those that land something and leave their season's total over its
+  quota.
+- Each threshold that a quota's total has reached has a warning. A new warning is for one of the
+  quota's thresholds that's reached.
+- A vessel has one warning at most for each threshold and season, which is never deleted or moved.
+- A sent warning stays sent. An unconfirmed one can only be queued again by a write which records
+  that the relay declined its latest try.
+
+So a faulty change fails with 500 and saves nothing. The checks add about 2 ms to a report. They also
+read the vessel's season, and any other in which it went over its quota.
+
+**Only tested:**
+- That valid requests are accepted, finding and grouping the hauls for a rate, writing the table, and
+  the list of hauls with no factor. src/model.tests compares these, and the flags, totals and
+  warnings, with a plain model on generated steps. test/fleet.py has a fleet report at once to the
+  built server, and compares the table with exact fractions.
+- That a warning is mailed, and at most once. It's tried under simulated crashes, outages and lost
+  replies, with two copies going for one warning, and with a copy that freezes partway through a try
+  and wakes after another has taken over.
+- Who may see what. Every route is called as each kind of caller. Scenes that differ only in what
+  another vessel caught have to give a skipper the same replies, and those that differ only in which
+  vessel reported a haul have to give a scientist the same. How many hauls there are isn't hidden
+  (NOTES.md).
