@@ -5,36 +5,20 @@ import csv
 import datetime
 import gzip
 import io
-import json
 import math
-import os
 import random
-import subprocess
-import time
-import urllib.error
-import urllib.request
 from collections import defaultdict
 from concurrent.futures import ThreadPoolExecutor
 from fractions import Fraction
 
-URL = os.environ["URL"]
-ADMIN = "a token for this script only"
+from service import call, running, send, wait_until
+
 VESSELS, HAULS_EACH, LIMIT_KG = 12, 200, 100_000
 GEARS = {
     "trawl": {"factor": 2.5},
     "gillnet": {"factor": 0.0007, "standard_soak_minutes": 700},
     "pot": {"factor": 0.03, "standard_soak_minutes": 1440, "saturation_minutes": 2880},
 }
-
-
-def send(method, path, body=None, token=ADMIN, headers={}):
-    headers = {"authorization": f"Bearer {token}", "content-type": "application/json", **headers}
-    data = None if body is None else json.dumps(body, separators=(",", ":")).encode()
-    return urllib.request.urlopen(urllib.request.Request(URL + path, data, headers, method=method))
-
-
-def call(method, path, body=None, token=ADMIN):
-    return json.load(send(method, path, body, token), parse_float=Fraction)
 
 
 def list_all(path):
@@ -51,17 +35,6 @@ def download(query=""):
     text = gzip.decompress(reply.read())
     assert text == send("GET", f"/catch-rates{query}").read()
     return list(csv.DictReader(io.StringIO(text.decode())))
-
-
-def wait_until(is_done):
-    for _ in range(600):
-        try:
-            if is_done():
-                return
-        except urllib.error.URLError:
-            pass
-        time.sleep(0.1)
-    raise TimeoutError
 
 
 def add_vessel(name, season):
@@ -160,7 +133,6 @@ def check_largest(token):
 
 
 def main():
-    wait_until(lambda: send("GET", "/healthz"))
     for code, conversion in GEARS.items():
         call("PUT", f"/gears/{code}", conversion)
     season = {"name": "2024", "first_day": "2024-01-01", "last_day": "2024-12-31"}
@@ -178,10 +150,5 @@ def main():
     check_largest(tokens[0])
 
 
-settings = {"ADMIN_TOKEN": ADMIN, "SMTP": "log", "MAIL_FROM": "quota@example.com"}
-server = subprocess.Popen([os.environ["PROGRAM"]], env={**os.environ, **settings})
-try:
+with running():
     main()
-finally:
-    server.terminate()
-    server.wait()
