@@ -45,7 +45,8 @@ Rates
 - An area and week whose counted hauls caught nothing, or that has only hauls with no factor, gets
   one row with no species.
 - A download uses the factors as they were when it began, and each week's hauls as they are when it
-  reaches that week.
+  reaches that week. A week of over 200,000 rows is read more than once, so a haul that arrives
+  meanwhile may count in its later rows only.
 - Scientists aren't told which vessel a haul is from.
 
 Quotas

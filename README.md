@@ -114,6 +114,8 @@ read the vessel's season, and any other in which it went over its quota.
   the list of hauls with no factor. src/model.tests compares these, and the flags, totals and
   warnings, with a plain model on generated steps. test/fleet.py has a fleet report at once to the
   built server, and compares the table with exact fractions.
+- That the table downloads in full however many areas and species have been reported.
+  test/crowded_week.py sends weeks of up to a million rows to a server with 64 MB.
 - That a warning is mailed, and at most once. It's tried under simulated crashes, outages and lost
   replies, with two copies going for one warning, and with a copy that freezes partway through a try
   and wakes after another has taken over.

@@ -9,14 +9,16 @@ import server/db { Page }
 import server/http
 import server/verbs { Verbs }
 import ./access { Analyst, Hauls }
-import ./effort { Conversion, Effort }
+import ./effort { Effort }
 import ./gears
 import ./paging { Paging }
-import ./tally { Tally }
+import ./tally { Haul, Tally }
 import ./units { Catch, Code, Day, Minutes }
+import ./week
 
 pub fn add_routes(edit router: http.Router<Text>) {
-  router.stream("GET /catch-rates", download_rates)
+  // It may sort `max_places` rows between one read or write and the next.
+  router.with(http.Options { cpu: 2s }, group => group.stream("GET /catch-rates", download_rates))
   router.read("GET /hauls-without-factor", list_without_factor)
 }
 
@@ -36,8 +38,11 @@ const columns: List<Text> = [
   "hauls_without_factor",
 ]
 
-// It reads a week at a time, so it holds one week in memory, and no connection while a slow client
-// reads. The factors are read once, so that the whole table is in one unit.
+// How many areas and species a download holds at once. A real fleet's week has far fewer.
+const max_places = 200_000
+
+// It reads a week at a time, and holds no connection while a slow client reads. The factors are
+// read once, so that the whole table is in one unit.
 fn download_rates(analyst: Analyst, edit out: http.Stream, request: http.Request, filter: Filter) {
   hauls = chosen_hauls(analyst, filter)
   conversions = gears.conversions()
@@ -50,15 +55,19 @@ fn download_rates(analyst: Analyst, edit out: http.Stream, request: http.Request
 
     var next = db.one<Date>("select hauled_on from {hauls} order by hauled_on limit 1")
     while next is some(day) {
-      week = day.monday()
-      areas = tally_week(hauls, week, conversions)
-      for area in areas.keys().sorted() {
-        write_area(edit writer, week, area, areas[area])
-        add(writer.take_text())
-      }
+      monday = day.monday()
+      week.each_area(
+        conversions,
+        max_places,
+        count => read_week(hauls, monday, count),
+        (area, total) => each_row(monday, area, total, cells => {
+          writer.write_row(cells)
+          add(writer.take_text())
+        }),
+      )
 
       next = db.one<Date>("""
-        select hauled_on from {hauls} where hauled_on >= {week}::date + 7
+        select hauled_on from {hauls} where hauled_on >= {monday}::date + 7
         order by hauled_on limit 1
         """)
     }
@@ -73,36 +82,28 @@ data HaulRow is Row {
   catch_kg: json.AsText<Catch>,
 }
 
-fn tally_week(
-  hauls: sql.Rows<Hauls>,
-  week: Date,
-  conversions: Map<Code, Conversion>,
-) -> Map<Code, Tally> {
-  var areas = Map<Code, Tally>()
+fn read_week(hauls: sql.Rows<Hauls>, monday: Date, add: fn(Code, take Haul)) {
   db.each_batch<HaulRow>(
     """
       select area, gear, effort, soak_minutes, catch_kg from {hauls}
-      where hauled_on >= {week} and hauled_on < {week}::date + 7
+      where hauled_on >= {monday} and hauled_on < {monday}::date + 7
       """,
     batch => {
       for found in take batch {
         HaulRow { area, gear, effort: amount, soak_minutes, catch_kg } = take found
-        haul = tally.Haul { gear, effort: amount, soak_minutes, catch_kg: catch_kg.value }
-        areas.get_or_insert(area, Tally()).add(haul, conversions)
+        add(area, Haul { gear, effort: amount, soak_minutes, catch_kg: catch_kg.value })
       }
     },
   )
-
-  areas
 }
 
 // A row for each species. If there's none, one row with no species still shows the effort that
 // caught nothing, and the hauls that were left out.
-fn write_area(edit writer: csv.Writer, week: Date, area: Code, total: Tally) {
+fn each_row<E>(monday: Date, area: Code, total: Tally, write: fn([Text]) fails E) fails E {
   standard_effort = effort.in_units(total.effort)
   if total.catch_kg.is_empty() and (total.hauls > 0 or total.hauls_without_factor > 0) {
-    writer.write_row([
-      "{week}",
+    write([
+      "{monday}",
       area,
       "",
       "",
@@ -115,8 +116,8 @@ fn write_area(edit writer: csv.Writer, week: Date, area: Code, total: Tally) {
 
   for species in total.catch_kg.keys().sorted() {
     rate = total.rate(species) else panic("a tally that has a catch has effort")
-    writer.write_row([
-      "{week}",
+    write([
+      "{monday}",
       area,
       species,
       "{total.catch_kg[species]}",

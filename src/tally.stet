@@ -63,6 +63,18 @@ pub fn Tally.add(edit self, haul: Haul, conversions: Map<Code, Conversion>) {
   for species, weight in haul.catch_kg { @catch_kg.get_or_insert(species, 0) += weight }
 }
 
+// Forgets the catch of the other species, to save memory.
+pub fn Tally.keep_species_before(edit self, end: Str) {
+  // The rates that are left don't change.
+  claim @hauls == old @hauls and @effort == old @effort
+  claim @hauls_without_factor == old @hauls_without_factor
+  claim every species: Code {
+    @catch_kg.get(species) == if species < end { (old @catch_kg).get(species) } else { none }
+  }
+
+  @catch_kg.retain((species, _) => species < end)
+}
+
 // In kilograms per standard unit. The effort is that of every haul that counts, including those
 // that caught none of this species. Returns none if no haul counts.
 pub fn Tally.rate(self, species: Code) -> F64? {
