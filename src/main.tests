@@ -21,6 +21,13 @@ test "only managers hand out tokens, and a new token ends the last one" {
   })
 }
 
+test "the first manager isn't given a token that would leave ADMIN_TOKEN working" {
+  with_server(() => {
+    expect manager().post("/accounts/1/token", "").status() == 409
+    expect manager().get("/gears").status() == 200
+  })
+}
+
 fn with_two_seasons(scene: fn()) {
   with_server(() => {
     for year in [2026, 2027] { _ = post_season("{year}-01-01", "{year}-12-31") }
