@@ -30,7 +30,7 @@ pub fn with_old_database(steps: [db.Step], inserts: [Sql], scene: fn()) {
   )
 }
 
-fn with_token(name: Str, token: Str) -> TestClient {
+pub fn with_token(name: Str, token: Str) -> TestClient {
   as_user(name).with_header("authorization", "Bearer {token}")
 }
 
