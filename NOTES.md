@@ -26,6 +26,7 @@ SPEC.md leaves these open. Each says what the program does for now.
 4. A vessel gets at most one warning for each threshold in a season.
 5. A landing that crosses a quota is recorded and flagged, never dropped.
 6. A skipper can't see or add to another vessel's hauls, quotas or warnings.
+7. Only an account's latest token works.
 
 ## Other rules
 Hauls

@@ -15,7 +15,7 @@ With Postgres 14 or later installed, this builds it and serves it on a developme
 | Setting | |
 |-|-|
 | `DATABASE_URL` | The Postgres URL. The server creates its tables as it starts |
-| `ADMIN_TOKEN` | The first manager's token, of 16 bytes or more |
+| `ADMIN_TOKEN` | The first manager's token, of 16 bytes or more. To replace it, change this and restart every copy |
 | `SMTP` | The mail relay's HOST:PORT, which has to offer TLS, or `log` to print each mail |
 | `SMTP_LOGIN` | `user:password@HOST`, if the relay needs a login |
 | `MAIL_FROM` | The address that warnings come from |
@@ -71,7 +71,7 @@ bearer token.
 | `POST /seasons`, `DELETE /seasons/:id` | Manager | |
 | `GET /vessels`, `POST /vessels`, `PUT /vessels/:id` | Manager | |
 | `PUT /vessels/:vessel_id/quotas/:season_id` | Manager | `warning_fractions` is `[0.8, 1]` if it's left out |
-| `POST /accounts`, `POST /accounts/:id/token` | Manager | A new token ends the account's last one |
+| `POST /accounts`, `POST /accounts/:id/token` | Manager | A new token ends the account's last one. Account 1 gets 409, since its token is `ADMIN_TOKEN` |
 
 A skipper sees only their own vessel. A JSON list has up to 100 `items`, or `limit`. If it has a
 `next`, pass that as `after` for more.
@@ -123,3 +123,4 @@ read the vessel's season, and any other in which it went over its quota.
   another vessel caught have to give a skipper the same replies, and those that differ only in which
   vessel reported a haul have to give a scientist the same. How many hauls there are isn't hidden
   (NOTES.md).
+- That only an account's latest token works.

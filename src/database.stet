@@ -289,6 +289,15 @@ pub Migrations is db.Schema {
       "index_warnings_by_time",
       "create index concurrently if not exists warning_by_time on warning (raised_at, fraction, id)",
     ),
+    // The first manager's token is a setting. A stored one would outlast a change to that.
+    db.step(
+      "admin_has_no_stored_token",
+      """
+        update account set token_hash = null where id = 1;
+        alter table account
+          add constraint admin_has_no_stored_token check (id <> 1 or token_hash is null)
+        """,
+    ).ignorable(),
   ]
 }
 

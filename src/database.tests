@@ -2,7 +2,8 @@ import keys { KeyChecks }
 import sql { Sql }
 import server/db { Schema }
 import server/scenarios
-import ./helpers { manager, test_keys, with_old_database }
+import server/test_db
+import ./helpers { manager, test_keys, with_old_database, write_directly }
 
 with scenarios
 with Keys, KeyChecks = test_keys()
@@ -29,5 +30,17 @@ test "a database from the first release is upgraded, and its quotas go on" {
     expect quota.status() == 200 and quota.json_at("landed_kg") == "120.000"
     expect manager().get("/hauls?is_over_quota=true").int_at("items.size") == 2
     expect manager().get("/warnings").int_at("items.size") == 2
+  })
+}
+
+test "an upgrade ends the first manager's stored token and no other, and it can't get another" {
+  old_rows: Sql = """
+    update account set token_hash = 'first';
+    insert into account (name, role, token_hash) values ('max', 'manager', 'second')
+    """
+
+  with_old_database(Migrations.steps[..first_release_steps], [old_rows], () => {
+    expect write_directly(["update account set token_hash = 'third' where id = 1"]) != "saved"
+    expect test_db.rows("select id from account where token_hash is not null") == [["2"]]
   })
 }
