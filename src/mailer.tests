@@ -100,6 +100,34 @@ test "a refused warning goes to the corrected address, and a sent one isn't repe
   })
 }
 
+fn correct_address(boat: Boat) {
+  details = `{"name":"ann","skipper_email":"new@example.com"}`
+  expect manager().put("/vessels/{boat.id}", details).status() == 200
+}
+
+// Raises a warning, and returns this long after its first try has begun. A slow database spreads
+// the try's steps out until then.
+fn reach_into_try(boat: Boat, after: Duration) {
+  _ = boat.land("8000")
+  set_peer("sql", :slow(50ms))
+  while not test_db.read_rows().any(row => row.value.contains(`"tries":1`)) { wait(25ms) }
+  wait(after)
+  set_peer("sql", :ok)
+}
+
+test "a warning goes to an address that's corrected while the relay is refusing the old one" {
+  with_server(() => {
+    (ann, since) = (boat_with_quota(), checkpoint())
+    set_peer("smtp", :status(550))
+    reach_into_try(ann, 0ms)
+    correct_address(ann)
+    wait(1s)
+    set_peer("smtp", :ok)
+    wait(1m)
+    expect delivery(ann) == "sent" and since.outgoing_calls("MAIL new@example.com").size == 1
+  })
+}
+
 test "the database refuses to queue a sent warning again" {
   with_server(() => {
     ann = boat_with_quota()
