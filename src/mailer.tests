@@ -105,12 +105,17 @@ fn correct_address(boat: Boat) {
   expect manager().put("/vessels/{boat.id}", details).status() == 200
 }
 
+// It takes none of the scene's time.
+fn has_row(containing: Str) -> Bool {
+  test_db.read_rows().any(row => row.value.contains(containing))
+}
+
 // Raises a warning, and returns this long after its first try has begun. A slow database spreads
 // the try's steps out until then.
 fn reach_into_try(boat: Boat, after: Duration) {
   _ = boat.land("8000")
   set_peer("sql", :slow(50ms))
-  while not test_db.read_rows().any(row => row.value.contains(`"tries":1`)) { wait(25ms) }
+  while not has_row(`"tries":1`) { wait(25ms) }
   wait(after)
   set_peer("sql", :ok)
 }
@@ -125,6 +130,35 @@ test "a warning goes to an address that's corrected while the relay is refusing 
     set_peer("smtp", :ok)
     wait(1m)
     expect delivery(ann) == "sent" and since.outgoing_calls("MAIL new@example.com").size == 1
+  })
+}
+
+test "whenever an address is corrected, a warning is only left refused once that's been tried" {
+  set_time_limit(120s)
+  with_server(() => {
+    (ann, since, step) = (boat_with_quota(), checkpoint(), each(0..=8))
+    set_peer("smtp", :status(550))
+    reach_into_try(ann, 25ms * step)
+
+    // So the steps cover the whole try.
+    if step == 0 { expect has_row(`"delivery":"waiting"`) }
+    if step == 8 { expect has_row(`"delivery":"refused"`) }
+
+    correct_address(ann)
+    wait(35s)
+    expect delivery(ann) == "refused" and since.outgoing_calls("RCPT new@example.com").size == 1
+  })
+}
+
+test "whenever an address is corrected, a mail that the relay took isn't sent again" {
+  set_time_limit(120s)
+  with_server(() => {
+    (ann, since) = (boat_with_quota(), checkpoint())
+    set_peer("smtp", each(:ok, :drop))
+    reach_into_try(ann, 100ms * each(0..=4))
+    correct_address(ann)
+    wait(35s)
+    expect since.outgoing_calls("MAIL").size == 1
   })
 }
 
