@@ -64,4 +64,5 @@ Warnings
   first. Their ids are in no order.
 - A haul that passes several thresholds brings a mail for each, even if it also crosses the quota.
 - A mail that the relay hasn't taken is tried again without end, at most 15 minutes apart. If the
-  relay refuses it for good, it's tried again when a manager next saves the vessel's details.
+  relay refuses it for good, it's tried again when a manager next saves the vessel's details, or
+  if the address has changed since that try began.

@@ -89,7 +89,8 @@ A skipper sees only their own vessel. A JSON list has up to 100 `items`, or `lim
 - Given a vessel's total and its earlier warnings, it gets one new warning for each threshold that
   it has reached and hasn't been warned of, and no other.
 - No mail is written for a warning that's marked as sent or unconfirmed. A try counts as sent exactly
-  when the mail library says that the relay took it, and as waiting exactly when it says to try again.
+  when the mail library says that the relay took it, and as waiting exactly when it says to try again, or
+  refuses an address that has since changed.
 
 The proofs stop at those functions, and say nothing of the SQL around them.
 

@@ -94,12 +94,12 @@ test "wherever a copy freezes, its warning is mailed once, or else is listed as 
   set_time_limit(5m)
   with_server(() => {
     (ann, since) = (boat_with_quota(), checkpoint())
-    step = each(0..=16)
+    step = each(0..=21)
     first = freeze_during_try(ann, 25ms * step)
 
     // So the steps cover the whole try.
     if step == 0 { expect progress()[0].delivery == "waiting" }
-    if step == 16 { expect progress()[0].delivery == "sent" }
+    if step == 21 { expect progress()[0].delivery == "sent" }
 
     _ = start_copy(9002, ann)
     wait(past_lease)

@@ -47,7 +47,7 @@ pub fn Mailer.run(self) {
 
 data Queued is Row { warning: Warning, tries: Int, declined_try: Int }
 data Letter { warning_id: Int, try_number: Int, to: Text, subject: Text, text: Text }
-data Outcome { try_number: Int, delivery: Delivery }
+data Outcome { try_number: Int, to: Text, delivery: Delivery }
 
 fn begin(edit tx: Tx, queued: Queued, _was_cut_short: Bool) -> Letter? {
   // No mail is written for a warning that may already have arrived.
@@ -106,7 +106,7 @@ fn Mailer.send(self, letter: Letter) -> Outcome {
     Log.line("the relay didn't confirm warning {letter.warning_id}: {e}")
   }
 
-  Outcome { try_number: letter.try_number, delivery: delivery_after(verdict) }
+  Outcome { try_number: letter.try_number, to: letter.to, delivery: delivery_after(verdict) }
 }
 
 // Only the latest try can do this, so a copy of the server that froze in an earlier one can't send.
@@ -138,19 +138,30 @@ fn delivery_after(verdict: error.Verdict<Text>) -> Delivery {
   }
 }
 
+// A manager who corrects the address during a try finds no refused warning to queue again, so the
+// try has to do that itself.
+fn Outcome.delivery_for(self, current_address: Str) -> Delivery {
+  // A mail that may have arrived isn't queued again, and no other is said to have arrived.
+  claim if @delivery is not :refused { result == @delivery }
+  claim if @delivery is :refused { result is :refused | :waiting }
+
+  // A warning is given up on only for the address that was tried, and isn't retried there forever.
+  claim (result is :refused) == (@delivery is :refused and @to == current_address)
+
+  if @delivery is :refused and @to != current_address { :waiting } else { @delivery }
+}
+
 // The tries never stop, since a late warning is better than none.
 fn wait_after(tries: Int) -> Duration { 30s * min(tries, 30) }
 
 fn save(edit tx: Tx, found: Queued?, outcome: Outcome) {
   queued = found else panic("a warning is never deleted")
-  due_at = if outcome.delivery is :waiting {
-    some(Clock.now() + wait_after(queued.tries))
-  } else {
-    none
-  }
+  vessel = row.required(tx.find<Vessel>(access.vessels_for_job(), queued.warning.vessel_id))
+  delivery = outcome.delivery_for(vessel.skipper_email)
+  due_at = if delivery is :waiting { some(Clock.now() + wait_after(queued.tries)) } else { none }
 
   // Without this, the database wouldn't let an unconfirmed warning be tried again.
-  declined_try = if outcome.delivery is :waiting | :refused {
+  declined_try = if delivery is :waiting | :refused {
     outcome.try_number
   } else {
     queued.declined_try
@@ -158,7 +169,7 @@ fn save(edit tx: Tx, found: Queued?, outcome: Outcome) {
 
   tx.execute("""
     update {access.warnings_for_job()}
-    set delivery = {outcome.delivery}, due_at = {due_at}, declined_try = {declined_try}
+    set delivery = {delivery}, due_at = {due_at}, declined_try = {declined_try}
     where id = {queued.warning.id} and tries = {outcome.try_number}
     """)
 }

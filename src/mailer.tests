@@ -138,7 +138,7 @@ test "whenever an address is corrected, a warning is only left refused once that
   with_server(() => {
     (ann, since, step) = (boat_with_quota(), checkpoint(), each(0..=8))
     set_peer("smtp", :status(550))
-    reach_into_try(ann, 25ms * step)
+    reach_into_try(ann, 50ms * step)
 
     // So the steps cover the whole try.
     if step == 0 { expect has_row(`"delivery":"waiting"`) }
@@ -155,7 +155,7 @@ test "whenever an address is corrected, a mail that the relay took isn't sent ag
   with_server(() => {
     (ann, since) = (boat_with_quota(), checkpoint())
     set_peer("smtp", each(:ok, :drop))
-    reach_into_try(ann, 100ms * each(0..=4))
+    reach_into_try(ann, 100ms * each(0..=5))
     correct_address(ann)
     wait(35s)
     expect since.outgoing_calls("MAIL").size == 1
@@ -244,7 +244,7 @@ test "a try that another has overtaken can't complete its mail, or undo the othe
       expect mark_unconfirmed(latest)
       expect not mark_unconfirmed(latest)
 
-      outcome = Outcome { try_number: stale.try_number, delivery: each(Delivery.all) }
+      outcome = Outcome { try_number: stale.try_number, to: stale.to, delivery: each(Delivery.all) }
       db.transaction(tx => save(edit tx, only_warning(edit tx), outcome))
       expect db.transaction(tx => only_warning(edit tx)).warning.delivery == :unconfirmed
     }
