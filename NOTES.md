@@ -43,8 +43,8 @@ Rates
 - Setting, changing or withdrawing a factor applies to earlier hauls too.
 - A haul's standard effort is rounded up to a billionth of a unit. If its gear is scaled by soak and
   it had none, its effort is zero.
-- An area and week whose counted hauls caught nothing, or that has only hauls with no factor, gets
-  one row with no species.
+- An area and week gets a row for each species that its counted hauls name, even at 0 kg. If they
+  name none, or it has only hauls with no factor, it gets one row with no species.
 - A download uses the factors as they were when it began, and each week's hauls as they are when it
   reaches that week. A week of over 200,000 rows is read more than once, so a haul that arrives
   meanwhile may count in its later rows only.

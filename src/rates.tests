@@ -70,6 +70,9 @@ test "a haul with zero effort adds to no rate, and one that caught nothing adds 
 
     _ = ann.report(Report {})
     expect rows() == ["2027-03-01,4a,cod,10.000,4,2.5,2,0"]
+
+    _ = ann.report(Report { area: "4b", catch_kg: `{"had":0}` })
+    expect rows("?area=4b") == ["2027-03-01,4b,had,0.000,2,0,1,0"]
   })
 }
 
