@@ -11,9 +11,18 @@ SPEC.md leaves these open. Each says what the program does for now.
   time at which the gear is saturated. There's no power-law curve.
 - **Which matters more, that a warning arrives, or that it doesn't arrive twice?** SPEC.md says "at
   most one". So if the mail relay may have taken a warning but never said so, it isn't sent again.
-  It's listed as `unconfirmed`, for a manager to follow up.
+  It's listed as `unconfirmed`, for a manager to follow up. Nothing alerts them, and they can't have
+  it sent again.
 - **How is a mistyped haul corrected?** It can't be. SPEC.md says that a landing is never dropped,
   and doesn't say who could amend one.
+- **Should a warning that came from a mistake count as the season's one?** It does. A haul typed too
+  large, or a quota set too low or to 0 for the time being, uses up its thresholds. The vessel then
+  gets no mail when it really reaches them.
+- **How is someone shut out?** By giving their account a new token, which takes its id. Accounts
+  can't be listed or closed, and changing a vessel's skipper address ends no token.
+- **Should areas and species come from a list?** Any code is taken, so a skipper can fill the table
+  with made-up rows. It still downloads, but a week of 6,000,000 rows takes a minute, and twice as
+  many would take four times as long.
 - **May a skipper know how many hauls the rest of the fleet has reported?** Hauls are numbered across
   the fleet, so the gaps in a vessel's ids count the others'. They don't say whose, or what was
   caught. Hiding that would take new ids for hauls.

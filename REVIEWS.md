@@ -6,7 +6,7 @@ addresses, numbers, dates, filters and cursors; 200 reports at once for one vess
 a kill under load, with every report then retried under its key; 1,000 thresholds on one quota; and
 2,000,000 hauls, with 40 downloads at once. Those all went right.
 
-### Bugs
+### Bugs, all since fixed
 1. **One skipper can stop every scientist from downloading the rates, for good.** Report 101 hauls
    for one area and week, each with 6,000 species that the others don't have, at 0 kg. Each gets 201.
    `GET /catch-rates` should then send the table, but it got 500, for CPU time. With 801 hauls of
