@@ -79,18 +79,19 @@ A skipper sees only their own vessel. A JSON list has up to 100 `items`, or `lim
 ## What's proved, what's checked, and what's tested
 **Proved** of the functions that decide them, for every input:
 - Standard effort follows the formula above, to a billionth of a unit, and is never below zero.
-- An area and week's tally starts empty. A haul with no factor is counted as left out, and adds
-  nothing to its catch or effort. Nor does one with zero standard effort. Any other adds exactly its
+- An area and week's totals start empty. A haul with no factor is counted as left out, and adds
+  nothing to the catch or effort. Nor does one with zero standard effort. Any other adds exactly its
   catch and its standard effort.
-- A species' rate is the tally's catch over its effort, to 14 digits, and is never below zero. The
-  proof starts from those two totals as floats.
+- A species' rate is its total catch over the total effort, to 14 digits, and is never below zero.
+  Turning those two totals into floats is only tested.
 - Given a season's landings, the flagged ones are exactly those that land something and leave the
   total over the quota.
 - Given a vessel's total and its earlier warnings, it gets one new warning for each threshold that
   it has reached and hasn't been warned of, and no other.
-- No mail is written for a warning that's marked as sent or unconfirmed. A try counts as sent exactly
-  when the mail library says that the relay took it, and as waiting exactly when it says to try again, or
-  refuses an address that has since changed.
+- No mail is written for a warning that's marked as sent or unconfirmed.
+- A warning counts as sent only if the mail library says that the relay took it. After a try, it's
+  queued again exactly when the library says to try again, or the relay refused an address that has
+  since changed.
 
 The proofs stop at those functions, and say nothing of the SQL around them.
 
@@ -116,10 +117,12 @@ read the vessel's season, and any other in which it went over its quota.
   warnings, with a plain model on generated steps. test/fleet.py has a fleet report at once to the
   built server, and compares the table with exact fractions.
 - That the table downloads in full however many areas and species have been reported.
-  test/crowded_week.py sends weeks of up to a million rows to a server with 64 MB.
-- That a warning is mailed, and at most once. It's tried under simulated crashes, outages and lost
-  replies, with two copies going for one warning, and with a copy that freezes partway through a try
-  and wakes after another has taken over.
+  test/crowded_week.py sends weeks of up to a million rows to a server with 64 MB. Such a week is
+  added up in parts, and src/week.tests checks that this changes no row.
+- That a warning is mailed at most once, and is listed as `unconfirmed` or `refused` if it may not
+  have gone. It's tried under simulated crashes, outages and lost replies, with two copies going for
+  one warning, with a copy that freezes partway through a try and wakes after another has taken
+  over, and with the address corrected during a try.
 - Who may see what. Every route is called as each kind of caller. Scenes that differ only in what
   another vessel caught have to give a skipper the same replies, and those that differ only in which
   vessel reported a haul have to give a scientist the same. How many hauls there are isn't hidden
