@@ -298,6 +298,8 @@ pub Migrations is db.Schema {
           add constraint admin_has_no_stored_token check (id <> 1 or token_hash is null)
         """,
     ).ignorable(),
+    // It isn't a constraint, since warnings that were raised at 0 kg stay, and are still mailed.
+    db_rules.on_insert("warning_needs_a_landing", "warning", "new.landed_kg > 0"),
   ]
 }
 

@@ -43,6 +43,9 @@ pub fn due_warnings(
   // Nobody is warned twice, even if a threshold is listed twice.
   claim every fraction in result { result.count(other => other == fraction) == 1 }
 
+  // Nobody is warned who has landed nothing, whatever their quota is.
+  claim if landed <= 0 { result.is_empty() }
+
   // Nobody uses up a quota without every one of its warnings.
   claim if landed >= limit {
     every fraction in thresholds { warned.has(fraction) or result.has(fraction) }

@@ -63,8 +63,9 @@ fn Model.is_flagged(self, at: Int) -> Bool {
 
 fn Model.warn(edit self) {
   for (vessel, season), terms in @quotas {
+    total = landed_kg(@hauls, vessel, season)
     for percent in terms.thresholds.percents {
-      if landed_kg(@hauls, vessel, season) * 100 >= terms.fifties_of_kg * 50 * percent {
+      if total > 0 and total * 100 >= terms.fifties_of_kg * 50 * percent {
         @warned.add((vessel, season, percent))
       }
     }

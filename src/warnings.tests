@@ -148,3 +148,15 @@ test "the database refuses a warning that isn't due" {
     expect warned_of(ann).is_empty()
   })
 }
+
+test "the database refuses a warning for a vessel that has landed nothing" {
+  with_server(() => {
+    _ = add_boat("ann").set_quota(add_season(), 100)
+    writes: List<Sql> = [
+      "update quota set limit_kg = 0, warning_fractions = '\{1}'",
+      insert_warning(1, 0, 0),
+    ]
+
+    expect write_directly(writes).contains("warning_needs_a_landing")
+  })
+}
