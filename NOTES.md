@@ -16,8 +16,8 @@ SPEC.md leaves these open. Each says what the program does for now.
 - **How is a mistyped haul corrected?** It can't be. SPEC.md says that a landing is never dropped,
   and doesn't say who could amend one.
 - **Should a warning that came from a mistake count as the season's one?** It does. A haul typed too
-  large, or a quota set too low or to 0 for the time being, uses up its thresholds. The vessel then
-  gets no mail when it really reaches them.
+  large, or a quota set too low, uses up its thresholds. The vessel then gets no mail when it really
+  reaches them.
 - **How is someone shut out?** By giving their account a new token, which takes its id. Accounts
   can't be listed or closed, and changing a vessel's skipper address ends no token.
 - **Should areas and species come from a list?** Any code is taken, so a skipper can fill the table
@@ -31,7 +31,8 @@ SPEC.md leaves these open. Each says what the program does for now.
 1. A haul whose gear has no conversion factor is left out of the rates and listed. It's never
    treated as factor one.
 2. Standardized effort is never below zero, and a haul with zero effort adds to no rate.
-3. A vessel is warned once its landings reach a warning fraction of its quota, and not before.
+3. A vessel is warned once its landings reach a warning fraction of its quota, and not before. A total
+   of 0 kg has reached none, even under a quota of 0.
 4. A vessel gets at most one warning for each threshold in a season.
 5. A landing that crosses a quota is recorded and flagged, never dropped.
 6. A skipper can't see or add to another vessel's hauls, quotas or warnings.

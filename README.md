@@ -87,7 +87,7 @@ A skipper sees only their own vessel. A JSON list has up to 100 `items`, or `lim
 - Given a season's landings, the flagged ones are exactly those that land something and leave the
   total over the quota.
 - Given a vessel's total and its earlier warnings, it gets one new warning for each threshold that
-  it has reached and hasn't been warned of, and no other.
+  it has reached and hasn't been warned of, and no other. With a total of 0 kg it gets none.
 - No mail is written for a warning that's marked as sent or unconfirmed.
 - A warning counts as sent only if the mail library says that the relay took it. After a try, it's
   queued again exactly when the library says to try again, or the relay refused an address that has
@@ -103,7 +103,7 @@ whichever route, job or program made it:
 - The flagged hauls are exactly those that land something and leave their season's total over its
   quota.
 - Each threshold that a quota's total has reached has a warning. A new warning is for one of the
-  quota's thresholds that's reached.
+  quota's thresholds that's reached, which none is at 0 kg.
 - A vessel has one warning at most for each threshold and season, which is never deleted or moved.
 - A sent warning stays sent. An unconfirmed one can only be queued again by a write which records
   that the relay declined its latest try.

@@ -300,6 +300,22 @@ pub Migrations is db.Schema {
     ).ignorable(),
     // It isn't a constraint, since warnings that were raised at 0 kg stay, and are still mailed.
     db_rules.on_insert("warning_needs_a_landing", "warning", "new.landed_kg > 0"),
+    // A total of 0 kg has reached no threshold. A rule is replaced before it's dropped, so that
+    // there's never a moment with neither.
+    db_rules.always(
+      "reached_threshold_is_warned_of_v2",
+      "quota",
+      """
+        not exists (
+          select 1 from unnest(quota.warning_fractions) threshold (fraction)
+          where quota.landed_kg > 0 and quota.landed_kg >= threshold.fraction * quota.limit_kg
+            and not exists (
+              select 1 from warning
+              where warning.vessel_id = quota.vessel_id and warning.season_id = quota.season_id
+                and warning.fraction = threshold.fraction))
+        """,
+    ),
+    db_rules.drop("reached_threshold_is_warned_of"),
   ]
 }
 

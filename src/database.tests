@@ -1,9 +1,9 @@
 import keys { KeyChecks }
 import sql { Sql }
 import server/db { Schema }
-import server/scenarios
+import server/scenarios { wait }
 import server/test_db
-import ./helpers { manager, test_keys, with_old_database, write_directly }
+import ./helpers { Boat, manager, test_keys, with_old_database, with_token, write_directly }
 
 with scenarios
 with Keys, KeyChecks = test_keys()
@@ -42,5 +42,25 @@ test "an upgrade ends the first manager's stored token and no other, and it can'
   with_old_database(Migrations.steps[..first_release_steps], [old_rows], () => {
     expect write_directly(["update account set token_hash = 'third' where id = 1"]) != "saved"
     expect test_db.rows("select id from account where token_hash is not null") == [["2"]]
+  })
+}
+
+test "a warning that was raised at 0 kg stays, is mailed, and is still its threshold's only one" {
+  old_rows: Sql = """
+    insert into vessel (name, skipper_email) values ('ann', 'ann@example.com');
+    insert into account (name, role, vessel_id) values ('ann', 'skipper', 1);
+    insert into season (name, first_day, last_day) values ('2027', '2027-01-01', '2027-12-31');
+    insert into quota (vessel_id, season_id, limit_kg, warning_fractions) values (1, 1, 0, '\{0.8}');
+    insert into warning (vessel_id, season_id, fraction, limit_kg, landed_kg) values (1, 1, 0.8, 0, 0)
+    """
+
+  with_old_database(Migrations.steps[..first_release_steps], [old_rows], () => {
+    token = manager().post("/accounts/2/token", "").text_at("token")
+    ann = Boat { id: 1, skipper: with_token("ann", token) }
+    _ = ann.set_quota(1, 1000)
+    _ = ann.land("1200")
+    wait(3s)
+    expect test_db.rows("select fraction, landed_kg, delivery from warning order by fraction")
+      == [["0.800", "0.000", "sent"], ["1.000", "1200.000", "sent"]]
   })
 }

@@ -26,7 +26,8 @@ pub fn flags(limit: Limit, landings: [Weight]) -> List<Bool> {
   flagged
 }
 
-// Returns the thresholds that the landings have reached, apart from those already warned of.
+// Returns the thresholds that the landings have reached, apart from those already warned of. A
+// vessel that has landed nothing has reached none, even of a limit of 0.
 pub fn due_warnings(
   limit: Limit,
   landed: Kg,
@@ -37,6 +38,7 @@ pub fn due_warnings(
     result.has(fraction)
       == (thresholds.has(fraction)
         and not warned.has(fraction)
+        and landed > 0
         and landed.units * 1000 >= limit.units * fraction.units)
   }
 
@@ -47,13 +49,13 @@ pub fn due_warnings(
   claim if landed <= 0 { result.is_empty() }
 
   // Nobody uses up a quota without every one of its warnings.
-  claim if landed >= limit {
+  claim if landed > 0 and landed >= limit {
     every fraction in thresholds { warned.has(fraction) or result.has(fraction) }
   }
 
   var due = List<Fraction>()
   for fraction in thresholds {
-    is_reached = i128(landed.units) * 1000 >= i128(limit.units) * fraction.units
+    is_reached = landed > 0 and i128(landed.units) * 1000 >= i128(limit.units) * fraction.units
     if is_reached and not warned.has(fraction) { due.push_unique(fraction) }
   }
 

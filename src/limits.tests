@@ -7,6 +7,9 @@ expect due_warnings(100, 79.999, [0.8, 1], []).is_empty()
 expect due_warnings(100, 80, [0.8, 1], []) == [0.8]
 expect due_warnings(100, 99, [0.8, 1], [0.8]).is_empty()
 expect due_warnings(100, 500, [1, 0.8, 0.8], []) == [1, 0.8]
+expect due_warnings(0, 0, [0.8, 1], []).is_empty()
+expect due_warnings(0, 0.001, [0.8, 1], []) == [0.8, 1]
 
-// Four fifths of a gram isn't rounded down to nothing.
+// Four fifths of a gram isn't rounded down to nothing, nor 1.6 grams to one.
 expect due_warnings(0.001, 0, [0.8], []).is_empty()
+expect due_warnings(0.002, 0.001, [0.8], []).is_empty()

@@ -66,6 +66,7 @@ test "a manager pages through warnings in the order they were raised, lowest thr
   with_server(() => {
     (boats, season) = ([add_boat("ann"), add_boat("bo")], add_season())
     for boat in reverse boats {
+      _ = boat.land("1")
       _ = manager()
         .put("/vessels/{boat.id}/quotas/{season}", `{"limit_kg":0,"warning_fractions":[1,0.5]}`)
     }
