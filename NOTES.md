@@ -1,31 +1,10 @@
 # Notes
 
 ## Open questions
-SPEC.md leaves these open. Each says what the program does for now.
+SPEC.md leaves this open. It says what the program does for now.
 
-- **Is a landing reported apart from a haul?** SPEC.md only has vessels report hauls, so a haul's
-  whole catch counts as landed on the day of the haul. Discards aren't taken off.
 - **Is a quota for one species?** SPEC.md speaks of a vessel's "season quota", so there's one for
   each vessel and season, in kilograms of all species together.
-- **How does soak time scale effort?** In proportion to a gear's standard soak, up to an optional
-  time at which the gear is saturated. There's no power-law curve.
-- **Which matters more, that a warning arrives, or that it doesn't arrive twice?** SPEC.md says "at
-  most one". So if the mail relay may have taken a warning but never said so, it isn't sent again.
-  It's listed as `unconfirmed`, for a manager to follow up. Nothing alerts them, and they can't have
-  it sent again.
-- **How is a mistyped haul corrected?** It can't be. SPEC.md says that a landing is never dropped,
-  and doesn't say who could amend one.
-- **Should a warning that came from a mistake count as the season's one?** It does. A haul typed too
-  large, or a quota set too low, uses up its thresholds. The vessel then gets no mail when it really
-  reaches them.
-- **How is someone shut out?** By giving their account a new token, which takes its id. Accounts
-  can't be listed or closed, and changing a vessel's skipper address ends no token.
-- **Should areas and species come from a list?** Any code is taken, so a skipper can fill the table
-  with made-up rows. It still downloads, but a week of 6,000,000 rows takes a minute, and twice as
-  many would take four times as long.
-- **May a skipper know how many hauls the rest of the fleet has reported?** Hauls are numbered across
-  the fleet, so the gaps in a vessel's ids count the others'. They don't say whose, or what was
-  caught. Hiding that would take new ids for hauls.
 
 ## Rules that must always hold
 1. A haul whose gear has no conversion factor is left out of the rates and listed. It's never
@@ -33,21 +12,33 @@ SPEC.md leaves these open. Each says what the program does for now.
 2. Standardized effort is never below zero, and a haul with zero effort adds to no rate.
 3. A vessel is warned once its landings reach a warning fraction of its quota, and not before. A total
    of 0 kg has reached none, even under a quota of 0.
-4. A vessel gets at most one warning for each threshold in a season.
+4. A vessel gets at most one warning for each threshold in a season, whatever is voided.
 5. A landing that crosses a quota is recorded and flagged, never dropped.
 6. A skipper can't see or add to another vessel's hauls, quotas or warnings.
 7. Only an account's latest token works.
+8. No report is erased or altered. A haul is taken off a quota only by a manager's recorded void, and
+   totals, flags and rates are then as if it had never been reported.
+9. A closed account can do nothing.
 
 ## Other rules
 Hauls
+- A haul's whole catch is its landing, on the day of the haul. Discards aren't taken off.
 - A haul dated after tomorrow, in UTC, is refused. No date may be before 1900.
 - A gear, area or species is any code of up to 40 lower-case letters, digits, `.`, `_` and `-` that
-  starts with a letter or a digit. There's no list of valid ones.
+  starts with a letter or a digit. Areas and species come from no list, so a skipper can fill the
+  table with made-up rows. It still downloads, but a week of 6,000,000 rows takes a minute, and twice
+  as many would take four times as long.
 - Effort and weights have up to three decimal places, and a factor six. More are refused, not rounded.
 - A haul has at most 1,000,000 units of effort, 366 days of soak and 10,000,000 kg, and a request at
   most 64 KiB. A factor is above 0 and at most 1,000,000.
+- Hauls are numbered across the fleet, so the gaps in a vessel's ids may show how many the others
+  have reported. They don't say whose, or what was caught.
+- A void can't be undone or reworded. The haul stays in its list as it was reported, unflagged, and
+  counts in no quota, even one that's set later.
 
 Rates
+- Soak time scales effort in proportion to a gear's standard soak, up to any time at which the gear
+  is saturated.
 - A week runs from Monday to Sunday, and is named by its Monday. `from` and `to` take in their whole
   weeks.
 - Setting, changing or withdrawing a factor applies to earlier hauls too.
@@ -57,7 +48,7 @@ Rates
   name none, or it has only hauls with no factor, it gets one row with no species.
 - A download uses the factors as they were when it began, and each week's hauls as they are when it
   reaches that week. A week of over 200,000 rows is read more than once, so a haul that arrives
-  meanwhile may count in its later rows only.
+  meanwhile may count in its later rows only, and one that's voided meanwhile in its earlier rows.
 - Scientists aren't told which vessel a haul is from.
 
 Quotas
@@ -66,13 +57,23 @@ Quotas
 - Landings are added up in the order they were reported. Reaching the quota exactly isn't crossing it.
 - Flags follow the quota as it now is, so raising it can clear them.
 - A season's days can't be changed, and it can be deleted only while it has no quotas.
+- An upgrade doesn't recheck stored totals.
 
 Warnings
 - Setting or lowering a quota warns of any threshold that's then reached. Raising it doesn't allow a
   second warning at the same fraction.
+- A warning stays, is mailed, and counts as the season's one for its threshold, even if the haul that
+  raised it is voided. So does one that an earlier release raised at 0 kg.
 - Warnings are listed in the order they were raised, and those raised together lowest threshold
   first. Their ids are in no order.
 - A haul that passes several thresholds brings a mail for each, even if it also crosses the quota.
 - A mail that the relay hasn't taken is tried again without end, at most 15 minutes apart. If the
   relay refuses it for good, it's tried again when a manager next saves the vessel's details, or
   if the address has changed since that try began.
+- If the relay may have taken a warning but never said so, it's listed as `unconfirmed`, and is never
+  sent again. Nothing alerts a manager to it.
+
+Accounts
+- Changing a vessel's skipper address ends no token.
+- A closed account can't be reopened or given a token. A manager may close their own, but nobody can
+  close account 1. Closing changes no haul, quota, warning or mail.
