@@ -1,14 +1,11 @@
 // Two copies of the server share one database and one mail relay.
-import json
-import json { Json }
 import keys { KeyChecks }
 import net
 import tasks
 import server/scenarios {
   HostProcess, becomes_true, checkpoint, kill, set_peer, start_command, wait,
 }
-import server/test_db
-import ./helpers { Boat, add_boat, add_season, test_keys, with_server }
+import ./helpers { Boat, Progress, add_boat, add_season, progress, test_keys, with_server }
 
 with scenarios
 with Keys, KeyChecks = test_keys()
@@ -25,15 +22,6 @@ fn boat_with_quota() -> Boat {
   ann = add_boat("ann")
   _ = ann.set_quota(add_season(), 100)
   ann
-}
-
-data Progress is Json { delivery: Text, tries: Int }
-
-// Read without the server, which may be frozen, and without taking any of the scene's time.
-fn progress() -> List<Progress> {
-  test_db.read_rows()
-    .filter(row => row.table == "warning")
-    .map(row => json.decode<Progress>(row.value))
 }
 
 test "two copies take landings at once and go for the same warnings, and each is mailed once" {

@@ -2,7 +2,8 @@
 // clock. The clock starts on Monday 2027-03-01.
 import json
 import keys { FakeKeys }
-import sql { Sql }
+import settings
+import sql { Row, Sql }
 import server/db { Schema }
 import server/scenarios { Reply, TestClient, as_user, mail_relay_address }
 import server/test_db
@@ -24,7 +25,7 @@ pub fn with_old_database(steps: [db.Step], inserts: [Sql], scene: fn()) {
   test_db.run(
     main.main,
     steps,
-    settings: [relay, "MAIL_FROM=quota@example.com"],
+    settings: [relay, "MAIL_FROM=quota@example.com", "REPLICA_URL={test_db.replica_url}"],
     inserts: inserts,
     scene,
   )
@@ -103,6 +104,18 @@ pub fn write_directly(statements: [Sql]) -> Text {
   }
 
   "saved"
+}
+
+pub data Progress is Row { delivery: Text, tries: Int }
+
+// How far each warning's mail has got. It asks the scene's replica, so it isn't held up by a frozen
+// server or a slow database. `test_db.read_rows` can leave the database refusing new connections.
+pub fn progress() -> List<Progress> {
+  url = settings.parse_postgres("postgres://app@127.0.0.1:5433/app?sslmode=disable")
+    else panic("it's an address")
+  with db.Pool = db.new_pool(), db.Db = db.open(url, db.all_serializable()) {
+    db.all<Progress>(db.unchecked("select delivery, tries from warning order by id"))
+  }
 }
 
 // It's the first vessel's.

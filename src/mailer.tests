@@ -3,7 +3,9 @@ import server/scenarios {
   PeerResponse, becomes_true, checkpoint, consistently, kill, last_as_reply, set_peer, start, wait,
 }
 import server/test_db
-import ./helpers { Boat, add_boat, add_season, manager, test_keys, with_server, write_directly }
+import ./helpers {
+  Boat, add_boat, add_season, manager, progress, test_keys, with_server, write_directly,
+}
 
 with scenarios
 with Keys, KeyChecks = test_keys()
@@ -105,17 +107,12 @@ fn correct_address(boat: Boat) {
   expect manager().put("/vessels/{boat.id}", details).status() == 200
 }
 
-// It takes none of the scene's time.
-fn has_row(containing: Str) -> Bool {
-  test_db.read_rows().any(row => row.value.contains(containing))
-}
-
 // Raises a warning, and returns this long after its first try has begun. A slow database spreads
 // the try's steps out until then.
 fn reach_into_try(boat: Boat, after: Duration) {
   _ = boat.land("8000")
   set_peer("sql", :slow(50ms))
-  while not has_row(`"tries":1`) { wait(25ms) }
+  while progress()[0].tries == 0 { wait(25ms) }
   wait(after)
   set_peer("sql", :ok)
 }
@@ -141,8 +138,8 @@ test "whenever an address is corrected, a warning is only left refused once that
     reach_into_try(ann, 50ms * step)
 
     // So the steps cover the whole try.
-    if step == 0 { expect has_row(`"delivery":"waiting"`) }
-    if step == 8 { expect has_row(`"delivery":"refused"`) }
+    if step == 0 { expect progress()[0].delivery == "waiting" }
+    if step == 8 { expect progress()[0].delivery == "refused" }
 
     correct_address(ann)
     wait(35s)
