@@ -124,7 +124,8 @@ pub Migrations is db.Schema {
       "warning",
       "old.delivery <> 'sent' or new.delivery = 'sent'",
     ),
-    // An edit could take a haul off its quota as surely as a delete. Only its flag may change.
+    // An edit could take a haul off its quota as surely as a delete. Only its flag may change,
+    // and the void that a later step adds.
     db_rules.on_update(
       "haul_is_final",
       "haul",
@@ -316,6 +317,109 @@ pub Migrations is db.Schema {
         """,
     ),
     db_rules.drop("reached_threshold_is_warned_of"),
+    // An older build would count a void haul in the rates.
+    db.step(
+      "record_voids",
+      """
+        alter table haul
+          add column voided_at timestamptz,
+          add column voided_by bigint references account,
+          add column void_reason text,
+          add constraint void_is_recorded
+            check (num_nulls(voided_at, voided_by, void_reason) in (0, 3)
+              and char_length(void_reason) between 1 and 200) not valid,
+          add constraint void_is_unflagged check (voided_at is null or not is_over_quota) not valid
+        """,
+    ).block_rollback(),
+    db.step(
+      "validate_voids",
+      """
+        alter table haul validate constraint void_is_recorded, validate constraint void_is_unflagged
+        """,
+    ),
+    db.step(
+      "index_void_hauls",
+      "create index concurrently if not exists haul_void on haul (id) where voided_at is not null",
+    ),
+    // So a season's landings are still read from the index alone.
+    db.step(
+      "index_landings_with_voids",
+      """
+        create index concurrently if not exists haul_landings_v2
+          on haul (vessel_id, hauled_on) include (id, landed_kg, is_over_quota, voided_at)
+        """,
+    ),
+    db.step("drop_haul_landings", "drop index concurrently if exists haul_landings"),
+    // haul_is_final doesn't name the void's columns, so these say how they may change.
+    db_rules.on_insert("new_haul_is_not_void", "haul", "new.voided_at is null"),
+    db_rules.on_update(
+      "void_is_final",
+      "haul",
+      """
+        old.voided_at is null
+          or (new.voided_at, new.voided_by, new.void_reason)
+            = (old.voided_at, old.voided_by, old.void_reason)
+        """,
+    ),
+    db_rules.on_update(
+      "only_managers_void",
+      "haul",
+      """
+        case when new.voided_at is null then true
+          else exists (select 1 from account where id = new.voided_by and role = 'manager') end
+        """,
+    ),
+    // A total leaves out void hauls, so a void is a fourth write that could put it wrong.
+    db_rules.on_update(
+      "void_haul_is_off_total",
+      "haul",
+      """
+        case when new.voided_at is null then true else not exists (
+          select 1 from quota
+          where quota.vessel_id = new.vessel_id
+            and new.hauled_on between quota.first_day and quota.last_day
+            and quota.landed_kg <> (
+              select coalesce(sum(haul.landed_kg), 0) from haul
+              where haul.vessel_id = quota.vessel_id and haul.voided_at is null
+                and haul.hauled_on between quota.first_day and quota.last_day))
+        end
+        """,
+    ),
+    db_rules.on_insert(
+      "new_haul_is_in_total_v2",
+      "haul",
+      """
+        not exists (
+          select 1 from quota
+          where quota.vessel_id = new.vessel_id
+            and new.hauled_on between quota.first_day and quota.last_day
+            and quota.landed_kg <> (
+              select coalesce(sum(haul.landed_kg), 0) from haul
+              where haul.vessel_id = quota.vessel_id and haul.voided_at is null
+                and haul.hauled_on between quota.first_day and quota.last_day))
+        """,
+    ),
+    db_rules.drop("new_haul_is_in_total"),
+    db_rules.on_insert("new_quota_adds_up_v2", "quota", quota_adds_up_v2),
+    db_rules.drop("new_quota_adds_up"),
+    db_rules.on_update("changed_quota_adds_up_v2", "quota", quota_adds_up_v2),
+    db_rules.drop("changed_quota_adds_up"),
+    db_rules.always(
+      "overrun_is_flagged_from_its_crossing_v2",
+      "quota",
+      """
+        case when quota.landed_kg <= quota.limit_kg then true else (
+          select bool_and(landing.is_flagged = (landing.kg > 0 and landing.so_far > quota.limit_kg))
+          from (
+            select haul.is_over_quota as is_flagged, haul.landed_kg as kg,
+              sum(haul.landed_kg) over (order by haul.id rows unbounded preceding) as so_far
+            from haul
+            where haul.vessel_id = quota.vessel_id and haul.voided_at is null
+              and haul.hauled_on between quota.first_day and quota.last_day) landing)
+        end
+        """,
+    ),
+    db_rules.drop("overrun_is_flagged_from_its_crossing"),
   ]
 }
 
@@ -328,5 +432,16 @@ const quota_adds_up: Literal = """
       and quota.landed_kg <> (
         select coalesce(sum(haul.landed_kg), 0) from haul
         where haul.vessel_id = quota.vessel_id
+          and haul.hauled_on between quota.first_day and quota.last_day))
+  """
+
+// This one leaves out void hauls. Never edit it either.
+const quota_adds_up_v2: Literal = """
+  not exists (
+    select 1 from quota
+    where quota.vessel_id = new.vessel_id and quota.season_id = new.season_id
+      and quota.landed_kg <> (
+        select coalesce(sum(haul.landed_kg), 0) from haul
+        where haul.vessel_id = quota.vessel_id and haul.voided_at is null
           and haul.hauled_on between quota.first_day and quota.last_day))
   """
