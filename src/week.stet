@@ -67,7 +67,7 @@ pub fn each_area<E>(
   read_hauls: fn(fn(Code, take Haul)) fails E,
   show: fn(Code, Tally) fails E,
 ) fails E {
-  var next: Place? = ("", "")
+  var next: Place? = ("", ""), last_shown = ""
   while next.take() is some(start) {
     var part = Part { start }
     read_hauls((area, haul) => {
@@ -76,10 +76,13 @@ pub fn each_area<E>(
     })
 
     for area in part.areas.keys().sorted() {
-      // Its species are all in later parts, so it mustn't be shown as having caught nothing.
+      // If it has species in another part, it mustn't be shown as having caught nothing. That can
+      // be an earlier part, since the rest may have been voided between two reads.
       total = part.areas[area]
-      if total.catch_kg.is_empty() and part.end is some(end) and end.0 == area { continue }
+      is_in_other_part = area == last_shown or (part.end is some(end) and end.0 == area)
+      if total.catch_kg.is_empty() and is_in_other_part { continue }
       show(area, total)
+      last_shown = area
     }
 
     next = part.end

@@ -48,3 +48,32 @@ test "a week has the same rows however it's cut into parts" (hauls: List<Drawn>,
 
   expect shown == whole.keys().sorted().flat_map(area => rows(area, whole[area]))
 }
+
+// A void between two reads can take away the species that an area had left to show.
+test "an area is shown to have caught nothing only if it has no other row, whatever is voided" (
+  kept: List<Drawn>,
+  voided: List<Drawn>,
+  reads_before_void: Small,
+  most: FewPlaces,
+) {
+  var shown = Map<Code, List<Bool>>(), reads = 0
+  each_area(
+    trawl_only(),
+    most,
+    add => {
+      for drawn in kept { add(code(drawn.area.name), drawn.haul()) }
+      if reads <= reads_before_void {
+        for drawn in voided { add(code(drawn.area.name), drawn.haul()) }
+      }
+
+      reads += 1
+    },
+    (area, total) => shown.get_or_insert(area, []).push(total.catch_kg.is_empty()),
+  )
+
+  for _, caught_nothing in shown {
+    expect caught_nothing == [true] or not caught_nothing.has(true)
+  }
+
+  for drawn in kept { expect shown.has(code(drawn.area.name)) }
+}
