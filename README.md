@@ -54,6 +54,13 @@ Effort is in the gear's own unit, such as hours towed, metres of net or pots. If
 optional too. A species' rate is its total catch over the total standard effort in that area and
 week, which includes the hauls that caught none of it.
 
+## Correcting a mistake
+A haul can't be edited. A manager voids it, which can't be undone, and the skipper reports the right
+figures as a new haul. Totals, flags and rates are then as if the first had never been reported.
+
+Warnings stay, and a season has only one for each threshold. So to have a vessel warned again after a
+void or a changed quota, set a fraction that it hasn't yet been warned at, such as `[0.81, 0.99]`.
+
 ## Routes
 An account's role is `manager`, `scientist` or `skipper`. Every route but `GET /healthz` needs a
 bearer token.
@@ -61,7 +68,8 @@ bearer token.
 | Route | Who | |
 |-|-|-|
 | `POST /hauls` | Skipper | Replies with `landed_kg` and `is_over_quota`. To retry safely within a day, send an `Idempotency-Key` header |
-| `GET /hauls` | Manager, skipper | Filters: `vessel_id`, `is_over_quota` |
+| `GET /hauls` | Manager, skipper | A void haul has `voided`, with `at`, `by` and `reason`. Filters: `vessel_id`, `is_over_quota`, `is_void` |
+| `POST /hauls/:id/void` | Manager | Takes a `reason` of 1 to 200 characters, and replies with the haul. One that's void already gets 409 |
 | `GET /quotas` | Manager, skipper | Each limit and what's landed. Filters: `vessel_id`, `season_id` |
 | `GET /warnings` | Manager, skipper | Filters: `vessel_id`, and `delivery`, which is `waiting`, `sent`, `unconfirmed` or `refused` |
 | `GET /catch-rates` | Manager, scientist | CSV, gzipped if the client accepts that. Filters: `from`, `to`, `area` |

@@ -110,9 +110,19 @@ Hauls is tables.Shared {
   fixed = ["vessel_id"]
 }
 
-pub fn hauls_of(vessel: ForVessel) -> sql.Writable<Hauls, sql.Everyone> {
-  Hauls.rows().restrict_to("vessel_id = {vessel.vessel_id}")
+pub Hauls is row_ids.Table {
+  Key = Int
+  fn column() -> row_ids.Column { Hauls.whole().ids_in("id") }
 }
+
+// Quotas and rates take their hauls from here, so neither can count a void one.
+fn counted_hauls() -> sql.Writable<Hauls, sql.Everyone> { Hauls.rows().where("voided_at is null") }
+
+pub fn hauls_of(vessel: ForVessel) -> sql.Writable<Hauls, sql.Everyone> {
+  counted_hauls().restrict_to("vessel_id = {vessel.vessel_id}")
+}
+
+pub fn hauls_to_void(_: Manager) -> sql.Writable<Hauls, sql.Everyone> { Hauls.rows() }
 
 pub fn visible_hauls(viewer: Viewer) -> sql.Rows<Hauls> {
   id = viewer.only_vessel else return Hauls.rows().read_only()
@@ -120,7 +130,7 @@ pub fn visible_hauls(viewer: Viewer) -> sql.Rows<Hauls> {
 }
 
 // Every vessel's. Nothing that's made from these may say which vessel a haul is from.
-pub fn hauls_for_rates(_: Analyst) -> sql.Rows<Hauls> { Hauls.rows().read_only() }
+pub fn hauls_for_rates(_: Analyst) -> sql.Rows<Hauls> { counted_hauls().read_only() }
 
 pub type Seasons {}
 

@@ -1,7 +1,9 @@
 // One season's mistakes, and how a manager puts them right. Each part goes on from the last.
 import keys { KeyChecks }
-import server/scenarios { Checkpoint, Reply, checkpoint, wait }
-import ./helpers { Boat, Report, add_boat, manager, post_season, test_keys, with_server }
+import server/scenarios { Checkpoint, Reply, TestClient, checkpoint, wait }
+import ./helpers {
+  Boat, Report, add_boat, add_scientist, manager, post_season, test_keys, void, with_server,
+}
 
 with scenarios
 with Keys, KeyChecks = test_keys()
@@ -22,6 +24,15 @@ fn haul(boat: Boat, kg: Str, area: Str = "4b", gear: Str = "trawl") -> Reply {
 fn column(boat: Boat, path: Str, field: Str) -> List<Text> {
   page = boat.skipper.get(path)
   List.filled_by(page.int_at("items.size"), at => page.json_at("items.{at}.{field}"))
+}
+
+fn flagged_kg(boat: Boat) -> List<Text> { column(boat, "/hauls?is_over_quota=true", "landed_kg") }
+
+fn total(boat: Boat) -> Text { boat.skipper.get("/quotas").json_at("items.0.landed_kg") }
+
+// The table's rows, without its header.
+fn rates(area: Str) -> List<Text> {
+  manager().get("/catch-rates?area={area}").body.lines()[1..].map(line => Text(line))
 }
 
 fn mails_to(name: Str, since: Checkpoint) -> Int {
@@ -49,14 +60,77 @@ fn land_under_a_quota_of_nothing(cara: Boat) {
   expect column(cara, "/warnings", "fraction") == ["0.800", "1.000"]
 }
 
+fn void_a_mistyped_haul(bess: Boat) {
+  _ = bess.set_quota(season, 2000)
+  ids = ["300", "8000", "200"].map(kg => haul(bess, kg, "4a").int_at("id"))
+  expect flagged_kg(bess) == ["8000.000", "200.000"]
+  expect column(bess, "/warnings", "fraction") == ["0.800", "1.000"]
+
+  expect void(ids[1], "typed 8000 for 800").status() == 200
+  expect total(bess) == "500.000" and flagged_kg(bess).is_empty()
+  expect rates("4a") == ["2026-06-01,4a,cod,500.000,20,25,2,0"]
+  expect column(bess, "/hauls", "id").size == 3
+  expect column(bess, "/warnings", "fraction") == ["0.800", "1.000"]
+  expect column(bess, "/hauls?is_void=true", "landed_kg") == ["8000.000"]
+  expect column(bess, "/hauls?is_void=true", "voided.by") == ["1"]
+  expect column(bess, "/hauls?is_void=true", "voided.reason") == [`"typed 8000 for 800"`]
+}
+
+fn warn_again_at_a_new_fraction(bess: Boat) {
+  for kg in ["800", "400"] { _ = haul(bess, kg) }
+  expect total(bess) == "1700.000" and column(bess, "/warnings", "fraction").size == 2
+
+  terms = `{"limit_kg":2000,"warning_fractions":[0.9,0.99]}`
+  _ = manager().put("/vessels/{bess.id}/quotas/{season}", terms)
+  _ = haul(bess, "100")
+  expect column(bess, "/warnings", "fraction") == ["0.800", "1.000", "0.900"]
+  expect column(bess, "/warnings", "landed_kg")[2] == "1800.000"
+}
+
+fn void_before_and_after_a_quota(dee: Boat) {
+  ids = ["600", "500", "450", "100", "70"].map(kg => haul(dee, kg).int_at("id"))
+  _ = void(ids[4])
+  _ = dee.set_quota(season, 1000)
+  expect total(dee) == "1650.000" and flagged_kg(dee) == ["500.000", "450.000", "100.000"]
+
+  _ = void(ids[0])
+  expect total(dee) == "1050.000" and flagged_kg(dee) == ["100.000"]
+}
+
+fn void_a_haul_with_no_factor(annie: Boat) {
+  id = haul(annie, "5", "4c", "dredge").int_at("id")
+  expect rates("4c").size == 1 and total(annie) == "805.000"
+
+  _ = void(id)
+  expect rates("4c").is_empty() and total(annie) == "800.000"
+  expect manager().get("/hauls-without-factor").int_at("items.size") == 0
+  expect manager().put("/gears/dredge", `{"factor":1}`).status() == 200
+  expect rates("4c").is_empty()
+}
+
+fn refuse_voids(bess: Boat, sam: TestClient) {
+  before = bess.skipper.get("/hauls")
+  (of_300_kg, of_8000_kg) = (before.int_at("items.0.id"), before.int_at("items.1.id"))
+  for client in [bess.skipper, sam] { expect void(of_300_kg, by: client).status() == 403 }
+  for reason in ["", "x".repeat(201)] { expect void(of_300_kg, reason).status() == 400 }
+  expect void(of_8000_kg, "another reason").status() == 409
+  expect void(999_999).status() == 404
+  expect bess.skipper.get("/hauls").body == before.body and total(bess) == "1800.000"
+}
+
 test "a season's mistakes are put right" {
   set_time_limit(120s)
   with_server(() => {
     _ = manager().put("/gears/trawl", `{"factor":1}`)
     expect post_season("2026-01-01", "2026-12-31").int_at("id") == season
 
-    annie = add_boat("annie")
+    (annie, bess, sam) = (add_boat("annie"), add_boat("bess"), add_scientist("sam"))
     wait_for_an_allocation(annie)
     land_under_a_quota_of_nothing(add_boat("cara"))
+    void_a_mistyped_haul(bess)
+    warn_again_at_a_new_fraction(bess)
+    void_before_and_after_a_quota(add_boat("dee"))
+    void_a_haul_with_no_factor(annie)
+    refuse_voids(bess, sam)
   })
 }

@@ -1,13 +1,16 @@
-// Skippers report their hauls. A haul's whole catch counts as landed.
+// Skippers report their hauls, and managers void any that are wrong. A haul's whole catch counts as
+// landed.
 import error
+import format
 import json { Json }
 import sql { Row }
 import time { Date }
 import server/db { Page, Tx }
 import server/http { Created }
 import server/row
+import server/row_ids { Id }
 import server/verbs { Verbs }
-import ./access { ForVessel, Viewer }
+import ./access { ForVessel, Hauls, Manager, Viewer }
 import ./effort { Effort }
 import ./paging { Paging }
 import ./quotas
@@ -16,6 +19,7 @@ import ./units { Catch, Code, Day, Minutes, Weight }
 
 pub fn add_routes(edit router: http.Router<Text>) {
   router.change("POST /hauls", report_haul)
+  router.change("POST /hauls/:id/void", void_haul)
 
   // A page of the largest hauls has 750,000 weights.
   router.with(http.Options { cpu: 2s }, group => group.query("GET /hauls", list_hauls))
@@ -56,15 +60,16 @@ fn report_haul(vessel: ForVessel, edit tx: Tx, new: NewHaul) -> Created<Receipt>
     returning id
     """))
 
-  if seasons.containing(edit tx, new.hauled_on) is some(season) {
-    _ = quotas.review(edit tx, vessel, season)
-  }
-
+  review_quota(edit tx, vessel, new.hauled_on)
   Created(row.required(tx.find<Receipt>(hauls, id)))
 }
 
+fn review_quota(edit tx: Tx, vessel: ForVessel, day: Date) {
+  if seasons.containing(edit tx, day) is some(season) { _ = quotas.review(edit tx, vessel, season) }
+}
+
 data Haul is Json, Row {
-  id: Int,
+  id: Id<Hauls>,
   vessel_id: Int,
   hauled_on: Date,
   area: Code,
@@ -76,11 +81,59 @@ data Haul is Json, Row {
   is_over_quota: Bool,
 }
 
-data Filter is http.Query { vessel_id: Int? = none, is_over_quota: Bool? = none }
+// The database keeps these three all set or all null.
+data HaulRow is Row { haul: Haul, voided_at: Moment?, voided_by: Int?, void_reason: Text? }
 
-fn list_hauls(viewer: Viewer, edit tx: Tx, filter: Filter, paging: Paging) -> Page<Haul> {
+data Void is Json { at: Moment, by: Int, reason: Text }
+data Listed is Json { haul: format.Flat<Haul>, voided: Void? }
+Listed is row_ids.Searchable { skip voided }
+
+fn HaulRow.voided(self) -> Void? {
+  Void { at: try @voided_at, by: try @voided_by, reason: try @void_reason }
+}
+
+fn HaulRow.listed(take self) -> Listed {
+  Listed { voided: @voided(), haul: format.Flat(take @haul) }
+}
+
+type Reason = Text where 1 <= it.char_count() <= 200
+
+data NewVoid is Json { reason: Reason }
+
+fn void_haul(manager: Manager, edit tx: Tx, id: Int, new: NewVoid) -> Listed {
+  hauls = access.hauls_to_void(manager)
+  before = error.found(tx.find<HaulRow>(hauls, id))
+  if before.voided_at is not none {
+    fail error.conflict("this haul is void already", code: "already_void")
+  }
+
+  after = row.required(tx.execute_one<HaulRow>("""
+    update {hauls}
+    set voided_at = now(), voided_by = {manager.id}::bigint, void_reason = {new.reason},
+      is_over_quota = false
+    where id = {id} returning *
+    """))
+
+  review_quota(edit tx, access.act_for(manager, after.haul.vessel_id), after.haul.hauled_on)
+  after.listed()
+}
+
+data Filter is http.Query {
+  vessel_id: Int? = none,
+  is_over_quota: Bool? = none,
+  is_void: Bool? = none,
+}
+
+fn list_hauls(viewer: Viewer, edit tx: Tx, filter: Filter, paging: Paging) -> Page<Listed> {
   var rows = access.visible_hauls(viewer)
   if filter.vessel_id is some(id) { rows = rows.where("vessel_id = {id}") }
   if filter.is_over_quota is some(is_over) { rows = rows.where("is_over_quota = {is_over}") }
-  tx.page<Haul>(rows, "id", paging.page())
+  if filter.is_void is some(is_void) {
+    rows = rows.where(if is_void { "voided_at is not null" } else { "voided_at is null" })
+  }
+
+  page = tx.page<HaulRow>(rows, "id", paging.page())
+  var items = List<Listed>()
+  for found in take page.items { items.push(found.listed()) }
+  Page { items, next: page.next }
 }

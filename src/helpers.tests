@@ -46,6 +46,10 @@ pub fn add_scientist(name: Str) -> TestClient {
   add_account(name, json.object().put("name", name).put("role", "scientist").finish())
 }
 
+pub fn add_manager(name: Str) -> TestClient {
+  add_account(name, json.object().put("name", name).put("role", "manager").finish())
+}
+
 pub data Boat { id: Int, skipper: TestClient }
 
 // Its skipper's address is NAME@example.com.
@@ -104,6 +108,10 @@ pub fn write_directly(statements: [Sql]) -> Text {
   }
 
   "saved"
+}
+
+pub fn void(haul_id: Int, reason: Str = "mistyped", by: TestClient = manager()) -> Reply {
+  by.post("/hauls/{haul_id}/void", json.object().put("reason", reason).finish())
 }
 
 pub data Progress is Row { delivery: Text, tries: Int }

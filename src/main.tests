@@ -53,7 +53,9 @@ fn set_up_vessel(name: Str) -> Customer {
   Customer {
     people: [boat.skipper],
     staff: [manager()],
-    staff_only: ["/accounts/*", "/vessels/*", "/catch-rates", "/hauls-without-factor"],
+    staff_only: [
+      "/accounts/*", "/vessels/*", "/hauls/:id/void", "/catch-rates", "/hauls-without-factor",
+    ],
   }
 }
 

@@ -32,8 +32,9 @@ Quota is Row { keyed_by = ["vessel_id", "season_id"] }
 data Landing is Row { id: Int, landed_kg: Weight, is_over_quota: Bool }
 
 // Brings the vessel's total, flags and warnings for the season up to date. Call it in any
-// transaction that adds a haul or changes a quota. It works from all of the season's hauls, so it
-// doesn't matter which came first. Returns none if the vessel has no quota for the season.
+// transaction that adds or voids a haul, or changes a quota. It works from all of the season's
+// hauls that count, so it doesn't matter which came first. Returns none if the vessel has no quota
+// for the season.
 pub fn review(edit tx: Tx, vessel: ForVessel, season: Season) -> Quota? {
   (quotas, hauls) = (access.quotas_of(vessel), access.hauls_of(vessel))
   before = try tx.one<Quota>("select * from {quotas} where season_id = {season.id}")

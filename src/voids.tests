@@ -1,13 +1,61 @@
+import json
 import keys { KeyChecks }
 import sql { Sql }
-import server/scenarios
+import server/scenarios { checkpoint, set_peer, wait }
 import ./helpers {
-  Report, add_boat, add_scientist, add_season, insert_haul, manager, test_keys, with_server,
-  write_directly,
+  Report, add_boat, add_manager, add_scientist, add_season, insert_haul, manager, test_keys, void,
+  with_server, write_directly,
 }
 
 with scenarios
 with Keys, KeyChecks = test_keys()
+
+test "a void haul is listed as it was reported, with who voided it, when and why" {
+  with_server(() => {
+    ann = add_boat("ann")
+    for _ in 0..2 { _ = ann.report(Report { catch_kg: `{"cod":7,"had":3}` }) }
+    max = add_manager("max")
+    before = ann.skipper.get("/hauls")
+    expect not before.contains("void")
+
+    reason = "æ".repeat(200)
+    reply = void(1, reason, by: max)
+    expect reply.is_time_near("voided.at", 0s)
+    voided = json.object().put("at", reply.text_at("voided.at")).put("by", 3).put("reason", reason)
+    as_reported = before.json_at("items.0")
+    expect reply.body == "{as_reported.trim_suffix("}")},\"voided\":{voided.finish()}}"
+    expect ann.skipper.get("/hauls?is_void=true").json_at("items") == "[{reply.body}]"
+    expect ann.skipper.get("/hauls?is_void=false").json_at("items")
+      == "[{before.json_at("items.1")}]"
+  })
+}
+
+test "a void that's retried under its key gets its first reply" {
+  with_server(() => {
+    _ = add_boat("ann").report(Report {})
+    retrying = manager().with_header("idempotency-key", "k")
+    first = void(1, by: retrying)
+    expect first.status() == 200 and void(1, by: retrying).body == first.body
+  })
+}
+
+test "a warning is still mailed after its haul is voided, and isn't raised again" {
+  with_server(() => {
+    (ann, since) = (add_boat("ann"), checkpoint())
+    _ = ann.set_quota(add_season(), 100)
+    set_peer("smtp", :down)
+    _ = ann.land("80")
+    wait(3s)
+    expect void(1).status() == 200
+
+    set_peer("smtp", :ok)
+    wait(1m)
+    expect since.outgoing_calls("MAIL").size == 1
+    _ = ann.land("80")
+    wait(3s)
+    expect since.outgoing_calls("MAIL").size == 1
+  })
+}
 
 fn set_void(id: Int, by: Int? = 1, reason: Str? = "mistyped") -> Sql {
   """
@@ -49,7 +97,7 @@ test "the database takes a void only if it records a manager and a reason" {
 test "the database refuses to undo or reword a void, or to change its haul" {
   with_server(() => {
     _ = add_boat("ann").report(Report {})
-    _ = manager().post("/accounts", `{"name":"max","role":"manager"}`)
+    _ = add_manager("max")
     expect write_directly([set_void(1)]) == "saved"
     changes: List<Sql> = [
       "voided_at = null, voided_by = null, void_reason = null",
