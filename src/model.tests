@@ -3,7 +3,7 @@
 import json { Json }
 import keys { KeyChecks }
 import server/scenarios { checkpoint, wait }
-import ./helpers { Boat, Report, add_boat, manager, post_season, test_keys, with_server }
+import ./helpers { Boat, Report, add_boat, manager, post_season, test_keys, void, with_server }
 
 with scenarios
 with Keys, KeyChecks = test_keys()
@@ -35,12 +35,21 @@ type Small = Int where 0 <= it <= 2
 data Haul { vessel: Vessel, day: Day, gear: Gear, effort: Small, tens_of_kg: Tens }
 data Terms { vessel: Vessel, season: Season, fifties_of_kg: Small, thresholds: Thresholds }
 
-// A factor of 0 withdraws the gear's.
-type Step = report(Haul) | set_quota(Terms) | set_factor(Gear, Small) | save_details(Vessel)
+// A factor of 0 withdraws the gear's. A void counts round the hauls that aren't void yet.
+type Step =
+  | report(Haul)
+  | void(Tens)
+  | set_quota(Terms)
+  | set_factor(Gear, Small)
+  | save_details(Vessel)
+
 type Steps = List<Step> where it.size <= 30
 
+// A void haul is taken out of `hauls`, as if it had never been reported.
 type Model {
   hauls: List<Haul> = [],
+  haul_ids: List<Int> = [],
+  voided: List<Haul> = [],
   quotas: Map<(Vessel, Season), Terms> = Map(),
   factors: Map<Gear, Int> = Map(),
   season_ids: Map<Season, Int> = Map(),
@@ -86,6 +95,12 @@ fn Model.take_step(edit self, boats: [Boat], step: Step) {
       @hauls.push(haul)
       expect receipt.status() == 201
       expect receipt.json_at("is_over_quota") == "{@is_flagged(@hauls.size - 1)}"
+      @haul_ids.push(receipt.int_at("id"))
+    }
+    :void(count) => if not @hauls.is_empty() {
+      at = count % @hauls.size
+      expect void(@haul_ids.remove(at)).status() == 200
+      @voided.push(@hauls.remove(at))
     }
     :set_quota(terms) => {
       // So a season may be added after its hauls.
@@ -131,7 +146,14 @@ fn Model.check_vessel(self, boat: Boat, vessel: Vessel) {
     if haul.vessel == vessel { flags.push(@is_flagged(at)) }
   }
 
-  expect listed<ListedHaul>(boat, "/hauls").map(haul => haul.is_over_quota) == flags
+  (voided, counted) = (
+    listed<ListedHaul>(boat, "/hauls?is_void=true"),
+    listed<ListedHaul>(boat, "/hauls?is_void=false"),
+  )
+
+  expect counted.map(haul => haul.is_over_quota) == flags
+  expect voided.map(haul => haul.is_over_quota)
+    == List.filled(@voided.count(haul => haul.vessel == vessel), false)
 
   totals = @quotas.keys()
     .filter(key => key.0 == vessel)

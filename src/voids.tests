@@ -1,6 +1,7 @@
 import json
 import keys { KeyChecks }
 import sql { Sql }
+import tasks
 import server/scenarios { checkpoint, set_peer, wait }
 import ./helpers {
   Report, add_boat, add_manager, add_scientist, add_season, insert_haul, manager, test_keys, void,
@@ -54,6 +55,38 @@ test "a warning is still mailed after its haul is voided, and isn't raised again
     _ = ann.land("80")
     wait(3s)
     expect since.outgoing_calls("MAIL").size == 1
+  })
+}
+
+test "two managers void one haul as another is landed, and one void is kept" {
+  with_server(() => {
+    (ann, managers) = (add_boat("ann"), [manager(), add_manager("max")])
+    _ = ann.set_quota(add_season(), 100)
+    for kg in ["90", "60"] { _ = ann.land(kg) }
+    statuses = simulate(only: [], () => tasks.map_index(3, i => {
+      if i < 2 { void(1, "from {i}", by: managers[i]).status() } else { ann.land("50").status() }
+    }))
+
+    expect statuses.sorted() == [200, 201, 409]
+    hauls = ann.skipper.get("/hauls")
+    expect hauls.text_at("items.0.voided.reason") == "from {statuses.find(200) else -1}"
+    expect List.filled_by(3, at => hauls.json_at("items.{at}.is_over_quota"))
+      == ["false", "false", "true"]
+    expect ann.skipper.get("/quotas").json_at("items.0.landed_kg") == "110.000"
+  })
+}
+
+test "a haul is voided as its quota is first set, and doesn't count in it" {
+  with_server(() => {
+    (ann, season) = (add_boat("ann"), add_season())
+    for kg in ["90", "60"] { _ = ann.land(kg) }
+    statuses = simulate(only: [], () => tasks.map_index(2, i => {
+      if i == 0 { void(1).status() } else { ann.set_quota(season, 100).status() }
+    }))
+
+    expect statuses == [200, 200]
+    expect ann.skipper.get("/quotas").json_at("items.0.landed_kg") == "60.000"
+    expect ann.skipper.get("/hauls?is_over_quota=true").int_at("items.size") == 0
   })
 }
 

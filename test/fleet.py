@@ -1,6 +1,7 @@
 #!/usr/bin/env python3
 """Runs the built server while a fleet reports at once, and compares what it publishes with exact
-fractions. Then it sends the largest values that a report may have."""
+fractions. It does that again once managers have voided some of the hauls. Then it sends the largest
+values that a report may have."""
 import csv
 import datetime
 import gzip
@@ -98,16 +99,21 @@ def check_rates(hauls):
     assert len(listed) == sum(haul["gear"] not in GEARS for haul in hauls)
 
 
-def check_quotas(reports):
+def check_quotas(reports, voided=()):
     hauls = list(list_all("/hauls"))
     assert len(hauls) == len(reports)
     landed = defaultdict(Fraction)
     for haul in hauls:
-        kg = sum(haul["catch_kg"].values())
+        assert ("voided" in haul) == (haul["id"] in voided), haul
+        kg = 0 if haul["id"] in voided else sum(haul["catch_kg"].values())
         landed[haul["vessel_id"]] += kg
         assert haul["is_over_quota"] == (kg > 0 and landed[haul["vessel_id"]] > LIMIT_KG), haul
 
     assert {quota["vessel_id"]: quota["landed_kg"] for quota in list_all("/quotas")} == landed
+    return landed
+
+
+def check_warnings(landed):
     due = sorted(
         (vessel, fraction)
         for vessel, kg in landed.items()
@@ -124,12 +130,16 @@ def check_largest(token):
     catch["0"] = 10_000_000 - 7499
     haul = {"hauled_on": "2024-06-03", "area": "z" * 40, "gear": "huge", "catch_kg": catch}
     for _ in range(200):
-        call("POST", "/hauls", {**haul, "effort": 1_000_000, "soak_minutes": 527_040}, token)
+        last = call("POST", "/hauls", {**haul, "effort": 1_000_000, "soak_minutes": 527_040}, token)
 
     rows = download(f"?area={haul['area']}")
     assert len(rows) == 7500 and rows[0]["catch_kg"] == f"{200 * catch['0']}.000"
     assert rows[0]["standard_effort"] == str(200 * 527_040 * 10**12)
     assert len(list(list_all("/hauls"))) == VESSELS * HAULS_EACH + 200
+
+    voided = call("POST", f"/hauls/{last['id']}/void", {"reason": "\U0001f41f" * 200})
+    assert voided["catch_kg"] == catch and voided["voided"]["reason"] == "\U0001f41f" * 200
+    assert download(f"?area={haul['area']}")[0]["catch_kg"] == f"{199 * catch['0']}.000"
 
 
 def main():
@@ -143,10 +153,19 @@ def main():
     reports = [(random_haul(rng), token) for token in tokens for _ in range(HAULS_EACH)]
     rng.shuffle(reports)
     with ThreadPoolExecutor(16) as pool:
-        list(pool.map(lambda report: call("POST", "/hauls", *report), reports))
+        ids = list(pool.map(lambda report: call("POST", "/hauls", *report)["id"], reports))
 
     check_rates([haul for haul, _ in reports])
-    check_quotas(reports)
+    landed = check_quotas(reports)
+    check_warnings(landed)
+
+    voided = rng.sample(ids, len(ids) // 5)
+    with ThreadPoolExecutor(16) as pool:
+        list(pool.map(lambda id: call("POST", f"/hauls/{id}/void", {"reason": "mistyped"}), voided))
+
+    check_rates([haul for id, (haul, _) in zip(ids, reports) if id not in voided])
+    check_quotas(reports, voided)
+    check_warnings(landed)
     check_largest(tokens[0])
 
 
