@@ -1,6 +1,12 @@
 import keys { KeyChecks }
-import server/scenarios { TestClient, start }
-import ./helpers { add_boat, add_scientist, manager, test_keys, with_server, with_token }
+import sql { Sql }
+import tasks
+import server/scenarios { TestClient, checkpoint, set_peer, start, wait }
+import server/test_db
+import ./helpers {
+  add_boat, add_manager, add_scientist, add_season, manager, test_keys, void, with_server,
+  with_token, write_directly,
+}
 
 with scenarios
 with Keys, KeyChecks = test_keys()
@@ -45,5 +51,78 @@ test "of all the tokens that an account has had, only the latest works" (steps: 
       for client in ended { expect client.get("/gears").status() == 401 }
       for _, client in latest { expect client.get("/gears").status() == 200 }
     }
+  })
+}
+
+test "accounts are listed in order and in pages, with nothing of their tokens" {
+  with_server(() => {
+    (_, _) = (add_boat("ann"), add_scientist("sam"))
+    closed = manager().post("/accounts/3/close", "")
+    expect closed.body == `{"id":3,"name":"sam","role":"scientist","is_closed":true}`
+
+    first = manager().get("/accounts?limit=2")
+    expect first.json_at("items.0") == `{"id":1,"name":"admin","role":"manager","is_closed":false}`
+    expect first.json_at("items.1")
+      == `{"id":2,"name":"ann","role":"skipper","is_closed":false,"vessel_id":1}`
+    expect manager().get("/accounts?after={first.text_at("next")}").body
+      == "\{\"items\":[{closed.body}]}"
+    for action in ["close", "token"] {
+      expect manager().post("/accounts/9/{action}", "").status() == 404
+    }
+  })
+}
+
+test "a manager may close their own account, and closing changes no record or mail" {
+  with_server(() => {
+    (ann, max, since) = (add_boat("ann"), add_manager("max"), checkpoint())
+    _ = ann.set_quota(add_season(), 100)
+    set_peer("smtp", :down)
+    for kg in ["80", "5"] { _ = ann.land(kg) }
+    _ = void(2, by: max)
+    wait(3s)
+
+    lists = ["/hauls", "/quotas", "/warnings"]
+    before = lists.map(path => manager().get(path).body)
+    for id in [2, 3] { expect max.post("/accounts/{id}/close", "").status() == 200 }
+    expect max.get("/accounts").status() == 401
+    expect lists.map(path => manager().get(path).body) == before
+
+    set_peer("smtp", :ok)
+    wait(1m)
+    expect since.outgoing_calls("MAIL ann@example.com").size == 1
+  })
+}
+
+test "an account that's closed as it's given a token is left with none" {
+  with_server(() => {
+    (_, max) = (add_boat("ann"), add_manager("max"))
+    replies = simulate(only: [], () => tasks.map_index(2, i => {
+      if i == 0 {
+        manager().post("/accounts/2/close", "")
+      } else {
+        max.post("/accounts/2/token", "")
+      }
+    }))
+
+    expect replies[0].status() == 200
+    if replies[1].status() != 409 {
+      expect with_token("ann", replies[1].text_at("token")).get("/gears").status() == 401
+    }
+  })
+}
+
+test "the database refuses to reopen an account, give a closed one a token, or close the first" {
+  with_server(() => {
+    (_, _) = (add_scientist("sam"), add_scientist("sue"))
+    _ = manager().post("/accounts/2/close", "")
+    expect write_directly(["update account set is_closed = false"]).contains("closed_is_final")
+    writes: List<Sql> = [
+      "update account set token_hash = 'new' where id = 2",
+      "update account set is_closed = true where id = 3",
+      "update account set is_closed = true where id = 1",
+    ]
+
+    for write in writes { expect write_directly([write]) != "saved" }
+    expect test_db.rows("select id from account where is_closed") == [["2"]]
   })
 }

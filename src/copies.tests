@@ -5,7 +5,7 @@ import tasks
 import server/scenarios {
   HostProcess, becomes_true, checkpoint, kill, set_peer, start_command, wait,
 }
-import ./helpers { Boat, Progress, add_boat, add_season, progress, test_keys, with_server }
+import ./helpers { Boat, Progress, add_boat, add_season, manager, progress, test_keys, with_server }
 
 with scenarios
 with Keys, KeyChecks = test_keys()
@@ -41,6 +41,15 @@ test "two copies take landings at once and go for the same warnings, and each is
     expect progress() == List.filled(2, Progress { delivery: "sent", tries: 1 })
     expect since.outgoing_calls("MAIL").size == 2
     expect ann.skipper.get("/hauls?is_over_quota=true").int_at("items.size") == 1
+  })
+}
+
+test "an account that's closed on one copy is turned away by another at once" {
+  with_server(() => {
+    (_, at_second) = start_copy(9002, add_boat("ann"))
+    expect at_second.land("1").status() == 201
+    expect manager().post("/accounts/2/close", "").status() == 200
+    expect at_second.land("1").status() == 401
   })
 }
 

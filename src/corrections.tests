@@ -1,8 +1,9 @@
 // One season's mistakes, and how a manager puts them right. Each part goes on from the last.
 import keys { KeyChecks }
-import server/scenarios { Checkpoint, Reply, TestClient, checkpoint, wait }
+import server/scenarios { Checkpoint, Reply, TestClient, checkpoint, kill, start, wait }
 import ./helpers {
-  Boat, Report, add_boat, add_scientist, manager, post_season, test_keys, void, with_server,
+  Boat, Report, add_boat, add_scientist, add_skipper, manager, post_season, test_keys, void,
+  with_server,
 }
 
 with scenarios
@@ -118,6 +119,34 @@ fn refuse_voids(bess: Boat, sam: TestClient) {
   expect bess.skipper.get("/hauls").body == before.body and total(bess) == "1800.000"
 }
 
+fn close_a_skippers_account(bess: Boat, sam: TestClient) {
+  accounts = manager().get("/accounts")
+  expect accounts.int_at("items.0.id") == 1 and accounts.text_at("items.0.role") == "manager"
+  hers = manager().get("/accounts?vessel_id={bess.id}")
+  expect hers.int_at("items.size") == 1 and hers.text_at("items.0.name") == "bess"
+
+  account = "/accounts/{hers.int_at("items.0.id")}"
+  for client in [bess.skipper, sam] {
+    expect client.get("/accounts").status() == 403
+    expect client.post("{account}/close", "").status() == 403
+  }
+
+  for _ in 0..2 {
+    closed = manager().post("{account}/close", "")
+    expect closed.status() == 200 and closed.json_at("is_closed") == "true"
+  }
+
+  expect bess.skipper.get("/hauls").status() == 401
+  kill()
+  start([])
+  expect bess.skipper.get("/hauls").status() == 401
+  expect manager().post("{account}/token", "").status() == 409
+
+  relief = Boat { id: bess.id, skipper: add_skipper("relief", bess.id) }
+  expect column(relief, "/hauls", "id").size == 6 and column(relief, "/warnings", "id").size == 3
+  expect manager().post("/accounts/1/close", "").status() == 409
+}
+
 test "a season's mistakes are put right" {
   set_time_limit(120s)
   with_server(() => {
@@ -132,5 +161,6 @@ test "a season's mistakes are put right" {
     void_before_and_after_a_quota(add_boat("dee"))
     void_a_haul_with_no_factor(annie)
     refuse_voids(bess, sam)
+    close_a_skippers_account(bess, sam)
   })
 }

@@ -420,6 +420,18 @@ pub Migrations is db.Schema {
         """,
     ),
     db_rules.drop("overrun_is_flagged_from_its_crossing"),
+    // A closed account has no token, so even a build that doesn't know of closing turns it away.
+    db.step(
+      "close_accounts",
+      """
+        alter table account
+          add column is_closed boolean not null default false,
+          add constraint closed_account_has_no_token check (not is_closed or token_hash is null),
+          add constraint admin_is_never_closed check (id <> 1 or not is_closed)
+        """,
+    ).ignorable(),
+    db_rules.on_update("closed_is_final", "account", "new.is_closed or not old.is_closed")
+      .ignorable(),
   ]
 }
 

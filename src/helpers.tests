@@ -50,14 +50,18 @@ pub fn add_manager(name: Str) -> TestClient {
   add_account(name, json.object().put("name", name).put("role", "manager").finish())
 }
 
+pub fn add_skipper(name: Str, vessel_id: Int) -> TestClient {
+  account = json.object().put("name", name).put("role", "skipper").put("vessel_id", vessel_id)
+  add_account(name, account.finish())
+}
+
 pub data Boat { id: Int, skipper: TestClient }
 
 // Its skipper's address is NAME@example.com.
 pub fn add_boat(name: Str) -> Boat {
   vessel = json.object().put("name", name).put("skipper_email", "{name}@example.com").finish()
   id = manager().post("/vessels", vessel).int_at("id")
-  account = json.object().put("name", name).put("role", "skipper").put("vessel_id", id).finish()
-  Boat { id, skipper: add_account(name, account) }
+  Boat { id, skipper: add_skipper(name, id) }
 }
 
 // The numbers are text, so that a test can send ones that don't fit.
