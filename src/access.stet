@@ -19,7 +19,14 @@ pub type Role = skipper | scientist | manager
 pub Role is Json
 pub Role is Row
 
-pub type Manager = Staff<Text>
+pub check Manager { pub account_id: Int }
+
+pub Manager is verbs.Caller<Text> {
+  checks = ["manager"]
+  fn admit(take by: Staff<Text>, _given: (), edit tx: Tx) -> Manager {
+    Manager { account_id: open_account(by.id, edit tx).id }
+  }
+}
 
 // A scientist or a manager.
 pub type Analyst = verbs.HasRole<Text, 1>
@@ -51,11 +58,18 @@ pub Viewer is verbs.Caller<Text> {
 
 // Fails with 403 unless the caller is a skipper.
 fn vessel_of(caller: SignedIn<Text>, edit tx: Tx) -> Int {
-  tx.one<Int>("""
-    select vessel_id from {Accounts.rows()}
-    where id = {caller.id}::bigint and vessel_id is not null
+  open_account(caller.id, edit tx).vessel_id else fail error.forbidden()
+}
+
+data OpenAccount is Row { id: Int, vessel_id: Int? }
+
+// A request signs in before its body is read, and the account may have been closed since. So every
+// caller that can write is looked up again, in the write's own transaction.
+fn open_account(caller_id: Str, edit tx: Tx) -> OpenAccount {
+  tx.one<OpenAccount>("""
+    select id, vessel_id from {Accounts.rows()} where id = {caller_id}::bigint and not is_closed
     """)
-    else fail error.forbidden()
+    else fail error.new(401, code: "closed")
 }
 
 // The first migration adds this account, which is a manager.

@@ -1,10 +1,10 @@
 import keys { KeyChecks }
 import sql { Sql }
 import tasks
-import server/scenarios { TestClient, checkpoint, set_peer, start, wait }
+import server/scenarios { Reply, TestClient, checkpoint, set_peer, start, wait }
 import server/test_db
 import ./helpers {
-  add_boat, add_manager, add_scientist, add_season, manager, test_keys, void, with_server,
+  Boat, add_boat, add_manager, add_scientist, add_season, manager, test_keys, void, with_server,
   with_token, write_directly,
 }
 
@@ -124,5 +124,50 @@ test "the database refuses to reopen an account, give a closed one a token, or c
 
     for write in writes { expect write_directly([write]) != "saved" }
     expect test_db.rows("select id from account where is_closed") == [["2"]]
+  })
+}
+
+// Sends a request that signs in, and whose body only arrives once the account has been closed.
+fn status_across_closing(
+  holder: Holder,
+  client: TestClient,
+  send: concurrent fn(TestClient) -> Reply,
+) -> Int {
+  statuses = tasks.map_index(2, i => {
+    if i == 0 { return send(client.with_slow_body(1s)).status() }
+    wait(500ms)
+    manager().post("/accounts/{holder.id}/close", "").status()
+  })
+
+  expect statuses[1] == 200
+  statuses[0]
+}
+
+test "a write that signed in before its account was closed, and arrives after, is refused" {
+  with_server(() => {
+    (ann, _, max) = (add_boat("ann"), add_scientist("sam"), add_manager("max"))
+    expect status_across_closing(
+      :skipper,
+      ann.skipper,
+      skipper => Boat { id: ann.id, skipper }.land("1"),
+    ) == 401
+    expect manager().get("/hauls").int_at("items.size") == 0
+
+    new_manager = `{"name":"mole","role":"manager"}`
+    expect status_across_closing(:other_manager, max, slow => slow.post("/accounts", new_manager))
+      == 401
+    expect manager().get("/accounts").int_at("items.size") == 4
+  })
+}
+
+test "two managers close each other at once, and only one of them can" {
+  with_server(() => {
+    managers = [add_manager("max"), add_manager("mia")]
+    statuses = simulate(only: [], () => tasks.map_index(2, i => {
+      managers[i].post("/accounts/{3 - i}/close", "").status()
+    }))
+
+    expect statuses.sorted() == [200, 401]
+    expect test_db.rows("select count(*) from account where is_closed") == [["1"]]
   })
 }

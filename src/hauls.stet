@@ -109,7 +109,7 @@ fn void_haul(manager: Manager, edit tx: Tx, id: Int, new: NewVoid) -> Listed {
 
   after = row.required(tx.execute_one<HaulRow>("""
     update {hauls}
-    set voided_at = now(), voided_by = {manager.id}::bigint, void_reason = {new.reason},
+    set voided_at = now(), voided_by = {manager.account_id}, void_reason = {new.reason},
       is_over_quota = false
     where id = {id} returning *
     """))
