@@ -10,7 +10,9 @@ With Postgres 14 or later installed, this builds it and serves it on a developme
     export ADMIN_TOKEN=$(openssl rand -hex 16)
     SMTP=log MAIL_FROM=quota@example.com stet run
 
-`stet release` builds it for production, where any number of copies can share one database.
+`stet release` builds it for production, where any number of copies can share one database. When
+upgrading from a release that has no voids, stop its last copy before anything is voided, since it
+would count a void haul. It won't start again on the upgraded database.
 
 | Setting | |
 |-|-|
@@ -107,25 +109,29 @@ The proofs stop at those functions, and say nothing of the SQL around them.
 
 **Checked at run time** by the database, which refuses any commit that would break one of these,
 whichever route, job or program made it:
-- A haul is never deleted, and only its flag can change. A new one lands exactly its catch.
-- When a haul is added or a quota is written, that quota's total is the sum of its season's hauls.
-  Seasons don't overlap, and one that has a quota can't have its days changed.
-- The flagged hauls are exactly those that land something and leave their season's total over its
-  quota.
+- A haul is never deleted, and what was reported never changes. A new one lands exactly its catch.
+- A void records a time, a manager and a reason, and is never undone or reworded.
+- When a haul is added or voided, or a quota is written, that quota's total is the sum of its
+  season's hauls that aren't void. Seasons don't overlap, and one that has a quota can't have its
+  days changed.
+- The flagged hauls are exactly those that aren't void, land something, and leave their season's
+  total over its quota.
 - Each threshold that a quota's total has reached has a warning. A new warning is for one of the
   quota's thresholds that's reached, which none is at 0 kg.
 - A vessel has one warning at most for each threshold and season, which is never deleted or moved.
 - A sent warning stays sent. An unconfirmed one can only be queued again by a write which records
   that the relay declined its latest try.
+- A closed account has no token, and is never reopened. Account 1 is never closed.
 
 So a faulty change fails with 500 and saves nothing. The checks add about 2 ms to a report. They also
 read the vessel's season, and any other in which it went over its quota.
 
 **Only tested:**
 - That valid requests are accepted, finding and grouping the hauls for a rate, writing the table, and
-  the list of hauls with no factor. src/model.tests compares these, and the flags, totals and
-  warnings, with a plain model on generated steps. test/fleet.py has a fleet report at once to the
-  built server, and compares the table with exact fractions.
+  the list of hauls with no factor. That includes leaving void hauls out of both. src/model.tests
+  compares these, and the flags, totals and warnings, with a plain model on generated steps.
+  test/fleet.py has a fleet report at once to the built server, voids some of its hauls, and compares
+  the table with exact fractions.
 - That the table downloads in full however many areas and species have been reported.
   test/crowded_week.py sends weeks of up to a million rows to a server with 64 MB. Such a week is
   added up in parts, and src/week.tests checks that this changes no row.
@@ -137,4 +143,5 @@ read the vessel's season, and any other in which it went over its quota.
   another vessel caught have to give a skipper the same replies, and those that differ only in which
   vessel reported a haul have to give a scientist the same. How many hauls there are isn't hidden
   (NOTES.md).
-- That only an account's latest token works.
+- That only an account's latest token works, and that a closed account is turned away. That's tried
+  on a second copy, after a restart, and with a write that signed in just before the closing.
