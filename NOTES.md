@@ -1,24 +1,24 @@
 # Notes
 
 ## Open questions
-SPEC.md leaves this open. It says what the program does for now.
-
-- **Is a quota for one species?** SPEC.md speaks of a vessel's "season quota", so there's one for
-  each vessel and season, in kilograms of all species together.
+None.
 
 ## Rules that must always hold
 1. A haul whose gear has no conversion factor is left out of the rates and listed. It's never
    treated as factor one.
 2. Standardized effort is never below zero, and a haul with zero effort adds to no rate.
-3. A vessel is warned once its landings reach a warning fraction of its quota, and not before. A total
-   of 0 kg has reached none, even under a quota of 0.
-4. A vessel gets at most one warning for each threshold in a season, whatever is voided.
-5. A landing that crosses a quota is recorded and flagged, never dropped.
-6. A skipper can't see or add to another vessel's hauls, quotas or warnings.
+3. A threshold is a warning fraction of one quota. A vessel is warned once that quota's total reaches
+   it, and not before. A total of 0 kg has reached none, even under a quota of 0.
+4. A vessel gets at most one warning for each threshold in a season, whatever is voided, removed or
+   set again.
+5. A landing that crosses any quota is recorded and flagged, never dropped.
+6. A skipper can't see or add to another vessel's hauls, landings, quotas or warnings.
 7. Only an account's latest token works.
 8. No report is erased or altered. A haul is taken off a quota only by a manager's recorded void, and
    totals, flags and rates are then as if it had never been reported.
 9. A closed account can do nothing.
+10. A species' quota counts exactly that species' landings. No other species' catch moves its total,
+    flags a haul under it or brings its warning.
 
 ## Other rules
 Hauls
@@ -52,20 +52,32 @@ Rates
 - Scientists aren't told which vessel a haul is from.
 
 Quotas
-- A haul counts against the quota even if it's in no rate. If it's in no season, or the vessel has no
+- In a season, a vessel may have a quota for each species, an overall one, both or neither. The
+  overall one counts every species, and the limits needn't add up.
+- A haul counts against a quota even if it's in no rate. If it's in no season, or the vessel has no
   quota for that season, it's recorded, and counts once there is one.
 - Landings are added up in the order they were reported. Reaching the quota exactly isn't crossing it.
-- Flags follow the quota as it now is, so raising it can clear them.
-- A season's days can't be changed, and it can be deleted only while it has no quotas.
+- A haul is over a quota if it lands more than 0 kg of what that quota counts, and leaves its total
+  above the limit.
+- Flags follow the quotas as they now are, so raising one can clear them. Once one is removed, they're
+  as if it had never been set.
+- A season's days can't be changed, and it can be deleted only while it has no quotas or warnings.
+- Quotas are listed by vessel, season and species, with the overall one first. Species always sort as
+  in the rates, by their bytes.
+- The list of landings leaves out void hauls, and any species whose total is 0 kg. For a season that
+  doesn't exist it's empty, as the list of quotas is.
+- A vessel with 40 species quotas and 2,000 hauls in a season has a report answered well within a
+  second.
 - An upgrade doesn't recheck stored totals.
 
 Warnings
 - Setting or lowering a quota warns of any threshold that's then reached. Raising it doesn't allow a
   second warning at the same fraction.
 - A warning stays, is mailed, and counts as the season's one for its threshold, even if the haul that
-  raised it is voided. So does one that an earlier release raised at 0 kg.
-- Warnings are listed in the order they were raised, and those raised together lowest threshold
-  first. Their ids are in no order.
+  raised it is voided or its quota is removed. So does one that an earlier release raised at 0 kg.
+- Warnings are listed in the order they were raised. Those raised together go by fraction, and then
+  in the order of their quotas. Their ids are in no order.
+- A species' mail names it in the subject and the body, and gives that species' weights.
 - A haul that passes several thresholds brings a mail for each, even if it also crosses the quota.
 - A mail that the relay hasn't taken is tried again without end, at most 15 minutes apart. If the
   relay refuses it for good, it's tried again when a manager next saves the vessel's details, or
