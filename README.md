@@ -81,6 +81,7 @@ bearer token.
 | `POST /seasons`, `DELETE /seasons/:id` | Manager | |
 | `GET /vessels`, `POST /vessels`, `PUT /vessels/:id` | Manager | |
 | `PUT /vessels/:vessel_id/quotas/:season_id` | Manager | `warning_fractions` is `[0.8, 1]` if it's left out |
+| `DELETE /vessels/:vessel_id/quotas/:season_id` | Manager | Removes that quota and its flags. Its warnings stay |
 | `GET /accounts` | Manager | Each one's `id`, `name`, `role`, `is_closed` and any `vessel_id`. Filter: `vessel_id` |
 | `POST /accounts`, `POST /accounts/:id/token` | Manager | A new token ends the account's last one. Account 1 gets 409, since its token is `ADMIN_TOKEN`, and so does a closed one |
 | `POST /accounts/:id/close` | Manager | Ends its token, for good. Account 1 gets 409 |

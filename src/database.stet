@@ -432,6 +432,16 @@ pub Migrations is db.Schema {
     ).ignorable(),
     db_rules.on_update("closed_is_final", "account", "new.is_closed or not old.is_closed")
       .ignorable(),
+    // A warning outlasts its quota, and keeps its season from being deleted.
+    db.step(
+      "let_warnings_outlast_quotas",
+      """
+        alter table warning
+          add foreign key (vessel_id) references vessel,
+          add foreign key (season_id) references season,
+          drop constraint warning_vessel_id_season_id_fkey
+        """,
+    ).ignorable(),
   ]
 }
 

@@ -96,6 +96,10 @@ pub fn Boat.set_quota(self, season_id: Int, limit_kg: Int) -> Reply {
     .put("/vessels/{@id}/quotas/{season_id}", json.object().put("limit_kg", limit_kg).finish())
 }
 
+pub fn Boat.remove_quota(self, season_id: Int) -> Reply {
+  manager().delete("/vessels/{@id}/quotas/{season_id}")
+}
+
 pub fn Boat.land(self, kg: Str, hauled_on: Str = "2027-03-01") -> Reply {
   @report(Report { hauled_on, catch_kg: "\{\"cod\":{kg}}" })
 }

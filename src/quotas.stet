@@ -17,6 +17,7 @@ import ./warnings
 pub fn add_routes(edit router: http.Router<Text>) {
   router.query("GET /quotas", list_quotas)
   router.change("PUT /vessels/:vessel_id/quotas/:season_id", set_quota)
+  router.change("DELETE /vessels/:vessel_id/quotas/:season_id", remove_quota)
 }
 
 pub data Quota is Json {
@@ -75,6 +76,17 @@ fn set_quota(manager: Manager, edit tx: Tx, vessel_id: Int, season_id: Int, term
     """)
 
   row.required(review(edit tx, vessel, season))
+}
+
+// Its warnings stay, so that setting it again can't repeat them.
+fn remove_quota(manager: Manager, edit tx: Tx, vessel_id: Int, season_id: Int) {
+  season = error.found(tx.find<Season>(access.seasons(), season_id))
+  vessel = access.act_for(manager, vessel_id)
+  tx.must_change("delete from {access.quotas_of(vessel)} where season_id = {season_id}")
+  tx.execute("""
+    update {access.hauls_of(vessel)} set is_over_quota = false
+    where is_over_quota and hauled_on between {season.first_day} and {season.last_day}
+    """)
 }
 
 data Filter is http.Query { vessel_id: Int? = none, season_id: Int? = none }

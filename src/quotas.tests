@@ -84,6 +84,35 @@ test "only a manager sets a quota, for a vessel and a season that exist and then
   })
 }
 
+test "removing a quota clears its flags, and no other vessel's or season's" {
+  with_server(() => {
+    (ann, bo) = (add_boat("ann"), add_boat("bo"))
+    (last, this) = (post_season("2026-01-01", "2026-12-31").int_at("id"), add_season())
+    for season in [last, this] { _ = ann.set_quota(season, 10) }
+    _ = bo.set_quota(this, 10)
+    for day in ["2026-12-31", "2027-01-01"] { _ = ann.land("20", day) }
+    _ = bo.land("20")
+
+    expect ann.remove_quota(this).status() == 204
+    expect flagged_ids(ann) == [1] and flagged_ids(bo) == [3]
+    expect ann.skipper.get("/quotas").int_at("items.size") == 1
+    for season in [this, 9] { expect ann.remove_quota(season).status() == 404 }
+    expect manager().delete("/vessels/9/quotas/{last}").status() == 404
+  })
+}
+
+test "a quota is removed as a landing crosses it, and nothing is left flagged" {
+  with_server(() => {
+    (ann, season) = (add_boat("ann"), add_season())
+    _ = ann.set_quota(season, 10)
+    statuses = simulate(only: [], () => tasks.map_index(2, i => {
+      if i == 0 { ann.remove_quota(season).status() } else { ann.land("60").status() }
+    }))
+
+    expect statuses == [204, 201] and flagged_ids(ann).is_empty()
+  })
+}
+
 test "two landings and their quota all arrive at once, and the later landing is flagged" {
   with_server(() => {
     (ann, season) = (add_boat("ann"), add_season())
@@ -166,6 +195,7 @@ test "the database refuses a flag on a vessel that's within its quota, or has no
 
     writes: List<Sql> = [
       "update quota set limit_kg = 101 where vessel_id = 1",
+      "delete from quota where vessel_id = 1",
       "update haul set is_over_quota = true where id = 2",
       "update haul set is_over_quota = true where id = 3",
       insert_haul(`{"cod":5}`, 5, "2026-12-31", is_over_quota: true),

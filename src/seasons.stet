@@ -42,7 +42,7 @@ fn add_season(manager: Manager, edit tx: Tx, new: NewSeason) -> Created<Season> 
   Created(added)
 }
 
-// A season that has quotas gets 409, from their foreign key.
+// A season that has quotas or warnings gets 409, from their foreign keys.
 fn remove_season(manager: Manager, edit tx: Tx, id: Int) {
   tx.must_change("delete from {access.seasons_to_edit(manager)} where id = {id}")
 }

@@ -1,7 +1,7 @@
 import keys { KeyChecks }
 import sql { Sql }
 import tasks
-import server/scenarios
+import server/scenarios { checkpoint, set_peer, wait }
 import ./helpers {
   Boat, add_boat, add_season, insert_haul, manager, post_season, test_keys, with_server,
   write_directly,
@@ -40,6 +40,24 @@ test "lowering a quota can raise a warning, but changing it again can't repeat t
     _ = ann.set_quota(season, 200)
     _ = ann.land("90")
     expect warned_of(ann) == ["0.800"]
+  })
+}
+
+test "a removed quota's warnings stay, are mailed, keep their season, and aren't raised again" {
+  with_server(() => {
+    (ann, season, since) = (add_boat("ann"), add_season(), checkpoint())
+    _ = ann.set_quota(season, 100)
+    set_peer("smtp", :down)
+    _ = ann.land("80")
+    wait(3s)
+    expect ann.remove_quota(season).status() == 204
+    expect manager().delete("/seasons/{season}").status() == 409
+
+    set_peer("smtp", :ok)
+    wait(1m)
+    expect since.outgoing_calls("MAIL").size == 1
+    _ = ann.set_quota(season, 80)
+    expect warned_of(ann) == ["0.800", "1.000"]
   })
 }
 
