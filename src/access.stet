@@ -183,6 +183,33 @@ pub fn visible_quotas(viewer: Viewer) -> sql.Rows<Quotas> {
   Quotas.rows().where("vessel_id = {id}").read_only()
 }
 
+pub type SpeciesQuotas {}
+
+SpeciesQuotas is tables.Shared {
+  name = "species_quota"
+  fixed = ["vessel_id", "season_id", "species"]
+}
+
+pub fn species_quotas_of(vessel: ForVessel) -> sql.Writable<SpeciesQuotas, sql.Everyone> {
+  SpeciesQuotas.rows().restrict_to("vessel_id = {vessel.vessel_id}")
+}
+
+pub fn visible_species_quotas(viewer: Viewer) -> sql.Rows<SpeciesQuotas> {
+  id = viewer.only_vessel else return SpeciesQuotas.rows().read_only()
+  SpeciesQuotas.rows().where("vessel_id = {id}").read_only()
+}
+
+pub type SpeciesLandings {}
+
+SpeciesLandings is tables.Shared {
+  name = "species_landing"
+  fixed = ["vessel_id", "season_id", "species", "haul_id", "landed_kg"]
+}
+
+pub fn species_landings_of(vessel: ForVessel) -> sql.Writable<SpeciesLandings, sql.Everyone> {
+  SpeciesLandings.rows().restrict_to("vessel_id = {vessel.vessel_id}")
+}
+
 pub type Warnings {}
 
 Warnings is tables.Shared {

@@ -442,6 +442,131 @@ pub Migrations is db.Schema {
           drop constraint warning_vessel_id_season_id_fkey
         """,
     ).ignorable(),
+    // The table `quota` has the overall ones. Species sort by their bytes, as they do in the rates.
+    // An older build wouldn't count its hauls in these.
+    db.step(
+      "create_species_quota",
+      """
+        create table species_quota (
+          vessel_id bigint not null references vessel,
+          season_id bigint not null,
+          species text collate "C" not null check (species <> ''),
+          limit_kg numeric(16, 3) not null check (limit_kg >= 0),
+          warning_fractions numeric(4, 3)[] not null default '\{0.8, 1}',
+          landed_kg numeric(19, 3) not null default 0,
+          first_day date not null,
+          last_day date not null,
+          primary key (vessel_id, season_id, species),
+          foreign key (season_id, first_day, last_day) references season (id, first_day, last_day));
+        create trigger copy_season_days before insert on species_quota
+          for each row execute function copy_season_days()
+        """,
+    ).block_rollback(),
+    db.step(
+      "create_species_landing",
+      """
+        create table species_landing (
+          vessel_id bigint not null,
+          season_id bigint not null,
+          species text collate "C" not null,
+          haul_id bigint not null references haul,
+          landed_kg numeric(13, 3) not null check (landed_kg > 0),
+          primary key (vessel_id, season_id, species, haul_id),
+          foreign key (vessel_id, season_id, species) references species_quota on delete cascade);
+        create index species_landing_by_haul on species_landing (haul_id)
+        """,
+    ),
+    db_rules.always(
+      "species_quota_adds_up",
+      "species_quota",
+      """
+        species_quota.landed_kg = (
+          select coalesce(sum(landing.landed_kg), 0) from species_landing landing
+          where landing.vessel_id = species_quota.vessel_id
+            and landing.season_id = species_quota.season_id
+            and landing.species = species_quota.species)
+        """,
+    ),
+    // The next seven say that a species' quota has a landing for just those of its season's hauls
+    // that land that species and aren't void. Each is for one kind of write, so that a report has
+    // no catch to read but its own.
+    db_rules.on_insert(
+      "species_landing_is_real",
+      "species_landing",
+      """
+        exists (
+          select 1 from species_quota quota, haul
+          where quota.vessel_id = new.vessel_id and quota.season_id = new.season_id
+            and quota.species = new.species
+            and haul.id = new.haul_id and haul.vessel_id = new.vessel_id and haul.voided_at is null
+            and haul.hauled_on between quota.first_day and quota.last_day
+            and (haul.catch_kg ->> new.species)::numeric = new.landed_kg)
+        """,
+    ),
+    db_rules.on_update(
+      "species_landing_is_final",
+      "species_landing",
+      """
+        (new.vessel_id, new.season_id, new.species, new.haul_id, new.landed_kg)
+        = (old.vessel_id, old.season_id, old.species, old.haul_id, old.landed_kg)
+        """,
+    ),
+    db_rules.on_delete(
+      "species_landing_is_kept",
+      "species_landing",
+      """
+        not exists (
+          select 1 from species_quota quota, haul
+          where quota.vessel_id = old.vessel_id and quota.season_id = old.season_id
+            and quota.species = old.species
+            and haul.id = old.haul_id and haul.vessel_id = old.vessel_id and haul.voided_at is null)
+        """,
+    ),
+    db_rules.on_insert(
+      "new_species_quota_has_its_landings",
+      "species_quota",
+      """
+        not exists (
+          select 1 from haul
+          where haul.vessel_id = new.vessel_id and haul.voided_at is null
+            and haul.hauled_on between new.first_day and new.last_day
+            and (haul.catch_kg ->> new.species)::numeric > 0
+            and not exists (
+              select 1 from species_landing landing
+              where landing.vessel_id = new.vessel_id and landing.season_id = new.season_id
+                and landing.species = new.species and landing.haul_id = haul.id))
+        """,
+    ),
+    db_rules.on_update(
+      "species_quota_is_never_moved",
+      "species_quota",
+      "(new.vessel_id, new.season_id, new.species) = (old.vessel_id, old.season_id, old.species)",
+    ),
+    db_rules.on_insert(
+      "new_haul_is_in_species_quotas",
+      "haul",
+      """
+        not exists (
+          select 1 from species_quota quota
+          where quota.vessel_id = new.vessel_id
+            and new.hauled_on between quota.first_day and quota.last_day
+            and (new.catch_kg ->> quota.species)::numeric > 0
+            and not exists (
+              select 1 from species_landing landing
+              where landing.vessel_id = new.vessel_id and landing.season_id = quota.season_id
+                and landing.species = quota.species and landing.haul_id = new.id))
+        """,
+    ),
+    db_rules.on_update(
+      "void_haul_is_off_species_quotas",
+      "haul",
+      """
+        case when new.voided_at is null then true else not exists (
+          select 1 from species_landing landing
+          where landing.vessel_id = new.vessel_id and landing.haul_id = new.id)
+        end
+        """,
+    ),
   ]
 }
 

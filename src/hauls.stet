@@ -15,6 +15,7 @@ import ./effort { Effort }
 import ./paging { Paging }
 import ./quotas
 import ./seasons
+import ./species_quotas
 import ./units { Catch, Code, Day, Minutes, Weight }
 
 pub fn add_routes(edit router: http.Router<Text>) {
@@ -60,12 +61,12 @@ fn report_haul(vessel: ForVessel, edit tx: Tx, new: NewHaul) -> Created<Receipt>
     returning id
     """))
 
-  review_quota(edit tx, vessel, new.hauled_on)
-  Created(row.required(tx.find<Receipt>(hauls, id)))
-}
+  if seasons.containing(edit tx, new.hauled_on) is some(season) {
+    _ = quotas.review(edit tx, vessel, season)
+    species_quotas.add_haul(edit tx, vessel, season, id, new.catch_kg)
+  }
 
-fn review_quota(edit tx: Tx, vessel: ForVessel, day: Date) {
-  if seasons.containing(edit tx, day) is some(season) { _ = quotas.review(edit tx, vessel, season) }
+  Created(row.required(tx.find<Receipt>(hauls, id)))
 }
 
 data Haul is Json, Row {
@@ -114,7 +115,12 @@ fn void_haul(manager: Manager, edit tx: Tx, id: Int, new: NewVoid) -> Listed {
     where id = {id} returning *
     """))
 
-  review_quota(edit tx, access.act_for(manager, after.haul.vessel_id), after.haul.hauled_on)
+  if seasons.containing(edit tx, after.haul.hauled_on) is some(season) {
+    vessel = access.act_for(manager, after.haul.vessel_id)
+    _ = quotas.review(edit tx, vessel, season)
+    species_quotas.drop_haul(edit tx, vessel, season, id)
+  }
+
   after.listed()
 }
 

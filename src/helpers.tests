@@ -100,6 +100,35 @@ pub fn Boat.remove_quota(self, season_id: Int) -> Reply {
   manager().delete("/vessels/{@id}/quotas/{season_id}")
 }
 
+pub fn Boat.set_species_quota(self, season_id: Int, species: Str, limit_kg: Int) -> Reply {
+  terms = json.object().put("limit_kg", limit_kg).finish()
+  manager().put("/vessels/{@id}/quotas/{season_id}/{species}", terms)
+}
+
+pub fn Boat.remove_species_quota(self, season_id: Int, species: Str) -> Reply {
+  manager().delete("/vessels/{@id}/quotas/{season_id}/{species}")
+}
+
+// A line for each item on every page of a list, with these fields and no quotes. One that the item
+// doesn't have is "-".
+pub fn listed(client: TestClient, path: Str, fields: [Str]) -> List<Text> {
+  var lines = List<Text>(), next_path = Text(path)
+  loop {
+    page = json.parse(client.get(next_path).body)
+    for item in page.at("items").items() {
+      cells = fields.map(name => if item.at(name).has_value() { item.at(name).json() } else { "-" })
+      lines.push(cells.join(" ").replace("\"", ""))
+    }
+
+    next = page.at("next").opt_text() else return lines
+    next_path = "{path}{if path.has('?') { "&" } else { "?" }}after={next}"
+  }
+}
+
+pub fn Boat.listed(self, path: Str, fields: [Str]) -> List<Text> { listed(@skipper, path, fields) }
+
+pub fn Boat.land_catch(self, catch_kg: Str) -> Reply { @report(Report { catch_kg }) }
+
 pub fn Boat.land(self, kg: Str, hauled_on: Str = "2027-03-01") -> Reply {
   @report(Report { hauled_on, catch_kg: "\{\"cod\":{kg}}" })
 }

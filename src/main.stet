@@ -17,6 +17,7 @@ import ./mailer { Mailer }
 import ./quotas
 import ./rates
 import ./seasons
+import ./species_quotas
 import ./vessels
 import ./warnings
 
@@ -30,6 +31,7 @@ fn add_routes(edit router: http.Router<Text>, outbox: Mailer) {
   rates.add_routes(edit router)
   seasons.add_routes(edit router)
   quotas.add_routes(edit router)
+  species_quotas.add_routes(edit router)
   warnings.add_routes(edit router)
   router.background(() => outbox.run())
   router.health("/healthz", () => true)

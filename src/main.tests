@@ -39,6 +39,7 @@ fn set_up_vessel(name: Str) -> Customer {
   (boat, seasons) = (add_boat(name), manager().get("/seasons"))
   for at, hauled_on in ["2026-03-01", "2027-03-01"] {
     _ = boat.set_quota(seasons.int_at("items.{at}.id"), 10)
+    _ = boat.set_species_quota(seasons.int_at("items.{at}.id"), "cod", 5)
     _ = boat.report(Report { hauled_on, area: name })
   }
 
@@ -84,6 +85,8 @@ test "a scientist reads no vessel's records, and only a manager changes the sett
       expect client.delete("/seasons/1").status() == 403
       expect client.put("/vessels/1/quotas/1", `{"limit_kg":1}`).status() == 403
       expect client.delete("/vessels/1/quotas/1").status() == 403
+      expect client.put("/vessels/1/quotas/1/cod", `{"limit_kg":1}`).status() == 403
+      expect client.delete("/vessels/1/quotas/1/cod").status() == 403
     }
   })
 }
@@ -92,7 +95,11 @@ test "nothing that a skipper is sent depends on what another vessel caught" {
   set_time_limit(5m)
   two_worlds.run(with_server, worlds => {
     (ann, bo, season) = (add_boat("ann"), add_boat("bo"), add_season())
-    for boat in [ann, bo] { _ = boat.set_quota(season, 100) }
+    for boat in [ann, bo] {
+      _ = boat.set_quota(season, 100)
+      _ = boat.set_species_quota(season, "had", 100)
+    }
+
     _ = worlds.secretly_either(
       owner: ann.skipper,
       outsiders: [bo.skipper, anonymous()],

@@ -1,16 +1,18 @@
-// Tracks each vessel's landings against its quota for a season.
+// Tracks each vessel's landings against its overall quota for a season, and lists its quotas of
+// both kinds. species_quotas.stet tracks the others.
 import error
 import json { Json }
 import sql { Row }
 import server/db { Page, Tx }
 import server/http
 import server/row
+import server/row_ids
 import server/verbs { Verbs }
 import ./access { ForVessel, Manager, Viewer }
 import ./limits { Fraction, Limit }
 import ./paging { Paging }
 import ./seasons { Season }
-import ./units { Kg, Weight }
+import ./units { Code, Kg, Weight }
 import ./vessels
 import ./warnings
 
@@ -20,25 +22,30 @@ pub fn add_routes(edit router: http.Router<Text>) {
   router.change("DELETE /vessels/:vessel_id/quotas/:season_id", remove_quota)
 }
 
-pub data Quota is Json {
+// The species of an overall quota. It sorts before any other, and is left out of a reply.
+pub const overall: Text = ""
+
+pub data Quota is Row {
   vessel_id: Int,
   season_id: Int,
+  species: Text = overall,
   limit_kg: Limit,
   warning_fractions: List<Fraction>,
   landed_kg: Kg,
 }
 
-Quota is Row { keyed_by = ["vessel_id", "season_id"] }
+Quota is Json { omits_defaults = true }
+Quota is row_ids.Searchable { skip species }
 
 data Landing is Row { id: Int, landed_kg: Weight, is_over_quota: Bool }
 
-// Brings the vessel's total, flags and warnings for the season up to date. Call it in any
-// transaction that adds or voids a haul, or changes a quota. It works from all of the season's
-// hauls that count, so it doesn't matter which came first. Returns none if the vessel has no quota
-// for the season.
+// Brings the overall quota's total, flags and warnings up to date. Call it in any transaction that
+// adds or voids a haul, or sets that quota. It works from all of the season's hauls that count, so
+// it doesn't matter which came first. Returns none if the vessel has no overall quota for the
+// season.
 pub fn review(edit tx: Tx, vessel: ForVessel, season: Season) -> Quota? {
   (quotas, hauls) = (access.quotas_of(vessel), access.hauls_of(vessel))
-  before = try tx.one<Quota>("select * from {quotas} where season_id = {season.id}")
+  before = try tx.one<Quota>("select *, '' as species from {quotas} where season_id = {season.id}")
   landings = tx.all<Landing>("""
     select id, landed_kg, is_over_quota from {hauls}
     where hauled_on between {season.first_day} and {season.last_day} order by id
@@ -55,14 +62,18 @@ pub fn review(edit tx: Tx, vessel: ForVessel, season: Season) -> Quota? {
   }
 
   quota = Quota { ..copy before, landed_kg: weights.sum() }
-  tx.save(quotas, before, quota)
+  tx.execute("""
+    update {quotas} set landed_kg = {quota.landed_kg}
+    where season_id = {season.id} and landed_kg <> {quota.landed_kg}
+    """)
+
   warnings.raise_due(edit tx, vessel, quota)
   quota
 }
 
-type Thresholds = List<Fraction> where not it.is_empty(), "needs at least one fraction"
+pub type Thresholds = List<Fraction> where not it.is_empty(), "needs at least one fraction"
 
-data Terms is Json { limit_kg: Limit, warning_fractions: Thresholds = [0.8, 1] }
+pub data Terms is Json { limit_kg: Limit, warning_fractions: Thresholds = [0.8, 1] }
 
 fn set_quota(manager: Manager, edit tx: Tx, vessel_id: Int, season_id: Int, terms: Terms) -> Quota {
   _ = vessels.find(manager, edit tx, vessel_id)
@@ -89,11 +100,19 @@ fn remove_quota(manager: Manager, edit tx: Tx, vessel_id: Int, season_id: Int) {
     """)
 }
 
-data Filter is http.Query { vessel_id: Int? = none, season_id: Int? = none }
+data Filter is http.Query { vessel_id: Int? = none, season_id: Int? = none, species: Code? = none }
 
 fn list_quotas(viewer: Viewer, edit tx: Tx, filter: Filter, paging: Paging) -> Page<Quota> {
-  var rows = access.visible_quotas(viewer)
+  var rows: sql.Rows<Quota> = """
+    select vessel_id, season_id, '' as species, limit_kg, warning_fractions, landed_kg
+    from {access.visible_quotas(viewer)}
+    union all
+    select vessel_id, season_id, species, limit_kg, warning_fractions, landed_kg
+    from {access.visible_species_quotas(viewer)}
+    """
+
   if filter.vessel_id is some(id) { rows = rows.where("vessel_id = {id}") }
   if filter.season_id is some(id) { rows = rows.where("season_id = {id}") }
-  tx.page<Quota>(rows, "vessel_id, season_id", paging.page())
+  if filter.species is some(species) { rows = rows.where("species = {species}") }
+  tx.page<Quota>(rows, "vessel_id, season_id, species", paging.page())
 }

@@ -1,4 +1,4 @@
-// Managers set the seasons. They never overlap, so a landing counts against one quota at most.
+// Managers set the seasons. They never overlap, so a landing counts in one season at most.
 import error
 import json { Json }
 import sql { Row }

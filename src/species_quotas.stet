@@ -1,0 +1,110 @@
+// Tracks a vessel's landings of one species against its quota for that species.
+//
+// Each such quota has a row for every haul that counts in it, with that species' weight. A catch
+// can name thousands of species, so reading the season's catches for each quota would be too slow.
+import error
+import sql { Row }
+import server/db { Tx }
+import server/http
+import server/row
+import server/verbs { Verbs }
+import ./access { ForVessel, Manager }
+import ./quotas { Quota, Terms }
+import ./seasons { Season }
+import ./units { Catch, Code, Weight }
+import ./vessels
+
+pub fn add_routes(edit router: http.Router<Text>) {
+  router.change("PUT /vessels/:vessel_id/quotas/:season_id/:species", set_quota)
+  router.change("DELETE /vessels/:vessel_id/quotas/:season_id/:species", remove_quota)
+}
+
+// Counts a new haul in the quota of each species that it lands.
+pub fn add_haul(edit tx: Tx, vessel: ForVessel, season: Season, haul_id: Int, catch_kg: Catch) {
+  landed = catch_kg.keys().filter(species => catch_kg[species] > 0)
+  for quota in quotas_for(edit tx, vessel, season, landed) {
+    tx.execute("""
+      insert into {access.species_landings_of(vessel)}
+        (vessel_id, season_id, species, haul_id, landed_kg)
+      values ({vessel.vessel_id}, {season.id}, {quota.species}, {haul_id}, {catch_kg[quota.species]})
+      """)
+
+    _ = review(edit tx, vessel, quota)
+  }
+}
+
+// Takes a void haul off each quota that counted it.
+pub fn drop_haul(edit tx: Tx, vessel: ForVessel, season: Season, haul_id: Int) {
+  counted = tx.execute_all<Code>(
+    "delete from {access.species_landings_of(vessel)} where haul_id = {haul_id} returning species"
+  )
+
+  for quota in quotas_for(edit tx, vessel, season, counted) { _ = review(edit tx, vessel, quota) }
+}
+
+// They're in order, so that two requests can't each wait for a row that the other has changed.
+fn quotas_for(edit tx: Tx, vessel: ForVessel, season: Season, species: [Code]) -> List<Quota> {
+  tx.all<Quota>("""
+    select * from {access.species_quotas_of(vessel)}
+    where season_id = {season.id} and species = any({species}) order by species
+    """)
+}
+
+data Landing is Row { id: Int, landed_kg: Weight }
+
+// Brings the quota's total up to date, from all of its landings.
+fn review(edit tx: Tx, vessel: ForVessel, before: Quota) -> Quota {
+  rows = access.species_landings_of(vessel)
+    .where("season_id = {before.season_id} and species = {before.species}")
+  landings = tx.all<Landing>("select haul_id as id, landed_kg from {rows} order by haul_id")
+
+  quota = Quota { ..copy before, landed_kg: landings.map(landing => landing.landed_kg).sum() }
+  tx.execute("""
+    update {access.species_quotas_of(vessel)} set landed_kg = {quota.landed_kg}
+    where season_id = {quota.season_id} and species = {quota.species}
+    """)
+
+  quota
+}
+
+fn set_quota(
+  manager: Manager,
+  edit tx: Tx,
+  vessel_id: Int,
+  season_id: Int,
+  species: Code,
+  terms: Terms,
+) -> Quota {
+  _ = vessels.find(manager, edit tx, vessel_id)
+  season = error.found(tx.find<Season>(access.seasons(), season_id))
+  vessel = access.act_for(manager, vessel_id)
+  quota = row.required(tx.execute_one<Quota>("""
+    insert into {access.species_quotas_of(vessel)}
+      (vessel_id, season_id, species, limit_kg, warning_fractions)
+    values
+      ({vessel_id}, {season_id}, {species}, {terms.limit_kg}, {terms.warning_fractions}::numeric[])
+    on conflict (vessel_id, season_id, species) do update
+    set limit_kg = excluded.limit_kg, warning_fractions = excluded.warning_fractions
+    returning *
+    """))
+
+  tx.execute("""
+    insert into {access.species_landings_of(vessel)}
+      (vessel_id, season_id, species, haul_id, landed_kg)
+    select vessel_id, {season_id}, {species}, id, (catch_kg ->> {species})::numeric
+    from {access.hauls_of(vessel)}
+    where hauled_on between {season.first_day} and {season.last_day}
+      and (catch_kg ->> {species})::numeric > 0
+    on conflict do nothing
+    """)
+
+  review(edit tx, vessel, quota)
+}
+
+// Its landings go with it, by their foreign key.
+fn remove_quota(manager: Manager, edit tx: Tx, vessel_id: Int, season_id: Int, species: Code) {
+  tx.must_change("""
+    delete from {access.species_quotas_of(access.act_for(manager, vessel_id))}
+    where season_id = {season_id} and species = {species}
+    """)
+}

@@ -1,0 +1,158 @@
+import keys { KeyChecks }
+import sql { Sql }
+import server/scenarios
+import ./helpers {
+  Boat, Report, add_boat, add_season, insert_haul, listed, manager, post_season, test_keys, void,
+  with_server, write_directly,
+}
+
+with scenarios
+with Keys, KeyChecks = test_keys()
+
+fn totals(boat: Boat) -> List<Text> { boat.listed("/quotas", ["species", "landed_kg"]) }
+
+test "a species' quota counts that species alone, in earlier and later hauls that aren't void" {
+  with_server(() => {
+    (ann, bo, season) = (add_boat("ann"), add_boat("bo"), add_season())
+    for catch_kg in [`{"cod":1,"had":100}`, `{"cod":2}`, `{"cod":0,"codd":200}`] {
+      _ = ann.land_catch(catch_kg)
+    }
+
+    _ = void(2)
+    _ = bo.land("400")
+    _ = ann.land("800", "2026-12-31")
+    expect ann.set_species_quota(season, "cod", 1000).body
+      == `{"vessel_id":1,"season_id":1,"species":"cod","limit_kg":1000.000,`
+        + `"warning_fractions":[0.800,1.000],"landed_kg":1.000}`
+
+    _ = ann.set_quota(season, 1000)
+    _ = ann.report(Report { effort: "0", catch_kg: `{"cod":4.001,"had":10}` })
+    _ = ann.land("800", "2026-12-31")
+    _ = bo.land("400")
+    expect totals(ann) == ["- 315.001", "cod 5.001"] and totals(bo).is_empty()
+
+    _ = void(1)
+    expect ann.set_species_quota(season, "cod", 900).json_at("landed_kg") == "4.001"
+    expect totals(ann) == ["- 214.001", "cod 4.001"]
+  })
+}
+
+test "quotas are paged by vessel, season and species, with the overall one first" {
+  with_server(() => {
+    (ann, bo) = (add_boat("ann"), add_boat("bo"))
+    (first, second) = (add_season(), post_season("2026-01-01", "2026-12-31").int_at("id"))
+    _ = bo.set_species_quota(first, "ab", 1)
+    _ = ann.set_quota(second, 1)
+    for species in ["ab", "a_c", "a-d", "0"] { _ = ann.set_species_quota(first, species, 1) }
+    _ = ann.set_quota(first, 1)
+
+    fields: List<Str> = ["vessel_id", "season_id", "species"]
+    expect listed(manager(), "/quotas?limit=1", fields)
+      == ["1 1 -", "1 1 0", "1 1 a-d", "1 1 a_c", "1 1 ab", "1 2 -", "2 1 ab"]
+    expect listed(manager(), "/quotas?species=ab", fields) == ["1 1 ab", "2 1 ab"]
+    expect bo.listed("/quotas?species=ab", fields) == ["2 1 ab"]
+    expect manager().get("/quotas?species=AB").status() == 400
+  })
+}
+
+test "a species' quota is removed alone, and keeps its season until then" {
+  with_server(() => {
+    (ann, bo, season) = (add_boat("ann"), add_boat("bo"), add_season())
+    for boat in [ann, bo] { _ = boat.set_species_quota(season, "cod", 100) }
+    _ = ann.set_species_quota(season, "had", 100)
+    _ = ann.set_quota(season, 100)
+    _ = ann.land_catch(`{"cod":1,"had":2}`)
+
+    for status in [204, 404] {
+      expect ann.remove_species_quota(season, "cod").status() == status
+    }
+
+    expect totals(ann) == ["- 3.000", "had 2.000"] and totals(bo) == ["cod 0.000"]
+    _ = ann.remove_quota(season)
+    expect totals(ann) == ["had 2.000"]
+
+    _ = ann.remove_species_quota(season, "had")
+    expect manager().delete("/seasons/{season}").status() == 409
+    _ = bo.remove_species_quota(season, "cod")
+    expect manager().delete("/seasons/{season}").status() == 204
+  })
+}
+
+test "a malformed species is refused as a malformed gear is, and so are bad terms" {
+  with_server(() => {
+    (ann, season) = (add_boat("ann"), add_season())
+    for code in ["COD", "-cod", "c%20d", "", "c".repeat(41)] {
+      expect manager().put("/gears/{code}", `{"factor":1}`).status() == 404
+      expect ann.set_species_quota(season, code, 100).status() == 404
+      expect ann.remove_species_quota(season, code).status() == 404
+    }
+
+    for terms in [`{"limit_kg":-1}`, `{"limit_kg":1,"warning_fractions":[]}`] {
+      expect manager().put("/vessels/1/quotas/1/cod", terms).status() == 400
+    }
+
+    expect totals(ann).is_empty()
+  })
+}
+
+// It's in the first vessel's cod quota.
+fn insert_landing(haul_id: Int, kg: Int) -> Sql {
+  """
+    insert into species_landing (vessel_id, season_id, species, haul_id, landed_kg)
+    values (1, 1, 'cod', {haul_id}, {kg})
+    """
+}
+
+fn set_total(kg: Int) -> Sql { "update species_quota set landed_kg = {kg}" }
+
+test "the database refuses a species' total that leaves out any of its landings" {
+  with_server(() => {
+    ann = add_boat("ann")
+    _ = ann.set_species_quota(add_season(), "cod", 100)
+    _ = ann.land_catch(`{"cod":10,"had":5}`)
+
+    new_quota: Sql =
+      "insert into species_quota (vessel_id, season_id, species, limit_kg) values (1, 1, 'had', 9)"
+    expect write_directly([new_quota]).contains("new_species_quota_has_its_landings")
+    for kg in [9, 15] {
+      expect write_directly([set_total(kg)]).contains("species_quota_adds_up")
+    }
+
+    expect write_directly(["delete from species_landing", set_total(0)])
+      .contains("species_landing_is_kept")
+    expect write_directly(["update species_landing set landed_kg = 9", set_total(9)])
+      .contains("species_landing_is_final")
+    for day in ["2027-01-01", "2027-12-31"] {
+      expect write_directly([insert_haul(`{"cod":5}`, 5, day)])
+        .contains("new_haul_is_in_species_quotas")
+    }
+
+    expect write_directly([insert_haul(`{"cod":0,"had":5}`, 5)]) == "saved"
+  })
+}
+
+test "the database refuses to count anything else in a species' total" {
+  with_server(() => {
+    (ann, bo, season) = (add_boat("ann"), add_boat("bo"), add_season())
+    _ = ann.set_species_quota(season, "cod", 100)
+    _ = ann.land_catch(`{"had":5}`)
+    _ = bo.land("5")
+    _ = ann.land("5", "2026-12-31")
+    _ = void(ann.land("5").int_at("id"))
+    for id in 1..=4 {
+      expect write_directly([insert_landing(id, 5), set_total(5)])
+        .contains("species_landing_is_real")
+    }
+
+    expect write_directly(["update species_quota set species = 'had'"])
+      .contains("species_quota_is_never_moved")
+    expect write_directly([insert_haul(`{"cod":4}`, 4), insert_landing(5, 5), set_total(5)])
+      .contains("species_landing_is_real")
+
+    id = ann.land("5").int_at("id")
+    set_void: Sql =
+      "update haul set voided_at = now(), voided_by = 1, void_reason = 'mistyped' where id = {id}"
+    expect write_directly([set_void]).contains("void_haul_is_off_species_quotas")
+    expect write_directly([set_void, "delete from species_landing", set_total(0)]) == "saved"
+  })
+}
