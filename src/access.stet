@@ -210,6 +210,11 @@ pub fn species_landings_of(vessel: ForVessel) -> sql.Writable<SpeciesLandings, s
   SpeciesLandings.rows().restrict_to("vessel_id = {vessel.vessel_id}")
 }
 
+pub fn visible_species_landings(viewer: Viewer) -> sql.Rows<SpeciesLandings> {
+  id = viewer.only_vessel else return SpeciesLandings.rows().read_only()
+  SpeciesLandings.rows().where("vessel_id = {id}").read_only()
+}
+
 pub type Warnings {}
 
 Warnings is tables.Shared {

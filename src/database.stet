@@ -567,6 +567,29 @@ pub Migrations is db.Schema {
         end
         """,
     ),
+    // A haul's own `is_over_quota` stays its flag under the overall quota alone.
+    db.step(
+      "flag_species_landings",
+      """
+        alter table species_landing add column is_over_quota boolean not null default false;
+        create index species_landing_over_quota on species_landing (haul_id) where is_over_quota
+        """,
+    ),
+    db_rules.always(
+      "species_overrun_is_flagged",
+      "species_quota",
+      """
+        not exists (
+          select 1 from (
+            select landing.is_over_quota as is_flagged,
+              sum(landing.landed_kg) over (order by landing.haul_id rows unbounded preceding) as so_far
+            from species_landing landing
+            where landing.vessel_id = species_quota.vessel_id
+              and landing.season_id = species_quota.season_id
+              and landing.species = species_quota.species) running
+          where running.is_flagged <> (running.so_far > species_quota.limit_kg))
+        """,
+    ),
   ]
 }
 

@@ -35,7 +35,16 @@ data NewHaul is Json {
   catch_kg: Catch,
 }
 
-data Receipt is Json, Row { id: Int, landed_kg: Weight, is_over_quota: Bool }
+// Here `is_over_quota` means over any quota. The column of that name is for the overall one alone.
+data Flags is Json { is_over_quota: Bool, over_quota_species: List<Code> }
+
+fn flags(is_over_overall: Bool, take over_quota_species: List<Code>) -> format.Flat<Flags> {
+  is_over_quota = is_over_overall or not over_quota_species.is_empty()
+  format.Flat(Flags { is_over_quota, over_quota_species })
+}
+
+data Receipt is Json { id: Int, landed_kg: Weight, flags: format.Flat<Flags> }
+Receipt is row_ids.Searchable { skip flags }
 
 // It may already be tomorrow where the vessel is.
 fn is_in_future(day: Date, now: Moment) -> Bool { time.days_between(time.date(now), day) > 1 }
@@ -66,7 +75,10 @@ fn report_haul(vessel: ForVessel, edit tx: Tx, new: NewHaul) -> Created<Receipt>
     species_quotas.add_haul(edit tx, vessel, season, id, new.catch_kg)
   }
 
-  Created(row.required(tx.find<Receipt>(hauls, id)))
+  is_over_overall = row.required(tx.one<Bool>("select is_over_quota from {hauls} where id = {id}"))
+  landings = access.species_landings_of(vessel).read_only()
+  over_quota_species = species_quotas.overruns(edit tx, landings, [id]).swap_remove(id) else []
+  Created(Receipt { id, landed_kg: landed, flags: flags(is_over_overall, over_quota_species) })
 }
 
 data Haul is Json, Row {
@@ -79,22 +91,37 @@ data Haul is Json, Row {
   soak_minutes: Minutes,
   catch_kg: json.AsText<Catch>,
   landed_kg: Weight,
-  is_over_quota: Bool,
 }
 
-// The database keeps these three all set or all null.
-data HaulRow is Row { haul: Haul, voided_at: Moment?, voided_by: Int?, void_reason: Text? }
+// The database keeps the last three all set or all null.
+data HaulRow {
+  haul: Haul,
+  is_over_overall: Bool,
+  voided_at: Moment?,
+  voided_by: Int?,
+  void_reason: Text?,
+}
+
+HaulRow is Row { is_over_overall as "is_over_quota" }
 
 data Void is Json { at: Moment, by: Int, reason: Text }
-data Listed is Json { haul: format.Flat<Haul>, voided: Void? }
-Listed is row_ids.Searchable { skip voided }
+data Listed is Json { haul: format.Flat<Haul>, flags: format.Flat<Flags>, voided: Void? }
+
+Listed is row_ids.Searchable {
+  skip flags
+  skip voided
+}
 
 fn HaulRow.voided(self) -> Void? {
   Void { at: try @voided_at, by: try @voided_by, reason: try @void_reason }
 }
 
-fn HaulRow.listed(take self) -> Listed {
-  Listed { voided: @voided(), haul: format.Flat(take @haul) }
+fn HaulRow.listed(take self, take over_quota_species: List<Code>) -> Listed {
+  Listed {
+    flags: flags(@is_over_overall, over_quota_species),
+    voided: @voided(),
+    haul: format.Flat(take @haul),
+  }
 }
 
 type Reason = Text where 1 <= it.char_count() <= 200
@@ -121,7 +148,7 @@ fn void_haul(manager: Manager, edit tx: Tx, id: Int, new: NewVoid) -> Listed {
     species_quotas.drop_haul(edit tx, vessel, season, id)
   }
 
-  after.listed()
+  after.listed(over_quota_species: [])
 }
 
 data Filter is http.Query {
@@ -133,13 +160,30 @@ data Filter is http.Query {
 fn list_hauls(viewer: Viewer, edit tx: Tx, filter: Filter, paging: Paging) -> Page<Listed> {
   var rows = access.visible_hauls(viewer)
   if filter.vessel_id is some(id) { rows = rows.where("vessel_id = {id}") }
-  if filter.is_over_quota is some(is_over) { rows = rows.where("is_over_quota = {is_over}") }
+  landings = access.visible_species_landings(viewer)
+  if filter.is_over_quota is some(is_over) {
+    over_a_species: sql.Where<Hauls> = """
+      exists (select 1 from {landings} landing where landing.haul_id = haul.id and landing.is_over_quota)
+      """
+    rows = if is_over {
+      rows.where_any(["is_over_quota", over_a_species])
+    } else {
+      rows.where("not is_over_quota and not {over_a_species}")
+    }
+  }
+
   if filter.is_void is some(is_void) {
     rows = rows.where(if is_void { "voided_at is not null" } else { "voided_at is null" })
   }
 
   page = tx.page<HaulRow>(rows, "id", paging.page())
+  var overruns =
+    species_quotas.overruns(edit tx, landings, page.items.map(found => found.haul.id.value))
   var items = List<Listed>()
-  for found in take page.items { items.push(found.listed()) }
+  for found in take page.items {
+    species = overruns.swap_remove(found.haul.id.value) else []
+    items.push(found.listed(species))
+  }
+
   Page { items, next: page.next }
 }

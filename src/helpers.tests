@@ -5,7 +5,9 @@ import keys { FakeKeys }
 import settings
 import sql { Row, Sql }
 import server/db { Schema }
-import server/scenarios { Reply, TestClient, as_user, mail_relay_address }
+import server/scenarios {
+  Reply, TestClient, anonymous, as_user, becomes_true, mail_relay_address, start_command,
+}
 import server/test_db
 import ./database
 import ./main
@@ -17,14 +19,26 @@ pub fn test_keys() -> FakeKeys {
   FakeKeys.with_keys([("DATABASE_URL", "".bytes), ("ADMIN_TOKEN", admin_token.bytes)])
 }
 
-pub fn with_server(scene: fn()) { with_old_database(database.Migrations.steps, [], scene) }
+pub fn with_server(scene: fn()) {
+  run_scene(database.Migrations.steps, [], autostart: true, scene)
+}
 
 // The database has had `steps` and then `inserts`. The server runs any other steps as it starts.
+// Those since the first release take more simulated time than the 10 s that `autostart` allows.
 pub fn with_old_database(steps: [db.Step], inserts: [Sql], scene: fn()) {
+  run_scene(steps, inserts, autostart: false, () => {
+    _ = start_command("PORT=8090")
+    expect becomes_true(30s, () => anonymous().get("/healthz").end is :status(200))
+    scene()
+  })
+}
+
+fn run_scene(steps: [db.Step], inserts: [Sql], autostart: Bool, scene: fn()) {
   relay = "SMTP={mail_relay_address("smtp")}"
   test_db.run(
     main.main,
     steps,
+    autostart: autostart,
     settings: [relay, "MAIL_FROM=quota@example.com", "REPLICA_URL={test_db.replica_url}"],
     inserts: inserts,
     scene,

@@ -37,7 +37,18 @@ pub data Quota is Row {
 Quota is Json { omits_defaults = true }
 Quota is row_ids.Searchable { skip species }
 
-data Landing is Row { id: Int, landed_kg: Weight, is_over_quota: Bool }
+// What a haul adds to one quota, and whether it's flagged under that quota.
+pub data Landing is Row { id: Int, landed_kg: Weight, is_over_quota: Bool }
+
+// Returns the ids of the landings whose flags have to change. They're all of one quota's, in order.
+pub fn wrongly_flagged(limit: Limit, landings: [Landing]) -> List<Int> {
+  var ids = List<Int>()
+  for at, is_over in limits.flags(limit, landings.map(landing => landing.landed_kg)) {
+    if is_over != landings[at].is_over_quota { ids.push(landings[at].id) }
+  }
+
+  ids
+}
 
 // Brings the overall quota's total, flags and warnings up to date. Call it in any transaction that
 // adds or voids a haul, or sets that quota. It works from all of the season's hauls that count, so
@@ -51,17 +62,12 @@ pub fn review(edit tx: Tx, vessel: ForVessel, season: Season) -> Quota? {
     where hauled_on between {season.first_day} and {season.last_day} order by id
     """)
 
-  weights = landings.map(landing => landing.landed_kg)
-  var changed = List<Int>()
-  for at, is_over in limits.flags(before.limit_kg, weights) {
-    if is_over != landings[at].is_over_quota { changed.push(landings[at].id) }
-  }
-
+  changed = wrongly_flagged(before.limit_kg, landings)
   if not changed.is_empty() {
     tx.execute("update {hauls} set is_over_quota = not is_over_quota where id = any({changed})")
   }
 
-  quota = Quota { ..copy before, landed_kg: weights.sum() }
+  quota = Quota { ..copy before, landed_kg: landings.map(landing => landing.landed_kg).sum() }
   tx.execute("""
     update {quotas} set landed_kg = {quota.landed_kg}
     where season_id = {season.id} and landed_kg <> {quota.landed_kg}

@@ -8,10 +8,10 @@ import server/db { Tx }
 import server/http
 import server/row
 import server/verbs { Verbs }
-import ./access { ForVessel, Manager }
-import ./quotas { Quota, Terms }
+import ./access { ForVessel, Manager, SpeciesLandings }
+import ./quotas { Landing, Quota, Terms }
 import ./seasons { Season }
-import ./units { Catch, Code, Weight }
+import ./units { Catch, Code }
 import ./vessels
 
 pub fn add_routes(edit router: http.Router<Text>) {
@@ -50,13 +50,17 @@ fn quotas_for(edit tx: Tx, vessel: ForVessel, season: Season, species: [Code]) -
     """)
 }
 
-data Landing is Row { id: Int, landed_kg: Weight }
-
-// Brings the quota's total up to date, from all of its landings.
+// Brings the quota's total and flags up to date, from all of its landings.
 fn review(edit tx: Tx, vessel: ForVessel, before: Quota) -> Quota {
   rows = access.species_landings_of(vessel)
     .where("season_id = {before.season_id} and species = {before.species}")
-  landings = tx.all<Landing>("select haul_id as id, landed_kg from {rows} order by haul_id")
+  landings =
+    tx.all<Landing>("select haul_id as id, landed_kg, is_over_quota from {rows} order by haul_id")
+
+  changed = quotas.wrongly_flagged(before.limit_kg, landings)
+  if not changed.is_empty() {
+    tx.execute("update {rows} set is_over_quota = not is_over_quota where haul_id = any({changed})")
+  }
 
   quota = Quota { ..copy before, landed_kg: landings.map(landing => landing.landed_kg).sum() }
   tx.execute("""
@@ -65,6 +69,22 @@ fn review(edit tx: Tx, vessel: ForVessel, before: Quota) -> Quota {
     """)
 
   quota
+}
+
+data Overrun is Row { haul_id: Int, species: List<Code> }
+
+// For each of these hauls that's over any species' quota, those species in order.
+pub fn overruns(
+  edit tx: Tx,
+  landings: sql.Rows<SpeciesLandings>,
+  haul_ids: [Int],
+) -> Map<Int, List<Code>> {
+  found = tx.all<Overrun>("""
+    select haul_id, array_agg(species order by species) as species from {landings}
+    where is_over_quota and haul_id = any({haul_ids}) group by haul_id
+    """)
+
+  Map.of(found, overrun => (overrun.haul_id, copy overrun.species))
 }
 
 fn set_quota(
@@ -101,7 +121,7 @@ fn set_quota(
   review(edit tx, vessel, quota)
 }
 
-// Its landings go with it, by their foreign key.
+// Its landings and their flags go with it, by their foreign key.
 fn remove_quota(manager: Manager, edit tx: Tx, vessel_id: Int, season_id: Int, species: Code) {
   tx.must_change("""
     delete from {access.species_quotas_of(access.act_for(manager, vessel_id))}

@@ -1,5 +1,6 @@
 import keys { KeyChecks }
 import sql { Sql }
+import tasks
 import server/scenarios
 import ./helpers {
   Boat, Report, add_boat, add_season, insert_haul, listed, manager, post_season, test_keys, void,
@@ -95,6 +96,88 @@ test "a malformed species is refused as a malformed gear is, and so are bad term
   })
 }
 
+fn flagged(boat: Boat) -> List<Text> {
+  boat.listed("/hauls?is_over_quota=true&limit=1", ["id", "is_over_quota", "over_quota_species"])
+}
+
+test "a haul is over the quota of each species that it lands and leaves above its limit" {
+  with_server(() => {
+    (ann, season) = (add_boat("ann"), add_season())
+    for species in ["had", "cod"] { _ = ann.set_species_quota(season, species, 100) }
+    for (catch_kg, over) in [
+      (`{"cod":100,"pok":500}`, `[]`),
+      (`{"cod":0.001,"had":100}`, `["cod"]`),
+      (`{"cod":0,"pok":1}`, `[]`),
+      (`{"had":1,"cod":1}`, `["cod","had"]`),
+    ] {
+      receipt = ann.land_catch(catch_kg)
+      expect receipt.status() == 201 and receipt.json_at("over_quota_species") == over
+      expect receipt.json_at("is_over_quota") == "{over != "[]"}"
+    }
+
+    expect flagged(ann) == ["2 true [cod]", "4 true [cod,had]"]
+    expect ann.listed("/hauls?is_over_quota=false", ["id", "is_over_quota", "over_quota_species"])
+      == ["1 false []", "3 false []"]
+  })
+}
+
+test "each quota's flags follow its own limit, voids and removal" {
+  with_server(() => {
+    (ann, season) = (add_boat("ann"), add_season())
+    for catch_kg in [`{"cod":60}`, `{"cod":60,"had":60}`, `{"had":60}`, `{"pok":1}`] {
+      _ = ann.land_catch(catch_kg)
+    }
+
+    for species in ["cod", "had"] { _ = ann.set_species_quota(season, species, 100) }
+    _ = ann.set_quota(season, 200)
+    expect flagged(ann) == ["2 true [cod]", "3 true [had]", "4 true []"]
+    expect ann.listed("/hauls?is_over_quota=false", ["id"]) == ["1"]
+
+    _ = ann.remove_quota(season)
+    _ = ann.set_species_quota(season, "had", 50)
+    expect flagged(ann) == ["2 true [cod,had]", "3 true [had]"]
+    _ = void(1)
+    expect flagged(ann) == ["2 true [had]", "3 true [had]"]
+
+    voided = void(2)
+    expect voided.json_at("is_over_quota") == "false"
+    expect voided.json_at("over_quota_species") == "[]" and flagged(ann) == ["3 true [had]"]
+    _ = ann.remove_species_quota(season, "had")
+    expect flagged(ann).is_empty()
+  })
+}
+
+test "two landings, a void and their species' quota all arrive at once" {
+  with_server(() => {
+    (ann, season) = (add_boat("ann"), add_season())
+    _ = ann.land("50")
+    statuses = simulate(only: [], () => tasks.map_index(4, i => match i {
+      0 => ann.set_species_quota(season, "cod", 100).status()
+      1 => void(1).status()
+      else => ann.land("60").status()
+    }))
+
+    expect statuses == [200, 200, 201, 201] and totals(ann) == ["cod 120.000"]
+    expect flagged(ann) == ["{ann.skipper.get("/hauls").int_at("items.2.id")} true [cod]"]
+  })
+}
+
+test "a species' quota is removed as a landing crosses it, and nothing is left flagged" {
+  with_server(() => {
+    (ann, season) = (add_boat("ann"), add_season())
+    _ = ann.set_species_quota(season, "cod", 10)
+    statuses = simulate(only: [], () => tasks.map_index(2, i => {
+      if i == 0 {
+        ann.remove_species_quota(season, "cod").status()
+      } else {
+        ann.land("60").status()
+      }
+    }))
+
+    expect statuses == [204, 201] and flagged(ann).is_empty()
+  })
+}
+
 // It's in the first vessel's cod quota.
 fn insert_landing(haul_id: Int, kg: Int) -> Sql {
   """
@@ -154,5 +237,27 @@ test "the database refuses to count anything else in a species' total" {
       "update haul set voided_at = now(), voided_by = 1, void_reason = 'mistyped' where id = {id}"
     expect write_directly([set_void]).contains("void_haul_is_off_species_quotas")
     expect write_directly([set_void, "delete from species_landing", set_total(0)]) == "saved"
+  })
+}
+
+test "the database refuses a species' flags unless they start at the landing that crossed it" {
+  with_server(() => {
+    ann = add_boat("ann")
+    _ = ann.set_species_quota(add_season(), "cod", 100)
+    for kg in ["60", "40", "1", "5"] { _ = ann.land(kg) }
+
+    rule = "species_overrun_is_flagged"
+    for id in 1..=4 {
+      flip: Sql =
+        "update species_landing set is_over_quota = not is_over_quota where haul_id = {id}"
+      expect write_directly([flip]).contains(rule)
+    }
+
+    for limit_kg in [99, 101, 106] {
+      expect write_directly(["update species_quota set limit_kg = {limit_kg}"]).contains(rule)
+    }
+
+    expect write_directly([insert_haul(`{"cod":5}`, 5), insert_landing(5, 5), set_total(111)])
+      .contains(rule)
   })
 }
