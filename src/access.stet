@@ -219,7 +219,7 @@ pub type Warnings {}
 
 Warnings is tables.Shared {
   name = "warning"
-  fixed = ["vessel_id", "season_id", "fraction"]
+  fixed = ["vessel_id", "season_id", "species", "fraction"]
 }
 
 pub fn warnings_of(vessel: ForVessel) -> sql.Writable<Warnings, sql.Everyone> {

@@ -590,6 +590,76 @@ pub Migrations is db.Schema {
           where running.is_flagged <> (running.so_far > species_quota.limit_kg))
         """,
     ),
+    // An overall quota's warnings have an empty species, which sorts first.
+    db.step(
+      "warn_by_species",
+      """
+        alter table warning
+          add column species text collate "C" not null default '',
+          drop constraint warned_once,
+          add constraint warned_once unique (vessel_id, season_id, species, fraction)
+        """,
+    ),
+    db.step(
+      "index_warnings_by_time_and_species",
+      """
+        create index concurrently if not exists warning_by_time_v2
+          on warning (raised_at, fraction, species, id)
+        """,
+    ),
+    db.step("drop_warning_by_time", "drop index concurrently if exists warning_by_time"),
+    // warning_is_final doesn't name this column.
+    db_rules.on_update("warning_keeps_its_species", "warning", "new.species = old.species"),
+    db_rules.on_insert(
+      "warning_is_never_early_v2",
+      "warning",
+      """
+        case when new.species = '' then exists (
+          select 1 from quota
+          where quota.vessel_id = new.vessel_id and quota.season_id = new.season_id
+            and quota.limit_kg = new.limit_kg and quota.landed_kg = new.landed_kg
+            and new.fraction = any(quota.warning_fractions))
+        else exists (
+          select 1 from species_quota quota
+          where quota.vessel_id = new.vessel_id and quota.season_id = new.season_id
+            and quota.species = new.species
+            and quota.limit_kg = new.limit_kg and quota.landed_kg = new.landed_kg
+            and new.fraction = any(quota.warning_fractions))
+        end
+        """,
+    ),
+    db_rules.drop("warning_is_never_early"),
+    // A species' warning doesn't stand in for the overall one.
+    db_rules.always(
+      "reached_threshold_is_warned_of_v3",
+      "quota",
+      """
+        not exists (
+          select 1 from unnest(quota.warning_fractions) threshold (fraction)
+          where quota.landed_kg > 0 and quota.landed_kg >= threshold.fraction * quota.limit_kg
+            and not exists (
+              select 1 from warning
+              where warning.vessel_id = quota.vessel_id and warning.season_id = quota.season_id
+                and warning.species = '' and warning.fraction = threshold.fraction))
+        """,
+    ),
+    db_rules.drop("reached_threshold_is_warned_of_v2"),
+    db_rules.always(
+      "species_threshold_is_warned_of",
+      "species_quota",
+      """
+        not exists (
+          select 1 from unnest(species_quota.warning_fractions) threshold (fraction)
+          where species_quota.landed_kg > 0
+            and species_quota.landed_kg >= threshold.fraction * species_quota.limit_kg
+            and not exists (
+              select 1 from warning
+              where warning.vessel_id = species_quota.vessel_id
+                and warning.season_id = species_quota.season_id
+                and warning.species = species_quota.species
+                and warning.fraction = threshold.fraction))
+        """,
+    ),
   ]
 }
 

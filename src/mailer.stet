@@ -18,6 +18,7 @@ import ./seasons { Season }
 import ./vessels { Vessel }
 import ./warnings { Delivery, Warning }
 import ./access
+import ./quotas
 import ./units
 
 pub unique type Mailer { relay: mail.Relay, sender: smtp.Address }
@@ -69,7 +70,7 @@ fn begin(edit tx: Tx, queued: Queued, _was_cut_short: Bool) -> Letter? {
     warning_id: warning.id,
     try_number,
     to: vessel.skipper_email,
-    subject: "{vessel.name} has reached {percent(warning.fraction)} of its quota for {season.name}",
+    subject: subject(warning, vessel.name, season.name),
     text: wording(warning, vessel.name, season.name),
   }
 }
@@ -80,11 +81,19 @@ fn kilograms(weight: units.Kg) -> Text {
   "{weight.text().without_trailing_zeros().with_commas()} kg"
 }
 
+fn quota_name(warning: Warning) -> Text {
+  if warning.species == quotas.overall { "quota" } else { "{warning.species} quota" }
+}
+
+fn subject(warning: Warning, vessel: Str, season: Str) -> Text {
+  "{vessel} has reached {percent(warning.fraction)} of its {quota_name(warning)} for {season}"
+}
+
 fn wording(warning: Warning, vessel: Str, season: Str) -> Text {
   left = warning.limit_kg - warning.landed_kg
   standing = if left < 0 { "{kilograms(-left)} over" } else { "{kilograms(left)} left" }
   """
-    {vessel} has landed {kilograms(warning.landed_kg)} of its quota of {kilograms(warning.limit_kg)} for {season}.
+    {vessel} has landed {kilograms(warning.landed_kg)} of its {quota_name(warning)} of {kilograms(warning.limit_kg)} for {season}.
     That is {standing}, as of {time.date(warning.raised_at)}.
 
     Keep reporting every haul. A landing that crosses the quota is recorded and flagged.

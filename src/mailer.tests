@@ -37,6 +37,24 @@ test "the skipper is mailed once at each threshold, and told where they stand" {
   })
 }
 
+test "a species' mail names it and gives its weights, even once its quota is removed" {
+  with_server(() => {
+    (ann, since) = (boat_with_quota(), checkpoint())
+    _ = ann.set_species_quota(1, "cod", 1000)
+    set_peer("smtp", :down)
+    _ = ann.land_catch(`{"cod":800.5,"had":3000}`)
+    wait(3s)
+    expect ann.remove_species_quota(1, "cod").status() == 204
+
+    set_peer("smtp", :ok)
+    expect becomes_true(1m, () => delivery(ann) == "sent")
+    sent = last_as_reply(since.outgoing_calls("MAIL ann@example.com"))
+    expect sent.header("subject") == "ann has reached 80% of its cod quota for from 2027-01-01"
+    expect sent.contains("has landed 800.5 kg of its cod quota of 1,000 kg")
+    expect sent.contains("199.5 kg left") and since.outgoing_calls("MAIL").size == 1
+  })
+}
+
 test "a warning outlasts a relay that's down and a restart" {
   with_server(() => {
     (ann, since) = (boat_with_quota(), checkpoint())

@@ -13,6 +13,7 @@ import ./quotas { Landing, Quota, Terms }
 import ./seasons { Season }
 import ./units { Catch, Code }
 import ./vessels
+import ./warnings
 
 pub fn add_routes(edit router: http.Router<Text>) {
   router.change("PUT /vessels/:vessel_id/quotas/:season_id/:species", set_quota)
@@ -50,7 +51,7 @@ fn quotas_for(edit tx: Tx, vessel: ForVessel, season: Season, species: [Code]) -
     """)
 }
 
-// Brings the quota's total and flags up to date, from all of its landings.
+// Brings the quota's total, flags and warnings up to date, from all of its landings.
 fn review(edit tx: Tx, vessel: ForVessel, before: Quota) -> Quota {
   rows = access.species_landings_of(vessel)
     .where("season_id = {before.season_id} and species = {before.species}")
@@ -68,6 +69,7 @@ fn review(edit tx: Tx, vessel: ForVessel, before: Quota) -> Quota {
     where season_id = {quota.season_id} and species = {quota.species}
     """)
 
+  warnings.raise_due(edit tx, vessel, quota)
   quota
 }
 
@@ -121,7 +123,7 @@ fn set_quota(
   review(edit tx, vessel, quota)
 }
 
-// Its landings and their flags go with it, by their foreign key.
+// Its landings and their flags go with it, by their foreign key. Its warnings stay.
 fn remove_quota(manager: Manager, edit tx: Tx, vessel_id: Int, season_id: Int, species: Code) {
   tx.must_change("""
     delete from {access.species_quotas_of(access.act_for(manager, vessel_id))}

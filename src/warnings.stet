@@ -9,19 +9,22 @@ import ./access { ForVessel, Viewer }
 import ./limits { Fraction, Limit }
 import ./paging { Paging }
 import ./quotas { Quota }
-import ./units { Kg }
+import ./units { Code, Kg }
 
 pub fn add_routes(edit router: http.Router<Text>) { router.query("GET /warnings", list_warnings) }
 
 pub fn raise_due(edit tx: Tx, vessel: ForVessel, quota: Quota) {
   rows = access.warnings_of(vessel)
-  warned = tx.all<Fraction>("select fraction from {rows} where season_id = {quota.season_id}")
+  warned = tx.all<Fraction>(
+    "select fraction from {rows} where season_id = {quota.season_id} and species = {quota.species}"
+  )
+
   due = limits.due_warnings(quota.limit_kg, quota.landed_kg, quota.warning_fractions, warned)
   for fraction in due {
     tx.execute("""
-      insert into {rows} (id, vessel_id, season_id, fraction, limit_kg, landed_kg)
-      values ({new_id()}, {quota.vessel_id}, {quota.season_id}, {fraction}, {quota.limit_kg},
-        {quota.landed_kg})
+      insert into {rows} (id, vessel_id, season_id, species, fraction, limit_kg, landed_kg)
+      values ({new_id()}, {quota.vessel_id}, {quota.season_id}, {quota.species}, {fraction},
+        {quota.limit_kg}, {quota.landed_kg})
       """)
   }
 }
@@ -45,10 +48,11 @@ pub Delivery is Json
 pub Delivery is Row
 
 // The weights are as they were when it was raised.
-pub data Warning is Json, Row {
+pub data Warning is Row {
   id: Int,
   vessel_id: Int,
   season_id: Int,
+  species: Text = quotas.overall,
   fraction: Fraction,
   limit_kg: Limit,
   landed_kg: Kg,
@@ -56,11 +60,18 @@ pub data Warning is Json, Row {
   delivery: Delivery,
 }
 
-data Filter is http.Query { vessel_id: Int? = none, delivery: Delivery? = none }
+pub Warning is Json { omits_defaults = true }
+
+data Filter is http.Query {
+  vessel_id: Int? = none,
+  species: Code? = none,
+  delivery: Delivery? = none,
+}
 
 fn list_warnings(viewer: Viewer, edit tx: Tx, filter: Filter, paging: Paging) -> Page<Warning> {
   var rows = access.visible_warnings(viewer)
   if filter.vessel_id is some(id) { rows = rows.where("vessel_id = {id}") }
+  if filter.species is some(species) { rows = rows.where("species = {species}") }
   if filter.delivery is some(delivery) { rows = rows.where("delivery = {delivery}") }
-  tx.page<Warning>(rows, "raised_at, fraction, id", paging.page())
+  tx.page<Warning>(rows, "raised_at, fraction, species, id", paging.page())
 }

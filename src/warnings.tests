@@ -3,7 +3,7 @@ import sql { Sql }
 import tasks
 import server/scenarios { checkpoint, set_peer, wait }
 import ./helpers {
-  Boat, add_boat, add_season, insert_haul, manager, post_season, test_keys, with_server,
+  Boat, add_boat, add_season, insert_haul, manager, post_season, test_keys, void, with_server,
   write_directly,
 }
 
@@ -108,10 +108,68 @@ test "landings that reach a threshold at once raise one warning" {
   })
 }
 
-fn insert_warning(fraction: limits.Fraction, limit_kg: Int, landed_kg: Int) -> Sql {
+// It reads a page for each one.
+fn thresholds(boat: Boat) -> List<Text> {
+  boat.listed("/warnings?limit=1", ["species", "fraction"])
+}
+
+test "each quota warns by its own total, once, whatever is voided, removed or set again" {
+  with_server(() => {
+    (ann, season) = (add_boat("ann"), add_season())
+    for species in ["cod", "had"] { _ = ann.set_species_quota(season, species, 100) }
+    _ = ann.set_species_quota(season, "skate", 0)
+    _ = ann.land_catch(`{"cod":79.999,"pok":500,"skate":0}`)
+    expect thresholds(ann).is_empty()
+    _ = ann.land("0.001")
+    expect thresholds(ann) == ["cod 0.800"]
+
+    _ = void(2)
+    _ = ann.remove_species_quota(season, "cod")
+    _ = ann.set_species_quota(season, "cod", 90)
+    _ = ann.land_catch(`{"cod":1,"had":80}`)
+    _ = ann.set_quota(season, 800)
+    expect thresholds(ann) == ["cod 0.800", "had 0.800", "- 0.800"]
+    expect ann.listed("/warnings?species=had", ["limit_kg", "landed_kg"]) == ["100.000 80.000"]
+  })
+}
+
+test "warnings that are raised together are listed by fraction, and then as their quotas are" {
+  with_server(() => {
+    (ann, season) = (add_boat("ann"), add_season())
+    for species in ["ab", "a_c", "a-d"] { _ = ann.set_species_quota(season, species, 1) }
+    _ = ann.set_quota(season, 1)
+    _ = ann.land_catch(`{"ab":1,"a_c":1,"a-d":1}`)
+    expect thresholds(ann) == [
+      "- 0.800", "a-d 0.800", "a_c 0.800", "ab 0.800", "- 1.000", "a-d 1.000", "a_c 1.000",
+      "ab 1.000",
+    ]
+  })
+}
+
+test "landings that reach a species' threshold as its quota is set again raise one warning" {
+  with_server(() => {
+    (ann, season) = (add_boat("ann"), add_season())
+    _ = ann.set_species_quota(season, "cod", 100)
+    _ = ann.land("60")
+    statuses = simulate(only: [], () => tasks.map_index(3, i => {
+      if i > 0 { return ann.land("19.9").status() }
+      expect ann.remove_species_quota(season, "cod").status() == 204
+      ann.set_species_quota(season, "cod", 100).status()
+    }))
+
+    expect statuses == [200, 201, 201] and thresholds(ann) == ["cod 0.800"]
+  })
+}
+
+fn insert_warning(
+  fraction: limits.Fraction,
+  limit_kg: Int,
+  landed_kg: Int,
+  species: Str = "",
+) -> Sql {
   """
-    insert into warning (vessel_id, season_id, fraction, limit_kg, landed_kg)
-    values (1, 1, {fraction}, {limit_kg}, {landed_kg})
+    insert into warning (vessel_id, season_id, species, fraction, limit_kg, landed_kg)
+    values (1, 1, {species}, {fraction}, {limit_kg}, {landed_kg})
     """
 }
 
@@ -130,6 +188,7 @@ test "the database refuses to repeat, forget or move a warning" {
       expect write_directly(["update warning set {change}"]).contains("warning_is_final")
     }
 
+    expect write_directly(["update warning set species = 'cod'"]).contains("keeps_its_species")
     expect warned_of(ann) == ["0.800"]
   })
 }
@@ -177,5 +236,26 @@ test "the database refuses a warning for a vessel that has landed nothing" {
     ]
 
     expect write_directly(writes).contains("warning_needs_a_landing")
+  })
+}
+
+test "the database doesn't let one quota's warning or total stand in for another's" {
+  with_server(() => {
+    (ann, season) = (add_boat("ann"), add_season())
+    _ = ann.set_quota(season, 1000)
+    _ = ann.set_species_quota(season, "cod", 100)
+    _ = ann.set_species_quota(season, "had", 200)
+    _ = ann.land_catch(`{"cod":80,"had":80}`)
+    expect write_directly([insert_warning(0.8, 100, 80, "cod")]).contains("already")
+    for species in ["", "had", "pok"] {
+      expect write_directly([insert_warning(0.8, 100, 80, species)])
+        .contains("warning_is_never_early")
+    }
+
+    expect write_directly(["update quota set limit_kg = 200"])
+      .contains("reached_threshold_is_warned_of")
+    lower_had: Sql = "update species_quota set limit_kg = 100 where species = 'had'"
+    expect write_directly([lower_had]).contains("species_threshold_is_warned_of")
+    expect write_directly([lower_had, insert_warning(0.8, 100, 80, "had")]) == "saved"
   })
 }
