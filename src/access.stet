@@ -122,6 +122,11 @@ pub Vessels is row_ids.Table {
 
 pub fn vessels(_: Manager) -> sql.Writable<Vessels, sql.Everyone> { Vessels.rows() }
 
+pub fn visible_vessels(viewer: Viewer) -> sql.Rows<Vessels> {
+  id = viewer.only_vessel else return Vessels.rows().read_only()
+  Vessels.rows().where("id = {id}").read_only()
+}
+
 pub type Hauls {}
 
 Hauls is tables.Shared {
@@ -134,7 +139,7 @@ pub Hauls is row_ids.Table {
   fn column() -> row_ids.Column { Hauls.whole().ids_in("id") }
 }
 
-// Quotas and rates take their hauls from here, so neither can count a void one.
+// Quotas, landings and rates take their hauls from here, so none can count a void one.
 fn counted_hauls() -> sql.Writable<Hauls, sql.Everyone> { Hauls.rows().where("voided_at is null") }
 
 pub fn hauls_of(vessel: ForVessel) -> sql.Writable<Hauls, sql.Everyone> {
@@ -146,6 +151,11 @@ pub fn hauls_to_void(_: Manager) -> sql.Writable<Hauls, sql.Everyone> { Hauls.ro
 pub fn visible_hauls(viewer: Viewer) -> sql.Rows<Hauls> {
   id = viewer.only_vessel else return Hauls.rows().read_only()
   Hauls.rows().where("vessel_id = {id}").read_only()
+}
+
+pub fn visible_counted_hauls(viewer: Viewer) -> sql.Rows<Hauls> {
+  id = viewer.only_vessel else return counted_hauls().read_only()
+  counted_hauls().where("vessel_id = {id}").read_only()
 }
 
 // Every vessel's. Nothing that's made from these may say which vessel a haul is from.

@@ -13,6 +13,7 @@ import ./accounts
 import ./database
 import ./gears
 import ./hauls
+import ./landings
 import ./mailer { Mailer }
 import ./quotas
 import ./rates
@@ -32,6 +33,7 @@ fn add_routes(edit router: http.Router<Text>, outbox: Mailer) {
   seasons.add_routes(edit router)
   quotas.add_routes(edit router)
   species_quotas.add_routes(edit router)
+  landings.add_routes(edit router)
   warnings.add_routes(edit router)
   router.background(() => outbox.run())
   router.health("/healthz", () => true)

@@ -47,6 +47,10 @@ fn set_up_vessel(name: Str) -> Customer {
     _ = boat.skipper.get("{list}?after={boat.skipper.get("{list}?limit=1").text_at("next")}")
   }
 
+  _ = boat.report(Report { hauled_on: "2026-03-01", catch_kg: "\{\"{name}\":1}" })
+  landings = "/landings?season_id={seasons.int_at("items.0.id")}"
+  _ = boat.skipper.get("{landings}&after={boat.skipper.get("{landings}&limit=1").text_at("next")}")
+
   for role in ["scientist", "manager"] {
     _ = manager().post("/accounts", json.object().put("name", role).put("role", role).finish())
   }
@@ -74,7 +78,7 @@ test "each route keeps vessels apart" {
 test "a scientist reads no vessel's records, and only a manager changes the settings" {
   with_server(() => {
     (ann, sam) = (add_boat("ann").skipper, add_scientist("sam"))
-    for path in ["/vessels", "/hauls", "/quotas", "/warnings"] {
+    for path in ["/vessels", "/hauls", "/quotas", "/warnings", "/landings?season_id=1"] {
       expect sam.get(path).status() == 403
     }
 
@@ -112,6 +116,8 @@ test "nothing that a skipper is sent depends on what another vessel caught" {
     worlds.also_get([
       "/hauls?vessel_id={ann.id}",
       "/hauls?is_over_quota=true",
+      "/landings?season_id={season}",
+      "/landings?season_id={season}&vessel_id={ann.id}",
       "/quotas?vessel_id={ann.id}",
       "/warnings?vessel_id={ann.id}",
     ])
