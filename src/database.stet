@@ -462,6 +462,8 @@ pub Migrations is db.Schema {
           for each row execute function copy_season_days()
         """,
     ).block_rollback(),
+    // A haul's own `is_over_quota` stays its flag under the overall quota alone. As with hauls, a
+    // quota's landings are read from the index alone.
     db.step(
       "create_species_landing",
       """
@@ -471,9 +473,12 @@ pub Migrations is db.Schema {
           species text collate "C" not null,
           haul_id bigint not null references haul,
           landed_kg numeric(13, 3) not null check (landed_kg > 0),
-          primary key (vessel_id, season_id, species, haul_id),
-          foreign key (vessel_id, season_id, species) references species_quota on delete cascade);
-        create index species_landing_by_haul on species_landing (haul_id)
+          is_over_quota boolean not null default false,
+          primary key (vessel_id, season_id, species, haul_id) include (landed_kg, is_over_quota),
+          foreign key (vessel_id, season_id, species) references species_quota on delete cascade)
+          with (autovacuum_vacuum_insert_scale_factor = 0);
+        create index species_landing_by_haul on species_landing (haul_id);
+        create index species_landing_over_quota on species_landing (haul_id) where is_over_quota
         """,
     ),
     db_rules.always(
@@ -565,14 +570,6 @@ pub Migrations is db.Schema {
           select 1 from species_landing landing
           where landing.vessel_id = new.vessel_id and landing.haul_id = new.id)
         end
-        """,
-    ),
-    // A haul's own `is_over_quota` stays its flag under the overall quota alone.
-    db.step(
-      "flag_species_landings",
-      """
-        alter table species_landing add column is_over_quota boolean not null default false;
-        create index species_landing_over_quota on species_landing (haul_id) where is_over_quota
         """,
     ),
     db_rules.always(

@@ -6,6 +6,13 @@ pub type Limit = Kg where 0 <= it <= 1_000_000_000_000
 // The share of a limit at which a vessel is warned.
 pub type Fraction = Decimal(3) where 0 < it <= 1
 
+// Says whether a landing is flagged, given the total of those that were reported before it.
+pub fn is_over(limit: Limit, before: Kg, weight: Weight) -> Bool {
+  claim result == (weight > 0 and before + weight > limit)
+
+  weight > 0 and before > limit - weight
+}
+
 // Says which of the landings, in the order they were reported, are flagged. Those are the one that
 // crosses the limit, and each later one that lands anything. Reaching the limit isn't crossing it.
 pub fn flags(limit: Limit, landings: [Weight]) -> List<Bool> {
@@ -19,8 +26,8 @@ pub fn flags(limit: Limit, landings: [Weight]) -> List<Bool> {
 
   var flagged = List<Bool>(), landed: Kg = 0
   for weight in landings {
+    flagged.push(is_over(limit, landed, weight))
     landed += weight
-    flagged.push(weight > 0 and landed > limit)
   }
 
   flagged

@@ -13,3 +13,5 @@ expect due_warnings(0, 0.001, [0.8, 1], []) == [0.8, 1]
 // Four fifths of a gram isn't rounded down to nothing, nor 1.6 grams to one.
 expect due_warnings(0.001, 0, [0.8], []).is_empty()
 expect due_warnings(0.002, 0.001, [0.8], []).is_empty()
+
+expect not is_over(100, 60, 40) and is_over(100, 60, 40.001) and not is_over(100, 101, 0)

@@ -9,9 +9,10 @@ import server/http
 import server/row
 import server/verbs { Verbs }
 import ./access { ForVessel, Manager, SpeciesLandings }
+import ./limits
 import ./quotas { Landing, Quota, Terms }
 import ./seasons { Season }
-import ./units { Catch, Code }
+import ./units { Catch, Code, Kg }
 import ./vessels
 import ./warnings
 
@@ -20,17 +21,20 @@ pub fn add_routes(edit router: http.Router<Text>) {
   router.change("DELETE /vessels/:vessel_id/quotas/:season_id/:species", remove_quota)
 }
 
-// Counts a new haul in the quota of each species that it lands.
+// Counts a new haul in the quota of each species that it lands. It's each one's last, so no earlier
+// flag changes: of two reports that write one quota at once, one is run again, and gets a new id.
 pub fn add_haul(edit tx: Tx, vessel: ForVessel, season: Season, haul_id: Int, catch_kg: Catch) {
   landed = catch_kg.keys().filter(species => catch_kg[species] > 0)
   for quota in quotas_for(edit tx, vessel, season, landed) {
+    weight = catch_kg[quota.species]
     tx.execute("""
       insert into {access.species_landings_of(vessel)}
-        (vessel_id, season_id, species, haul_id, landed_kg)
-      values ({vessel.vessel_id}, {season.id}, {quota.species}, {haul_id}, {catch_kg[quota.species]})
+        (vessel_id, season_id, species, haul_id, landed_kg, is_over_quota)
+      values ({vessel.vessel_id}, {season.id}, {quota.species}, {haul_id}, {weight},
+        {limits.is_over(quota.limit_kg, quota.landed_kg, weight)})
       """)
 
-    _ = review(edit tx, vessel, quota)
+    _ = set_total(edit tx, vessel, quota, quota.landed_kg + weight)
   }
 }
 
@@ -63,7 +67,12 @@ fn review(edit tx: Tx, vessel: ForVessel, before: Quota) -> Quota {
     tx.execute("update {rows} set is_over_quota = not is_over_quota where haul_id = any({changed})")
   }
 
-  quota = Quota { ..copy before, landed_kg: landings.map(landing => landing.landed_kg).sum() }
+  set_total(edit tx, vessel, before, landings.map(landing => landing.landed_kg).sum())
+}
+
+// Also raises any warnings that are then due.
+fn set_total(edit tx: Tx, vessel: ForVessel, before: Quota, landed_kg: Kg) -> Quota {
+  quota = Quota { ..copy before, landed_kg }
   tx.execute("""
     update {access.species_quotas_of(vessel)} set landed_kg = {quota.landed_kg}
     where season_id = {quota.season_id} and species = {quota.species}

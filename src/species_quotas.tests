@@ -115,9 +115,11 @@ test "a haul is over the quota of each species that it lands and leaves above it
       expect receipt.json_at("is_over_quota") == "{over != "[]"}"
     }
 
-    expect flagged(ann) == ["2 true [cod]", "4 true [cod,had]"]
+    // A report that meets the mailer is run again, and skips an id.
+    ids = ann.listed("/hauls", ["id"])
+    expect flagged(ann) == ["{ids[1]} true [cod]", "{ids[3]} true [cod,had]"]
     expect ann.listed("/hauls?is_over_quota=false", ["id", "is_over_quota", "over_quota_species"])
-      == ["1 false []", "3 false []"]
+      == ["{ids[0]} false []", "{ids[2]} false []"]
   })
 }
 
@@ -162,6 +164,16 @@ test "two landings, a void and their species' quota all arrive at once" {
   })
 }
 
+test "of three landings at once, the two with the later ids are over the species' quota" {
+  with_server(() => {
+    ann = add_boat("ann")
+    _ = ann.set_species_quota(add_season(), "cod", 100)
+    statuses = simulate(only: [], () => tasks.map_index(3, _ => ann.land("60").status()))
+    expect statuses == [201, 201, 201] and totals(ann) == ["cod 180.000"]
+    expect ann.listed("/hauls", ["over_quota_species"]) == ["[]", "[cod]", "[cod]"]
+  })
+}
+
 test "a species' quota is removed as a landing crosses it, and nothing is left flagged" {
   with_server(() => {
     (ann, season) = (add_boat("ann"), add_season())
@@ -186,7 +198,7 @@ fn insert_landing(haul_id: Int, kg: Int) -> Sql {
     """
 }
 
-fn set_total(kg: Int) -> Sql { "update species_quota set landed_kg = {kg}" }
+fn write_total(kg: Int) -> Sql { "update species_quota set landed_kg = {kg}" }
 
 test "the database refuses a species' total that leaves out any of its landings" {
   with_server(() => {
@@ -198,12 +210,12 @@ test "the database refuses a species' total that leaves out any of its landings"
       "insert into species_quota (vessel_id, season_id, species, limit_kg) values (1, 1, 'had', 9)"
     expect write_directly([new_quota]).contains("new_species_quota_has_its_landings")
     for kg in [9, 15] {
-      expect write_directly([set_total(kg)]).contains("species_quota_adds_up")
+      expect write_directly([write_total(kg)]).contains("species_quota_adds_up")
     }
 
-    expect write_directly(["delete from species_landing", set_total(0)])
+    expect write_directly(["delete from species_landing", write_total(0)])
       .contains("species_landing_is_kept")
-    expect write_directly(["update species_landing set landed_kg = 9", set_total(9)])
+    expect write_directly(["update species_landing set landed_kg = 9", write_total(9)])
       .contains("species_landing_is_final")
     for day in ["2027-01-01", "2027-12-31"] {
       expect write_directly([insert_haul(`{"cod":5}`, 5, day)])
@@ -223,20 +235,20 @@ test "the database refuses to count anything else in a species' total" {
     _ = ann.land("5", "2026-12-31")
     _ = void(ann.land("5").int_at("id"))
     for id in 1..=4 {
-      expect write_directly([insert_landing(id, 5), set_total(5)])
+      expect write_directly([insert_landing(id, 5), write_total(5)])
         .contains("species_landing_is_real")
     }
 
     expect write_directly(["update species_quota set species = 'had'"])
       .contains("species_quota_is_never_moved")
-    expect write_directly([insert_haul(`{"cod":4}`, 4), insert_landing(5, 5), set_total(5)])
+    expect write_directly([insert_haul(`{"cod":4}`, 4), insert_landing(5, 5), write_total(5)])
       .contains("species_landing_is_real")
 
     id = ann.land("5").int_at("id")
     set_void: Sql =
       "update haul set voided_at = now(), voided_by = 1, void_reason = 'mistyped' where id = {id}"
     expect write_directly([set_void]).contains("void_haul_is_off_species_quotas")
-    expect write_directly([set_void, "delete from species_landing", set_total(0)]) == "saved"
+    expect write_directly([set_void, "delete from species_landing", write_total(0)]) == "saved"
   })
 }
 
@@ -257,7 +269,7 @@ test "the database refuses a species' flags unless they start at the landing tha
       expect write_directly(["update species_quota set limit_kg = {limit_kg}"]).contains(rule)
     }
 
-    expect write_directly([insert_haul(`{"cod":5}`, 5), insert_landing(5, 5), set_total(111)])
+    expect write_directly([insert_haul(`{"cod":5}`, 5), insert_landing(5, 5), write_total(111)])
       .contains(rule)
   })
 }

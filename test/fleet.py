@@ -12,7 +12,7 @@ from collections import defaultdict
 from concurrent.futures import ThreadPoolExecutor
 from fractions import Fraction
 
-from service import call, running, send, wait_until
+from service import call, list_all, running, send, wait_until
 
 VESSELS, HAULS_EACH, LIMIT_KG = 12, 200, 100_000
 GEARS = {
@@ -20,14 +20,6 @@ GEARS = {
     "gillnet": {"factor": 0.0007, "standard_soak_minutes": 700},
     "pot": {"factor": 0.03, "standard_soak_minutes": 1440, "saturation_minutes": 2880},
 }
-
-
-def list_all(path):
-    page = call("GET", f"{path}?")
-    yield from page["items"]
-    while "next" in page:
-        page = call("GET", f"{path}?after={page['next']}")
-        yield from page["items"]
 
 
 def download(query=""):

@@ -22,6 +22,14 @@ def call(method, path, body=None, token=ADMIN):
     return json.load(send(method, path, body, token), parse_float=Fraction)
 
 
+def list_all(path):
+    page = call("GET", path)
+    yield from page["items"]
+    while "next" in page:
+        page = call("GET", f"{path}{'&' if '?' in path else '?'}after={page['next']}")
+        yield from page["items"]
+
+
 def wait_until(is_done):
     for _ in range(600):
         try:

@@ -1,0 +1,54 @@
+#!/usr/bin/env python3
+"""Times the reports of a vessel that has 40 species quotas and 2,000 hauls in a season. Every haul
+lands all 40 and a long list of others, and the flags and totals have to be exact."""
+import statistics
+import time
+
+from service import call, list_all, running
+
+HAULS = 2000
+LIMITS_KG = {f"quota{n:02}": 60 * n for n in range(40)}  # so most are crossed, each at its own haul
+CATCH_KG = dict.fromkeys([*LIMITS_KG, *(f"other{n}" for n in range(60))], 1)
+
+
+def main():
+    season = {"name": "2024", "first_day": "2024-01-01", "last_day": "2024-12-31"}
+    season_id = call("POST", "/seasons", season)["id"]
+    vessel = call("POST", "/vessels", {"name": "ann", "skipper_email": "ann@example.com"})["id"]
+    account = call("POST", "/accounts", {"name": "ann", "role": "skipper", "vessel_id": vessel})
+    token = call("POST", f"/accounts/{account['id']}/token")["token"]
+    haul = {"hauled_on": "2024-06-03", "area": "4a", "gear": "trawl", "effort": 1, "soak_minutes": 0}
+
+    def time_report():
+        start = time.monotonic()
+        call("POST", "/hauls", {**haul, "catch_kg": CATCH_KG}, token)
+        return time.monotonic() - start
+
+    for _ in range(HAULS):
+        time_report()
+    quotas = f"/vessels/{vessel}/quotas/{season_id}"
+    call("PUT", quotas, {"limit_kg": 1_000_000})
+    for species, limit_kg in LIMITS_KG.items():
+        call("PUT", f"{quotas}/{species}", {"limit_kg": limit_kg})
+
+    seconds = [time_report() for _ in range(9)]
+    print("reports took", *(f"{it:.2f}" for it in seconds), "s")
+    assert statistics.median(seconds) < 1, seconds
+
+    call("POST", "/hauls/1/void", {"reason": "mistyped"})
+    counted = list(list_all("/hauls?is_void=false"))
+    assert len(counted) == HAULS + 8
+    for so_far, listed in enumerate(counted, 1):
+        over = [species for species, limit_kg in LIMITS_KG.items() if so_far > limit_kg]
+        assert listed["over_quota_species"] == over, so_far
+
+    totals = [it["landed_kg"] for it in list_all("/quotas")]
+    assert totals == [len(counted) * len(CATCH_KG)] + [len(counted)] * 40
+    assert [
+        (it["species"], it["landed_kg"], it["has_quota"])
+        for it in list_all(f"/landings?season_id={season_id}")
+    ] == [(species, len(counted), species in LIMITS_KG) for species in sorted(CATCH_KG)]
+
+
+with running():
+    main()
