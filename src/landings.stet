@@ -35,7 +35,22 @@ fn list_landings(viewer: Viewer, edit tx: Tx, filter: Filter, paging: Paging) ->
     where total.landed_kg > 0
     """
 
+  if first_vessel(viewer, edit tx, paging) is some(id) { rows = rows.where("vessel_id >= {id}") }
   if filter.vessel_id is some(id) { rows = rows.where("vessel_id = {id}") }
   if filter.has_quota is some(has_quota) { rows = rows.where("has_quota = {has_quota}") }
   tx.page<Landed>(rows, "vessel_id, species", paging.page())
+}
+
+data Place is Row { vessel_id: Int, species: Text }
+
+// The vessel that a page starts in. From the cursor alone, Postgres would add up every earlier
+// vessel's catches too. This asks the same cursor of a row for each vessel that follows all of its
+// species.
+fn first_vessel(viewer: Viewer, edit tx: Tx, paging: Paging) -> Int? {
+  ends: sql.Rows<Place> = """
+    select id as vessel_id, '~' collate "C" as species from {access.visible_vessels(viewer)}
+    """
+
+  wanted = db.PageRequest { after: paging.page().after, limit: 1 }
+  tx.page<Place>(ends, "vessel_id, species", wanted).items.first()?.vessel_id
 }
