@@ -527,19 +527,19 @@ pub Migrations is db.Schema {
             and haul.id = old.haul_id and haul.vessel_id = old.vessel_id and haul.voided_at is null)
         """,
     ),
+    // Every landing is real, so if there are enough, none is missing. With a join in place of the
+    // counts, Postgres may compare each haul with each landing.
     db_rules.on_insert(
       "new_species_quota_has_its_landings",
       "species_quota",
       """
-        not exists (
-          select 1 from haul
+        (select count(*) from haul
           where haul.vessel_id = new.vessel_id and haul.voided_at is null
             and haul.hauled_on between new.first_day and new.last_day
-            and (haul.catch_kg ->> new.species)::numeric > 0
-            and not exists (
-              select 1 from species_landing landing
-              where landing.vessel_id = new.vessel_id and landing.season_id = new.season_id
-                and landing.species = new.species and landing.haul_id = haul.id))
+            and (haul.catch_kg ->> new.species)::numeric > 0)
+        = (select count(*) from species_landing landing
+          where landing.vessel_id = new.vessel_id and landing.season_id = new.season_id
+            and landing.species = new.species)
         """,
     ),
     db_rules.on_update(
@@ -551,15 +551,12 @@ pub Migrations is db.Schema {
       "new_haul_is_in_species_quotas",
       "haul",
       """
-        not exists (
-          select 1 from species_quota quota
+        (select count(*) from species_quota quota
           where quota.vessel_id = new.vessel_id
             and new.hauled_on between quota.first_day and quota.last_day
-            and (new.catch_kg ->> quota.species)::numeric > 0
-            and not exists (
-              select 1 from species_landing landing
-              where landing.vessel_id = new.vessel_id and landing.season_id = quota.season_id
-                and landing.species = quota.species and landing.haul_id = new.id))
+            and (new.catch_kg ->> quota.species)::numeric > 0)
+        = (select count(*) from species_landing landing
+          where landing.vessel_id = new.vessel_id and landing.haul_id = new.id)
         """,
     ),
     db_rules.on_update(

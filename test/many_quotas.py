@@ -3,11 +3,13 @@
 lands all 40 and a long list of others, and the flags and totals have to be exact."""
 import statistics
 import time
+from concurrent.futures import ThreadPoolExecutor
 
 from service import call, list_all, running
 
 HAULS = 2000
-LIMITS_KG = {f"quota{n:02}": 60 * n for n in range(40)}  # so most are crossed, each at its own haul
+# Every fourth is crossed, each at its own haul.
+LIMITS_KG = {f"quota{n:02}": 10_000 if n % 4 else 50 * n for n in range(40)}
 CATCH_KG = dict.fromkeys([*LIMITS_KG, *(f"other{n}" for n in range(60))], 1)
 
 
@@ -24,8 +26,9 @@ def main():
         call("POST", "/hauls", {**haul, "catch_kg": CATCH_KG}, token)
         return time.monotonic() - start
 
-    for _ in range(HAULS):
-        time_report()
+    with ThreadPoolExecutor(4) as pool:
+        list(pool.map(lambda _: time_report(), range(HAULS)))
+
     quotas = f"/vessels/{vessel}/quotas/{season_id}"
     call("PUT", quotas, {"limit_kg": 1_000_000})
     for species, limit_kg in LIMITS_KG.items():
@@ -35,7 +38,8 @@ def main():
     print("reports took", *(f"{it:.2f}" for it in seconds), "s")
     assert statistics.median(seconds) < 1, seconds
 
-    call("POST", "/hauls/1/void", {"reason": "mistyped"})
+    first = next(list_all("/hauls"))
+    call("POST", f"/hauls/{first['id']}/void", {"reason": "mistyped"})
     counted = list(list_all("/hauls?is_void=false"))
     assert len(counted) == HAULS + 8
     for so_far, listed in enumerate(counted, 1):
