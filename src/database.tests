@@ -1,15 +1,18 @@
 import keys { KeyChecks }
 import sql { Sql }
 import server/db { Schema }
-import server/scenarios { wait }
+import server/scenarios { becomes_true, wait }
 import server/test_db
-import ./helpers { Boat, manager, test_keys, with_old_database, with_token, write_directly }
+import ./helpers { Boat, listed, manager, test_keys, with_old_database, with_token, write_directly }
 
 with scenarios
 with Keys, KeyChecks = test_keys()
 
 // The first release ended with the step sent_is_final.
 const first_release_steps = 15
+
+// The last release without quotas by species ended with the step closed_is_final.
+const steps_before_species = 57
 
 test "a database from the first release is upgraded, and its quotas go on" {
   old_rows: Sql = """
@@ -30,6 +33,32 @@ test "a database from the first release is upgraded, and its quotas go on" {
     expect quota.status() == 200 and quota.json_at("landed_kg") == "120.000"
     expect manager().get("/hauls?is_over_quota=true").int_at("items.size") == 2
     expect manager().get("/warnings").int_at("items.size") == 2
+  })
+}
+
+test "stored quotas and warnings are overall ones, and keep their totals, flags and mail" {
+  old_rows: Sql = """
+    insert into vessel (name, skipper_email) values ('ann', 'ann@example.com');
+    insert into season (name, first_day, last_day) values ('2027', '2027-01-01', '2027-12-31');
+    with new_quota as (
+      insert into quota (vessel_id, season_id, limit_kg, warning_fractions, landed_kg)
+      values (1, 1, 100, '\{0.8}', 120)
+    ), new_haul as (
+      insert into haul
+        (vessel_id, hauled_on, area, gear, effort, soak_minutes, catch_kg, landed_kg, is_over_quota)
+      values (1, '2027-01-01', '4a', 'trawl', 1, 60, '\{"cod":50,"had":70}', 120, true)
+    )
+    insert into warning (vessel_id, season_id, fraction, limit_kg, landed_kg)
+    values (1, 1, 0.8, 100, 120)
+    """
+
+  with_old_database(Migrations.steps[..steps_before_species], [old_rows], () => {
+    expect becomes_true(10s, () => listed(manager(), "/warnings", ["delivery"]) == ["sent"])
+    expect listed(manager(), "/hauls", ["is_over_quota", "over_quota_species"]) == ["true []"]
+
+    _ = manager().put("/vessels/1/quotas/1/cod", `{"limit_kg":60}`)
+    expect listed(manager(), "/quotas", ["species", "landed_kg"]) == ["- 120.000", "cod 50.000"]
+    expect listed(manager(), "/warnings", ["species", "fraction"]) == ["- 0.800", "cod 0.800"]
   })
 }
 
