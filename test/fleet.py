@@ -14,7 +14,8 @@ from fractions import Fraction
 
 from service import call, list_all, running, send, wait_until
 
-VESSELS, HAULS_EACH, LIMIT_KG = 12, 200, 100_000
+VESSELS, HAULS_EACH = 12, 200
+LIMITS_KG = {None: 100_000, "cod": 20_000, "had": 35_000}  # None is the overall quota.
 GEARS = {
     "trawl": {"factor": 2.5},
     "gillnet": {"factor": 0.0007, "standard_soak_minutes": 700},
@@ -32,7 +33,9 @@ def download(query=""):
 
 def add_vessel(name, season):
     vessel = call("POST", "/vessels", {"name": name, "skipper_email": f"{name}@example.com"})["id"]
-    call("PUT", f"/vessels/{vessel}/quotas/{season}", {"limit_kg": LIMIT_KG})
+    for species, limit_kg in LIMITS_KG.items():
+        path = f"/vessels/{vessel}/quotas/{season}" + (f"/{species}" if species else "")
+        call("PUT", path, {"limit_kg": limit_kg})
     account = call("POST", "/accounts", {"name": name, "role": "skipper", "vessel_id": vessel})
     return call("POST", f"/accounts/{account['id']}/token")["token"]
 
@@ -97,22 +100,30 @@ def check_quotas(reports, voided=()):
     landed = defaultdict(Fraction)
     for haul in hauls:
         assert ("voided" in haul) == (haul["id"] in voided), haul
-        kg = 0 if haul["id"] in voided else sum(haul["catch_kg"].values())
-        landed[haul["vessel_id"]] += kg
-        assert haul["is_over_quota"] == (kg > 0 and landed[haul["vessel_id"]] > LIMIT_KG), haul
+        catch = {} if haul["id"] in voided else haul["catch_kg"]
+        over = []
+        for species, limit_kg in LIMITS_KG.items():
+            kg = catch.get(species, 0) if species else sum(catch.values())
+            landed[haul["vessel_id"], species] += kg
+            if kg > 0 and landed[haul["vessel_id"], species] > limit_kg:
+                over.append(species)
+        assert haul["is_over_quota"] == bool(over), haul
+        assert haul["over_quota_species"] == [species for species in over if species], haul
 
-    assert {quota["vessel_id"]: quota["landed_kg"] for quota in list_all("/quotas")} == landed
+    quotas = list_all("/quotas")
+    assert {(it["vessel_id"], it.get("species")): it["landed_kg"] for it in quotas} == landed
     return landed
 
 
 def check_warnings(landed):
     due = sorted(
-        (vessel, fraction)
-        for vessel, kg in landed.items()
+        (vessel, species or "", fraction)
+        for (vessel, species), kg in landed.items()
         for fraction in [Fraction(4, 5), 1]
-        if kg >= fraction * LIMIT_KG
+        if kg >= fraction * LIMITS_KG[species]
     )
-    assert due and due == sorted((it["vessel_id"], it["fraction"]) for it in list_all("/warnings"))
+    raised = [(it["vessel_id"], it.get("species", ""), it["fraction"]) for it in list_all("/warnings")]
+    assert due and due == sorted(raised)
     wait_until(lambda: all(it["delivery"] == "sent" for it in list_all("/warnings")))
 
 
@@ -120,10 +131,14 @@ def check_largest(token):
     call("PUT", "/gears/huge", {"factor": 1_000_000, "standard_soak_minutes": 1})
     catch = {f"{n:x}": 1 for n in range(7500)}  # nearly 64 KiB
     catch["0"] = 10_000_000 - 7499
+    call("PUT", "/vessels/1/quotas/1/0", {"limit_kg": 10**9})
     haul = {"hauled_on": "2024-06-03", "area": "z" * 40, "gear": "huge", "catch_kg": catch}
     for _ in range(200):
         last = call("POST", "/hauls", {**haul, "effort": 1_000_000, "soak_minutes": 527_040}, token)
 
+    assert last["over_quota_species"] == ["0"]
+    landings = call("GET", "/landings?season_id=1", token=token)["items"]
+    assert (landings[0]["landed_kg"], landings[0]["has_quota"]) == (200 * catch["0"], True)
     rows = download(f"?area={haul['area']}")
     assert len(rows) == 7500 and rows[0]["catch_kg"] == f"{200 * catch['0']}.000"
     assert rows[0]["standard_effort"] == str(200 * 527_040 * 10**12)
