@@ -123,6 +123,16 @@ test "a haul is over the quota of each species that it lands and leaves above it
   })
 }
 
+test "a species that SQL could take for a null or a position has a quota like any other" {
+  with_server(() => {
+    (ann, season, species) = (add_boat("ann"), add_season(), each("null", "0", "overall"))
+    _ = ann.land_catch("\{\"{species}\":1}")
+    _ = ann.set_species_quota(season, species, 1)
+    expect ann.land_catch("\{\"{species}\":2}").json_at("over_quota_species") == "[\"{species}\"]"
+    expect void(1).status() == 200 and totals(ann) == ["{species} 2.000"]
+  })
+}
+
 test "each quota's flags follow its own limit, voids and removal" {
   with_server(() => {
     (ann, season) = (add_boat("ann"), add_season())
