@@ -2,7 +2,7 @@
 
 An HTTP service on Postgres. Skippers report each haul. The service converts its effort to a
 standard unit, publishes catch per standard unit by area and week, tracks each vessel's landings
-against its season quota, and emails the skipper as they near it. NOTES.md has the open questions.
+against its season's quotas, and emails the skipper as they near one. NOTES.md has the rules.
 
 ## Running it
 With Postgres 14 or later installed, this builds it and serves it on a development database:
@@ -11,8 +11,10 @@ With Postgres 14 or later installed, this builds it and serves it on a developme
     SMTP=log MAIL_FROM=quota@example.com stet run
 
 `stet release` builds it for production, where any number of copies can share one database. When
-upgrading from a release that has no voids, stop its last copy before anything is voided, since it
-would count a void haul. It won't start again on the upgraded database.
+upgrading from a release that has no quotas by species, stop its last copy before setting one. It
+would fail on a report of that species, and would mail that species' warnings as overall ones. If it
+has no voids either, stop it before anything is voided, since it would count a void haul. It won't
+start again on the upgraded database.
 
 | Setting | |
 |-|-|
@@ -56,12 +58,26 @@ Effort is in the gear's own unit, such as hours towed, metres of net or pots. If
 optional too. A species' rate is its total catch over the total standard effort in that area and
 week, which includes the hauls that caught none of it.
 
+## Quotas
+In a season, a vessel may have a quota for each species, an overall one that counts them all, both or
+neither. Each has its own total, flags and warnings. A haul's `is_over_quota` means over any of them,
+and `over_quota_species` names the species. A quota or a warning has `species` unless it's overall.
+
+A misspelt species counts in no species' quota. To find one, look through
+`GET /landings?season_id=1&has_quota=false`.
+
+With 40 species quotas and 2,000 hauls that each land all 40, a report takes about 0.25 s. It's run
+again if it conflicts with other reports or with warnings that are being mailed, and under heavy load
+that has taken it over a second. A report under 2,000 quotas at once takes 5 s, and has got 503 when
+Postgres ran out of predicate locks. For so many, raise its `max_pred_locks_per_transaction`.
+
 ## Correcting a mistake
 A haul can't be edited. A manager voids it, which can't be undone, and the skipper reports the right
 figures as a new haul. Totals, flags and rates are then as if the first had never been reported.
 
 Warnings stay, and a season has only one for each threshold. So to have a vessel warned again after a
-void or a changed quota, set a fraction that it hasn't yet been warned at, such as `[0.81, 0.99]`.
+void, or under a quota that's been changed or set again, use fractions that it hasn't yet been warned
+at, such as `[0.81, 0.99]`.
 
 ## Routes
 An account's role is `manager`, `scientist` or `skipper`. Every route but `GET /healthz` needs a
@@ -69,19 +85,21 @@ bearer token.
 
 | Route | Who | |
 |-|-|-|
-| `POST /hauls` | Skipper | Replies with `landed_kg` and `is_over_quota`. To retry safely within a day, send an `Idempotency-Key` header |
+| `POST /hauls` | Skipper | Replies with `landed_kg`, `is_over_quota` and `over_quota_species`. To retry safely within a day, send an `Idempotency-Key` header |
 | `GET /hauls` | Manager, skipper | A void haul has `voided`, with `at`, `by` and `reason`. Filters: `vessel_id`, `is_over_quota`, `is_void` |
 | `POST /hauls/:id/void` | Manager | Takes a `reason` of 1 to 200 characters, and replies with the haul. One that's void already gets 409 |
-| `GET /quotas` | Manager, skipper | Each limit and what's landed. Filters: `vessel_id`, `season_id` |
-| `GET /warnings` | Manager, skipper | Filters: `vessel_id`, and `delivery`, which is `waiting`, `sent`, `unconfirmed` or `refused` |
+| `GET /quotas` | Manager, skipper | Each limit and what's landed. Filters: `vessel_id`, `season_id`, `species` |
+| `GET /landings` | Manager, skipper | Needs `season_id`. Each vessel's `landed_kg` of each `species`, and whether that `has_quota` of its own. Filters: `vessel_id`, `has_quota` |
+| `GET /warnings` | Manager, skipper | Filters: `vessel_id`, `species`, and `delivery`, which is `waiting`, `sent`, `unconfirmed` or `refused` |
 | `GET /catch-rates` | Manager, scientist | CSV, gzipped if the client accepts that. Filters: `from`, `to`, `area` |
 | `GET /hauls-without-factor` | Manager, scientist | The hauls left out of the rates for want of a factor, with the same filters |
 | `GET /gears`, `GET /seasons` | Any role | |
 | `PUT /gears/:code`, `DELETE /gears/:code` | Manager | |
-| `POST /seasons`, `DELETE /seasons/:id` | Manager | |
+| `POST /seasons`, `DELETE /seasons/:id` | Manager | Deleting one that has a quota or a warning gets 409 |
 | `GET /vessels`, `POST /vessels`, `PUT /vessels/:id` | Manager | |
-| `PUT /vessels/:vessel_id/quotas/:season_id` | Manager | `warning_fractions` is `[0.8, 1]` if it's left out |
-| `DELETE /vessels/:vessel_id/quotas/:season_id` | Manager | Removes that quota and its flags. Its warnings stay |
+| `PUT /vessels/:vessel_id/quotas/:season_id` | Manager | The overall quota. `warning_fractions` is `[0.8, 1]` if it's left out |
+| `PUT /vessels/:vessel_id/quotas/:season_id/:species` | Manager | The same, for one species |
+| `DELETE` on either of those paths | Manager | Removes that quota alone, and its flags. Its warnings stay |
 | `GET /accounts` | Manager | Each one's `id`, `name`, `role`, `is_closed` and any `vessel_id`. Filter: `vessel_id` |
 | `POST /accounts`, `POST /accounts/:id/token` | Manager | A new token ends the account's last one. Account 1 gets 409, since its token is `ADMIN_TOKEN`, and so does a closed one |
 | `POST /accounts/:id/close` | Manager | Ends its token, for good. Account 1 gets 409 |
@@ -97,35 +115,38 @@ A skipper sees only their own vessel. A JSON list has up to 100 `items`, or `lim
   catch and its standard effort.
 - A species' rate is its total catch over the total effort, to 14 digits, and is never below zero.
   Turning those two totals into floats is only tested.
-- Given a season's landings, the flagged ones are exactly those that land something and leave the
-  total over the quota.
-- Given a vessel's total and its earlier warnings, it gets one new warning for each threshold that
-  it has reached and hasn't been warned of, and no other. With a total of 0 kg it gets none.
+- Given the landings that a quota counts, the ones over it are exactly those that land something and
+  leave its total over the limit. So is a new landing, given the total before it.
+- Given a quota's total and its earlier warnings, there's one new warning for each threshold that
+  it has reached and hasn't been warned of, and no other. With a total of 0 kg there's none.
 - No mail is written for a warning that's marked as sent or unconfirmed.
 - A warning counts as sent only if the mail library says that the relay took it. After a try, it's
   queued again exactly when the library says to try again, or the relay refused an address that has
   since changed.
 
-The proofs stop at those functions, and say nothing of the SQL around them.
+The proofs stop at those functions, and say nothing of the SQL around them, or of which landings and
+warnings belong to a quota.
 
 **Checked at run time** by the database, which refuses any commit that would break one of these,
 whichever route, job or program made it:
 - A haul is never deleted, and what was reported never changes. A new one lands exactly its catch.
 - A void records a time, a manager and a reason, and is never undone or reworded.
 - When a haul is added or voided, or a quota is written, that quota's total is the sum of its
-  season's hauls that aren't void. Seasons don't overlap, and one that has a quota can't have its
-  days changed.
-- The flagged hauls are exactly those that aren't void, land something, and leave their season's
-  total over its quota.
-- Each threshold that a quota's total has reached has a warning. A new warning is for one of the
-  quota's thresholds that's reached, which none is at 0 kg.
-- A vessel has one warning at most for each threshold and season, which is never deleted or moved.
+  season's hauls that aren't void. For a species' quota it's that species' weight in them, and no
+  other's. Seasons don't overlap, and one that has a quota can't have its days changed.
+- The hauls flagged under a quota are exactly those that aren't void, land something that it counts,
+  and leave its total over the limit. None is flagged under a quota that's been removed.
+- Each threshold that a quota's total has reached has a warning of that quota's own. A new warning is
+  for one of its quota's thresholds that's reached, which none is at 0 kg.
+- A vessel has one warning at most for each threshold and season, which is never deleted or moved,
+  even if its quota is removed. A season that has a quota or a warning isn't deleted.
 - A sent warning stays sent. An unconfirmed one can only be queued again by a write which records
   that the relay declined its latest try.
 - A closed account has no token, and is never reopened. Account 1 is never closed.
 
-So a faulty change fails with 500 and saves nothing. The checks add about 2 ms to a report. They also
-read the vessel's season, and any other in which it went over its quota.
+So a faulty change fails with 500 and saves nothing. The checks add about 3 ms to a report. They also
+read the vessel's season, any other in which it went over its overall quota, and the season's
+landings of each species in the report that has a quota.
 
 **Only tested:**
 - That valid requests are accepted, finding and grouping the hauls for a rate, writing the table, and
@@ -133,6 +154,9 @@ read the vessel's season, and any other in which it went over its quota.
   compares these, and the flags, totals and warnings, with a plain model on generated steps.
   test/fleet.py has a fleet report at once to the built server, voids some of its hauls, and compares
   the table with exact fractions.
+- Putting each quota's flags together in a haul's reply and its filter, the list of landings, the
+  order of each list, and what a mail says. src/model.tests compares all but the mail's words with the
+  plain model too. test/many_quotas.py times the reports of a vessel with 40 species quotas.
 - That the table downloads in full however many areas and species have been reported.
   test/crowded_week.py sends weeks of up to a million rows to a server with 64 MB. Such a week is
   added up in parts, and src/week.tests checks that this changes no row.
