@@ -1,7 +1,9 @@
 # Notes
 
 ## Open questions
-None.
+- **May a season give up a day on which a haul counts in one of its quotas?** It may not, and the
+  change gets 409. A manager may close a season early, but this would take a haul off a quota with no
+  void, against rule 8. To do it anyway, void the haul, or remove the quota and set it again afterward.
 
 ## Rules that must always hold
 1. A haul whose gear has no conversion factor is left out of the rates and listed. It's never
@@ -19,6 +21,8 @@ None.
 9. A closed account can do nothing.
 10. A species' quota counts exactly that species' landings. No other species' catch moves its total,
     flags a haul under it or brings its warning.
+11. No day is ever in two seasons, even when two managers make changes at once.
+12. A refused change leaves a season, and everything that belongs to it, as it was.
 
 ## Other rules
 Hauls
@@ -51,6 +55,15 @@ Rates
   meanwhile may count in its later rows only, and one that's voided meanwhile in its earlier rows.
 - Scientists aren't told which vessel a haul is from.
 
+Seasons
+- A season's name and days can be changed. It keeps its id, its quotas and its warnings, and can be
+  deleted only while it has neither.
+- Hauls that were already reported on the days that it gains count at once, in the order they were
+  reported. So they may bring flags and warnings, and flag hauls that were reported after them.
+- It can't give up the day of a haul that adds to one of its quotas' totals. No other haul holds it
+  back, such as a void one, one of 0 kg, or one whose vessel has no quota for what it landed.
+- Each try at a mail uses the season's name as it then is. Renaming sends nothing again.
+
 Quotas
 - In a season, a vessel may have a quota for each species, an overall one, both or neither. The
   overall one counts every species, and the limits needn't add up.
@@ -61,7 +74,6 @@ Quotas
   above the limit.
 - Flags follow the quotas as they now are, so raising one can clear them. Once one is removed, they're
   as if it had never been set.
-- A season's days can't be changed, and it can be deleted only while it has no quotas or warnings.
 - Quotas are listed by vessel, season and species, with the overall one first. Species always sort as
   in the rates, by their bytes.
 - The list of landings leaves out void hauls, and any species whose total is 0 kg. For a season that
