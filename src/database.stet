@@ -182,9 +182,9 @@ pub Migrations is db.Schema {
       "vacuum_new_hauls_sooner",
       "alter table haul set (autovacuum_vacuum_insert_scale_factor = 0)",
     ),
-    // A quota's total is the sum of its season's hauls. Hauls and days never change, so only these
-    // three writes could break that. One `always` would add up all of the vessel's past seasons at
-    // each report.
+    // A quota's total is the sum of its season's hauls. Hauls never change, and new days are a
+    // write to the quota, so only these three writes could break that. One `always` would add up
+    // all of the vessel's past seasons at each report.
     db_rules.on_insert(
       "new_haul_is_in_total",
       "haul",
@@ -654,6 +654,74 @@ pub Migrations is db.Schema {
                 and warning.fraction = threshold.fraction))
         """,
     ),
+    // A quota's days follow its season's, by the keys below. That mustn't take a landing off it.
+    db_rules.on_update(
+      "quota_keeps_its_hauls",
+      "quota",
+      """
+        case when new.first_day <= old.first_day and new.last_day >= old.last_day then true
+        else not exists (
+          select 1 from haul
+          where haul.vessel_id = new.vessel_id and haul.voided_at is null
+            and haul.hauled_on between old.first_day and old.last_day
+            and haul.hauled_on not between new.first_day and new.last_day
+            and haul.landed_kg > 0)
+        end
+        """,
+    ).ignorable(),
+    db_rules.on_update(
+      "species_quota_keeps_its_hauls",
+      "species_quota",
+      """
+        case when new.first_day <= old.first_day and new.last_day >= old.last_day then true
+        else not exists (
+          select 1 from haul
+          where haul.vessel_id = new.vessel_id and haul.voided_at is null
+            and haul.hauled_on between old.first_day and old.last_day
+            and haul.hauled_on not between new.first_day and new.last_day
+            and (haul.catch_kg ->> new.species)::numeric > 0)
+        end
+        """,
+    ).ignorable(),
+    // changed_quota_adds_up_v2 says this of an overall quota. The count keeps Postgres from making
+    // it a join, which may compare each haul with each landing.
+    db_rules.on_update(
+      "species_quota_counts_its_new_days",
+      "species_quota",
+      """
+        case when new.first_day >= old.first_day and new.last_day <= old.last_day then true
+        else not exists (
+          select 1 from haul
+          where haul.vessel_id = new.vessel_id and haul.voided_at is null
+            and haul.hauled_on between new.first_day and new.last_day
+            and haul.hauled_on not between old.first_day and old.last_day
+            and (haul.catch_kg ->> new.species)::numeric > 0
+            and 0 = (
+              select count(*) from species_landing landing
+              where landing.vessel_id = new.vessel_id and landing.season_id = new.season_id
+                and landing.species = new.species and landing.haul_id = haul.id))
+        end
+        """,
+    ).ignorable(),
+    db.step(
+      "let_quota_follow_season",
+      """
+        alter table quota
+          drop constraint quota_has_its_seasons_days,
+          add constraint quota_has_its_seasons_days foreign key (season_id, first_day, last_day)
+            references season (id, first_day, last_day) on update cascade
+        """,
+    ).ignorable(),
+    db.step(
+      "let_species_quota_follow_season",
+      """
+        alter table species_quota
+          drop constraint species_quota_season_id_first_day_last_day_fkey,
+          add constraint species_quota_season_id_first_day_last_day_fkey
+            foreign key (season_id, first_day, last_day)
+            references season (id, first_day, last_day) on update cascade
+        """,
+    ).ignorable(),
   ]
 }
 

@@ -190,3 +190,7 @@ pub fn insert_haul(
     values (1, {hauled_on}, '4a', 'trawl', 1, 60, {catch_kg}, {landed_kg}, {is_over_quota})
     """
 }
+
+pub fn move_season(first_day: Str, last_day: Str) -> Sql {
+  "update season set first_day = {first_day}, last_day = {last_day}"
+}

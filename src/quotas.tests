@@ -3,8 +3,8 @@ import sql { Sql }
 import tasks
 import server/scenarios
 import ./helpers {
-  Boat, Report, add_boat, add_season, insert_haul, manager, post_season, test_keys, with_server,
-  write_directly,
+  Boat, Report, add_boat, add_season, insert_haul, manager, move_season, post_season, test_keys,
+  with_server, write_directly,
 }
 
 with scenarios
@@ -149,17 +149,37 @@ test "the database refuses a total that isn't the sum of the season's hauls" {
   })
 }
 
-test "the database refuses to move a quota's days, which would take hauls off it" {
+test "the database refuses to move a quota's days apart from its season's" {
   with_server(() => {
-    _ = add_boat("ann").set_quota(add_season(), 100)
+    (ann, season) = (add_boat("ann"), add_season())
+    _ = ann.set_quota(season, 100)
+    _ = ann.set_species_quota(season, "cod", 100)
     moves: List<Sql> = [
-      "update season set first_day = '2027-06-01'",
       "update quota set last_day = '2027-01-02'",
+      "update species_quota set last_day = '2027-01-02'",
     ]
 
     for move in moves {
       expect write_directly([move]).contains("a link to another record")
     }
+  })
+}
+
+test "the database refuses a season's new days if they take a haul off a quota, or miss one" {
+  with_server(() => {
+    ann = add_boat("ann")
+    _ = ann.set_quota(add_season(), 100)
+    _ = ann.land("10", "2027-02-01")
+    _ = ann.land("5", "2026-12-31")
+
+    for (first_day, last_day) in [("2027-02-02", "2027-12-31"), ("2027-01-01", "2027-01-31")] {
+      expect write_directly([move_season(first_day, last_day), "update quota set landed_kg = 0"])
+        .contains("quota_keeps_its_hauls")
+    }
+
+    longer = move_season("2026-12-31", "2027-02-01")
+    expect write_directly([longer]).contains("changed_quota_adds_up")
+    expect write_directly([longer, "update quota set landed_kg = 15"]) == "saved"
   })
 }
 

@@ -3,8 +3,8 @@ import sql { Sql }
 import tasks
 import server/scenarios
 import ./helpers {
-  Boat, Report, add_boat, add_season, insert_haul, listed, manager, post_season, test_keys, void,
-  with_server, write_directly,
+  Boat, Report, add_boat, add_season, insert_haul, listed, manager, move_season, post_season,
+  test_keys, void, with_server, write_directly,
 }
 
 with scenarios
@@ -259,6 +259,25 @@ test "the database refuses to count anything else in a species' total" {
       "update haul set voided_at = now(), voided_by = 1, void_reason = 'mistyped' where id = {id}"
     expect write_directly([set_void]).contains("void_haul_is_off_species_quotas")
     expect write_directly([set_void, "delete from species_landing", write_total(0)]) == "saved"
+  })
+}
+
+test "the database refuses a season's new days if they take off a species' landing, or miss one" {
+  with_server(() => {
+    ann = add_boat("ann")
+    _ = ann.set_species_quota(add_season(), "cod", 100)
+    _ = ann.land("10", "2027-02-01")
+    _ = ann.land("5", "2026-12-31")
+    _ = ann.land_catch(`{"cod":0,"had":5}`)
+
+    for (first_day, last_day) in [("2027-02-02", "2027-12-31"), ("2027-01-01", "2027-01-31")] {
+      expect write_directly([move_season(first_day, last_day)])
+        .contains("species_quota_keeps_its_hauls")
+    }
+
+    longer = move_season("2026-12-31", "2027-02-01")
+    expect write_directly([longer]).contains("species_quota_counts_its_new_days")
+    expect write_directly([longer, insert_landing(2, 5), write_total(15)]) == "saved"
   })
 }
 
