@@ -56,6 +56,8 @@ pub Viewer is verbs.Caller<Text> {
   }
 }
 
+pub fn as_viewer(_: Manager) -> Viewer { Viewer { only_vessel: none } }
+
 // Fails with 403 unless the caller is a skipper.
 fn vessel_of(caller: SignedIn<Text>, edit tx: Tx) -> Int {
   open_account(caller.id, edit tx).vessel_id else fail error.forbidden()
@@ -162,11 +164,7 @@ pub fn visible_counted_hauls(viewer: Viewer) -> sql.Rows<Hauls> {
 pub fn hauls_for_rates(_: Analyst) -> sql.Rows<Hauls> { counted_hauls().read_only() }
 
 pub type Seasons {}
-
-Seasons is tables.Shared {
-  name = "season"
-  fixed = ["first_day", "last_day"]
-}
+Seasons is tables.Shared { name = "season" }
 
 pub Seasons is row_ids.Table {
   Key = Int

@@ -103,6 +103,11 @@ pub fn post_season(first_day: Str, last_day: Str) -> Reply {
   manager().post("/seasons", season.put("first_day", first_day).put("last_day", last_day).finish())
 }
 
+pub fn put_season(id: Int, first_day: Str, last_day: Str, name: Str = "changed") -> Reply {
+  season = json.object().put("name", name).put("first_day", first_day).put("last_day", last_day)
+  manager().put("/seasons/{id}", season.finish())
+}
+
 pub fn add_season() -> Int { post_season("2027-01-01", "2027-12-31").int_at("id") }
 
 pub fn Boat.set_quota(self, season_id: Int, limit_kg: Int) -> Reply {

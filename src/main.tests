@@ -86,6 +86,7 @@ test "a scientist reads no vessel's records, and only a manager changes the sett
       expect client.put("/gears/pot", `{"factor":1}`).status() == 403
       expect client.delete("/gears/pot").status() == 403
       expect client.post("/seasons", "").status() == 403
+      expect client.put("/seasons/1", "").status() == 403
       expect client.delete("/seasons/1").status() == 403
       expect client.put("/vessels/1/quotas/1", `{"limit_kg":1}`).status() == 403
       expect client.delete("/vessels/1/quotas/1").status() == 403

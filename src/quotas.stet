@@ -51,9 +51,9 @@ pub fn wrongly_flagged(limit: Limit, landings: [Landing]) -> List<Int> {
 }
 
 // Brings the overall quota's total, flags and warnings up to date. Call it in any transaction that
-// adds or voids a haul, or sets that quota. It works from all of the season's hauls that count, so
-// it doesn't matter which came first. Returns none if the vessel has no overall quota for the
-// season.
+// adds or voids a haul, sets that quota or gives its season more hauls. It works from all of the
+// season's hauls that count, so it doesn't matter which came first. Returns none if the vessel has
+// no overall quota for the season.
 pub fn review(edit tx: Tx, vessel: ForVessel, season: Season) -> Quota? {
   (quotas, hauls) = (access.quotas_of(vessel), access.hauls_of(vessel))
   before = try tx.one<Quota>("select *, '' as species from {quotas} where season_id = {season.id}")

@@ -5,15 +5,19 @@ import sql { Row }
 import time { Date }
 import server/db { Page, Tx }
 import server/http { Created, SignedIn }
+import server/row
 import server/row_ids { Id }
 import server/verbs { Verbs }
-import ./access { Manager, Seasons }
+import ./access { Hauls, Manager, Seasons }
 import ./paging { Paging }
+import ./quotas
+import ./species_quotas
 import ./units { Day, Name }
 
 pub fn add_routes(edit router: http.Router<Text>) {
   router.read("GET /seasons", list_seasons)
   router.change("POST /seasons", add_season)
+  router.change("PUT /seasons/:id", replace_season)
   router.change("DELETE /seasons/:id", remove_season)
 }
 
@@ -23,6 +27,14 @@ pub data Season is Json, Row { id: Id<Seasons>, name: Text, first_day: Date, las
 data NewSeason is Json { name: Name, first_day: Day, last_day: Day }
   where first_day <= last_day, "last_day is before first_day"
 
+// The hauls that are in this season and not in the other.
+pub fn Season.hauls_outside(self, other: Season) -> sql.Fragment<Hauls> {
+  """
+    hauled_on between {@first_day} and {@last_day}
+      and hauled_on not between {other.first_day} and {other.last_day}
+    """
+}
+
 pub fn containing(edit tx: Tx, day: Date) -> Season? {
   tx.one<Season>("select * from {access.seasons()} where {day} between first_day and last_day")
 }
@@ -31,15 +43,76 @@ fn list_seasons(_: SignedIn<Text>, paging: Paging) -> Page<Season> {
   db.page<Season>(access.seasons(), "id", paging.page())
 }
 
+fn overlap() -> error.Error {
+  error.conflict("another season has some of those days", code: "overlap")
+}
+
 fn add_season(manager: Manager, edit tx: Tx, new: NewSeason) -> Created<Season> {
   added = tx.execute_one<Season>("""
     insert into {access.seasons_to_edit(manager)} (name, first_day, last_day)
     values ({new.name}, {new.first_day}, {new.last_day})
     on conflict do nothing returning *
     """)
-    else fail error.conflict("another season has some of those days", code: "overlap")
+    else fail overlap()
 
   Created(added)
+}
+
+fn replace_season(manager: Manager, edit tx: Tx, id: Int, new: NewSeason) -> Season {
+  before = error.found(tx.find<Season>(access.seasons(), id))
+
+  // The constraint also sees a change that another manager hasn't yet committed.
+  changed = tx.try_execute_all<Season>("""
+    update {access.seasons_to_edit(manager)}
+    set name = {new.name}, first_day = {new.first_day}, last_day = {new.last_day}
+    where id = {id} returning *
+    """) catch error.Error { cause: :duplicate(_), .. } {
+    fail overlap()
+  }
+
+  after = row.required(changed.first())
+  refuse_lost_hauls(manager, edit tx, before, after)
+  count_gained_hauls(manager, edit tx, before, after)
+  after
+}
+
+data LostHaul is Row { id: Int, vessel_id: Int }
+
+// Only a void may take a haul off a quota.
+fn refuse_lost_hauls(manager: Manager, edit tx: Tx, before: Season, after: Season) {
+  viewer = access.as_viewer(manager)
+  lost = tx.one<LostHaul>("""
+    select id, vessel_id from {access.visible_counted_hauls(viewer)}
+    where {before.hauls_outside(after)} and haul.landed_kg > 0
+      and (
+        exists (
+          select 1 from {access.visible_quotas(viewer)} quota
+          where quota.vessel_id = haul.vessel_id and quota.season_id = {before.id})
+        or exists (
+          select 1 from {access.visible_species_landings(viewer)} landing
+          where landing.haul_id = haul.id))
+    order by hauled_on, id limit 1
+    """)
+    else return
+
+  fail error.conflict(
+    "those days leave out haul {lost.id}, which counts in a quota of vessel {lost.vessel_id}",
+    code: "counted_haul",
+  )
+}
+
+// Hauls may have been reported on the new days while those were in no season, or in another.
+fn count_gained_hauls(manager: Manager, edit tx: Tx, before: Season, after: Season) {
+  vessel_ids = tx.all<Int>("""
+    select distinct vessel_id from {access.visible_counted_hauls(access.as_viewer(manager))}
+    where {after.hauls_outside(before)} order by vessel_id
+    """)
+
+  for vessel_id in vessel_ids {
+    vessel = access.act_for(manager, vessel_id)
+    _ = quotas.review(edit tx, vessel, after)
+    species_quotas.add_days(edit tx, vessel, before, after)
+  }
 }
 
 // A season that has quotas or warnings gets 409, from their foreign keys.

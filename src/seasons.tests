@@ -1,7 +1,9 @@
 import keys { KeyChecks }
 import tasks
-import server/scenarios
-import ./helpers { manager, post_season, test_keys, with_server }
+import server/scenarios { checkpoint, last_as_reply, set_peer, wait }
+import ./helpers {
+  Boat, Report, add_boat, listed, manager, post_season, put_season, test_keys, void, with_server,
+}
 
 with scenarios
 with Keys, KeyChecks = test_keys()
@@ -24,5 +26,133 @@ test "of two overlapping seasons that are added at once, only one is kept" {
   with_server(() => {
     statuses = tasks.map_index(2, i => post_season("2027-01-0{i + 1}", "2027-12-31").status())
     expect statuses.sorted() == [201, 409]
+  })
+}
+
+fn seasons_listed() -> List<Text> { listed(manager(), "/seasons", ["first_day", "last_day"]) }
+
+fn totals(boat: Boat) -> List<Text> { boat.listed("/quotas", ["species", "landed_kg"]) }
+
+// All that a season's change could touch.
+fn everything() -> List<Text> {
+  ["/seasons", "/quotas", "/hauls", "/warnings"].map(path => manager().get(path).body)
+}
+
+test "a season may move over its own days and up to another's, but not onto them" {
+  with_server(() => {
+    id = post_season("2027-03-01", "2027-03-31").int_at("id")
+    _ = post_season("2027-05-01", "2027-05-31")
+    before = everything()
+    for (first_day, last_day) in [
+      ("2027-03-01", "2027-05-01"),
+      ("2027-05-31", "2027-06-30"),
+      ("2027-05-10", "2027-05-10"),
+      ("1900-01-01", "9999-12-31"),
+    ] {
+      refused = put_season(id, first_day, last_day)
+      expect refused.status() == 409 and refused.text_at("code") == "overlap"
+      expect everything() == before
+    }
+
+    changed = put_season(id, "2027-03-02", "2027-04-30")
+    expect changed.status() == 200 and changed.body == manager().get("/seasons").json_at("items.0")
+    expect seasons_listed() == ["2027-03-02 2027-04-30", "2027-05-01 2027-05-31"]
+    expect post_season("2027-03-01", "2027-03-01").status() == 201
+  })
+}
+
+test "hauls on the days that a season gains count at once, in the order they were reported" {
+  with_server(() => {
+    (ann, bo) = (add_boat("ann"), add_boat("bo"))
+    season = post_season("2027-02-01", "2027-02-10").int_at("id")
+    _ = ann.set_quota(season, 200)
+    for boat in [ann, bo] { _ = boat.set_species_quota(season, "cod", 100) }
+    _ = ann.report(Report { hauled_on: "2027-02-17", catch_kg: `{"cod":50,"had":50}` })
+    _ = ann.land("60", "2027-02-05")
+    _ = ann.report(Report { hauled_on: "2027-01-31", catch_kg: `{"cod":0,"had":41}` })
+    _ = void(ann.land("500", "2027-02-11").int_at("id"))
+    for day in ["2027-01-30", "2027-02-18"] { _ = ann.land("500", day) }
+    _ = bo.land("1", "2027-02-11")
+
+    since = checkpoint()
+    for _ in 0..2 {
+      expect put_season(season, "2027-01-31", "2027-02-17").status() == 200
+      expect totals(ann) == ["- 201.000", "cod 110.000"] and totals(bo) == ["cod 1.000"]
+      expect ann.listed("/hauls?is_over_quota=true", ["id", "over_quota_species"])
+        == ["2 [cod]", "3 []"]
+      expect ann.listed("/warnings", ["species", "fraction"])
+        == ["- 0.800", "cod 0.800", "- 1.000", "cod 1.000"]
+      wait(3s)
+      expect since.outgoing_calls("MAIL").size == 4
+    }
+
+    expect last_as_reply(since.outgoing_calls("MAIL")).header("subject").ends_with("for changed")
+  })
+}
+
+test "a season can't give up the day of a haul that counts in a quota, until that's voided" {
+  with_server(() => {
+    (ann, season) = (add_boat("ann"), helpers.add_season())
+    _ = if each(true, false) {
+      ann.set_quota(season, 10)
+    } else {
+      ann.set_species_quota(season, "cod", 10)
+    }
+
+    _ = ann.land("500", "2026-12-31")
+    _ = ann.land("20", "2027-02-01")
+    wait(3s)
+    before = everything()
+    for (first_day, last_day) in [
+      ("2027-02-02", "2027-12-31"),
+      ("2026-12-31", "2027-01-31"),
+      ("2025-01-01", "2025-12-31"),
+    ] {
+      refused = put_season(season, first_day, last_day)
+      expect refused.status() == 409 and refused.text_at("code") == "counted_haul"
+      expect refused.contains("haul 2, which counts in a quota of vessel 1")
+      expect everything() == before
+    }
+
+    expect put_season(season, "2027-02-01", "2027-02-01").status() == 200
+    expect everything()[1..] == before[1..]
+
+    _ = void(2)
+    expect put_season(season, "2027-02-02", "2027-12-31").status() == 200
+    expect ann.listed("/warnings", ["fraction"]) == ["0.800", "1.000"]
+  })
+}
+
+test "a haul that adds to none of its season's quotas can move to the next season" {
+  with_server(() => {
+    (ann, bo, cy) = (add_boat("ann"), add_boat("bo"), add_boat("cy"))
+    (first, next) = (post_season("2026-01-01", "2026-12-31").int_at("id"), helpers.add_season())
+    _ = ann.set_quota(first, 100)
+    _ = bo.set_species_quota(first, "had", 100)
+    for boat in [bo, cy] { _ = boat.set_quota(next, 100) }
+    _ = ann.land("0", "2026-12-31")
+    _ = bo.report(Report { hauled_on: "2026-12-31", catch_kg: `{"cod":1,"had":0}` })
+    _ = cy.land("2", "2026-12-31")
+
+    expect put_season(first, "2026-01-01", "2026-12-30").status() == 200
+    expect put_season(next, "2026-12-31", "2027-12-31").status() == 200
+    expect totals(bo) == ["had 0.000", "- 1.000"] and totals(cy) == ["- 2.000"]
+  })
+}
+
+test "a mail that's still waiting when its season is renamed has the new name" {
+  with_server(() => {
+    (ann, season, since) = (add_boat("ann"), helpers.add_season(), checkpoint())
+    _ = ann.set_quota(season, 100)
+    set_peer("smtp", :down)
+    _ = ann.land("80")
+    wait(3s)
+    _ = put_season(season, "2027-01-01", "2027-12-31", name: "Spring")
+
+    set_peer("smtp", :ok)
+    wait(1m)
+    expect since.outgoing_calls("MAIL").size == 1
+    expect last_as_reply(since.outgoing_calls("MAIL")).header("subject")
+      == "ann has reached 80% of its quota for Spring"
   })
 }

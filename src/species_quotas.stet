@@ -47,6 +47,24 @@ pub fn drop_haul(edit tx: Tx, vessel: ForVessel, season: Season, haul_id: Int) {
   for quota in quotas_for(edit tx, vessel, season, counted) { _ = review(edit tx, vessel, quota) }
 }
 
+// Counts the hauls on the days that a season has gained. They may have been reported before some
+// that are counted already, so any flag can change.
+pub fn add_days(edit tx: Tx, vessel: ForVessel, before: Season, after: Season) {
+  in_season = access.species_quotas_of(vessel).where("season_id = {after.id}")
+  tx.execute("""
+    insert into {access.species_landings_of(vessel)}
+      (vessel_id, season_id, species, haul_id, landed_kg)
+    select quota.vessel_id, quota.season_id, quota.species, haul.id,
+      (haul.catch_kg ->> quota.species)::numeric
+    from {access.hauls_of(vessel)}, {in_season} quota
+    where {after.hauls_outside(before)} and (haul.catch_kg ->> quota.species)::numeric > 0
+    """)
+
+  for quota in tx.all<Quota>("select * from {in_season} order by species") {
+    _ = review(edit tx, vessel, quota)
+  }
+}
+
 // They're in order, so that two requests can't each wait for a row that the other has changed.
 fn quotas_for(edit tx: Tx, vessel: ForVessel, season: Season, species: [Code]) -> List<Quota> {
   tx.all<Quota>("""
