@@ -722,6 +722,15 @@ pub Migrations is db.Schema {
             references season (id, first_day, last_day) on update cascade
         """,
     ).ignorable(),
+    // A season's new days can raise several vessels' warnings together.
+    db.step(
+      "index_warnings_by_time_and_quota",
+      """
+        create index concurrently if not exists warning_by_time_v3
+          on warning (raised_at, fraction, vessel_id, species, id)
+        """,
+    ),
+    db.step("drop_warning_by_time_v2", "drop index concurrently if exists warning_by_time_v2"),
   ]
 }
 

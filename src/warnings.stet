@@ -73,5 +73,5 @@ fn list_warnings(viewer: Viewer, edit tx: Tx, filter: Filter, paging: Paging) ->
   if filter.vessel_id is some(id) { rows = rows.where("vessel_id = {id}") }
   if filter.species is some(species) { rows = rows.where("species = {species}") }
   if filter.delivery is some(delivery) { rows = rows.where("delivery = {delivery}") }
-  tx.page<Warning>(rows, "raised_at, fraction, species, id", paging.page())
+  tx.page<Warning>(rows, "raised_at, fraction, vessel_id, species, id", paging.page())
 }

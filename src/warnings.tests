@@ -3,8 +3,8 @@ import sql { Sql }
 import tasks
 import server/scenarios { checkpoint, set_peer, wait }
 import ./helpers {
-  Boat, add_boat, add_season, insert_haul, manager, post_season, test_keys, void, with_server,
-  write_directly,
+  Boat, add_boat, add_season, insert_haul, listed, manager, post_season, put_season, test_keys,
+  void, with_server, write_directly,
 }
 
 with scenarios
@@ -95,6 +95,23 @@ test "a manager pages through warnings in the order they were raised, lowest thr
       expect "{page.int_at("items.0.vessel_id")} {page.json_at("items.0.fraction")}" == expected
       if at < 3 { query = "limit=1&after={page.text_at("next")}" }
     }
+  })
+}
+
+test "the warnings that a season's new days raise go by fraction, and then in their quotas' order" {
+  with_server(() => {
+    (boats, season) = ([add_boat("ann"), add_boat("bo")], add_season())
+    for boat in reverse boats {
+      _ = boat.set_species_quota(season, "cod", 10)
+      _ = boat.set_quota(season, 10)
+      _ = boat.land("10", "2026-12-31")
+    }
+
+    _ = put_season(season, "2026-12-31", "2027-12-31")
+    expect listed(manager(), "/warnings?limit=1", ["fraction", "vessel_id", "species"]) == [
+      "0.800 1 -", "0.800 1 cod", "0.800 2 -", "0.800 2 cod",
+      "1.000 1 -", "1.000 1 cod", "1.000 2 -", "1.000 2 cod",
+    ]
   })
 }
 
