@@ -17,8 +17,13 @@ import ./units { Day, Name }
 pub fn add_routes(edit router: http.Router<Text>) {
   router.read("GET /seasons", list_seasons)
   router.change("POST /seasons", add_season)
-  router.change("PUT /seasons/:id", replace_season)
   router.change("DELETE /seasons/:id", remove_season)
+
+  // New days are checked against every quota in the season.
+  router.with(
+    http.Options { time_limit: 5m },
+    group => group.change("PUT /seasons/:id", replace_season),
+  )
 }
 
 // It includes both of its days.
@@ -60,6 +65,9 @@ fn add_season(manager: Manager, edit tx: Tx, new: NewSeason) -> Created<Season> 
 
 fn replace_season(manager: Manager, edit tx: Tx, id: Int, new: NewSeason) -> Season {
   before = error.found(tx.find<Season>(access.seasons(), id))
+  if new.first_day != before.first_day or new.last_day != before.last_day {
+    hold_reports(manager, edit tx)
+  }
 
   // The constraint also sees a change that another manager hasn't yet committed.
   changed = tx.try_execute_all<Season>("""
@@ -74,6 +82,12 @@ fn replace_season(manager: Manager, edit tx: Tx, id: Int, new: NewSeason) -> Sea
   refuse_lost_hauls(manager, edit tx, before, after)
   count_gained_hauls(manager, edit tx, before, after)
   after
+}
+
+// New days can take seconds to count, and any report that was saved meanwhile would make that start
+// again. So reports wait for this transaction, at their foreign key to the vessel.
+fn hold_reports(manager: Manager, edit tx: Tx) {
+  _ = tx.all<Int>("select id from {access.vessels(manager)} order by id for update")
 }
 
 data LostHaul is Row { id: Int, vessel_id: Int }
