@@ -3,7 +3,9 @@
 import json { Json }
 import keys { KeyChecks }
 import server/scenarios { checkpoint, wait }
-import ./helpers { Boat, Report, add_boat, manager, post_season, test_keys, void, with_server }
+import ./helpers {
+  Boat, Report, add_boat, manager, post_season, put_season, test_keys, void, with_server,
+}
 
 with scenarios
 with Keys, KeyChecks = test_keys()
@@ -19,12 +21,16 @@ table Season | year: Int {
   this       | 2027
 }
 
-// Each is at the edge of a season, and shares its week with a day on the other side.
-table Day      | date: Str    | season: Season? | monday: Str {
-  before       | "2025-12-31" | none            | "2025-12-29"
-  opening      | "2026-01-01" | some(:last)     | "2025-12-29"
-  closing      | "2026-12-31" | some(:last)     | "2026-12-28"
-  next_opening | "2027-01-01" | some(:this)     | "2026-12-28"
+// Each is at the edge of a new season, and shares its week with a day on the other side.
+table Day      | date: Str    | monday: Str {
+  before       | "2025-12-31" | "2025-12-29"
+  opening      | "2026-01-01" | "2025-12-29"
+  closing      | "2026-12-31" | "2026-12-28"
+  next_opening | "2027-01-01" | "2026-12-28"
+}
+
+fn days_from(one: Day, other: Day) -> List<Day> {
+  Day.all.filter(day => min(Int(one), Int(other)) <= Int(day) <= max(Int(one), Int(other)))
 }
 
 table Thresholds | as_json: Str | percents: List<Int> {
@@ -68,6 +74,7 @@ type Step =
   | void(Tens)
   | set_quota(Terms)
   | remove_quota(Tens)
+  | set_days(Season, Day, Day)
   | set_factor(Gear, Small)
   | save_details(Vessel)
 
@@ -81,21 +88,20 @@ type Model {
   quotas: Map<(Vessel, Season, Counted), Terms> = Map(),
   factors: Map<Gear, Int> = Map(),
   season_ids: Map<Season, Int> = Map(),
+  days: Map<Season, List<Day>> = Map(),
   warned: Set<(Vessel, Season, Counted, Int)> = Set(),
 }
 
-fn landed_kg(hauls: [Haul], vessel: Vessel, season: Season, counted: Counted) -> Int {
-  hauls
-    .filter(haul => haul.vessel == vessel and haul.day.season == season)
-    .sum(haul => haul.kg(counted))
+fn landed_kg(hauls: [Haul], vessel: Vessel, days: [Day], counted: Counted) -> Int {
+  hauls.filter(haul => haul.vessel == vessel and days.has(haul.day)).sum(haul => haul.kg(counted))
 }
 
 fn Model.is_over(self, at: Int, counted: Counted) -> Bool {
   haul = @hauls[at]
-  season = haul.day.season else return false
+  season = @days.keys().first_where(it => @days[it].has(haul.day)) else return false
   terms = @quotas.get((haul.vessel, season, counted)) else return false
   haul.kg(counted) > 0
-    and landed_kg(@hauls[..at + 1], haul.vessel, season, counted) > terms.fifties_of_kg * 50
+    and landed_kg(@hauls[..at + 1], haul.vessel, @days[season], counted) > terms.fifties_of_kg * 50
 }
 
 data Flags is Json { is_over_quota: Bool, over_quota_species: List<Text> }
@@ -113,7 +119,7 @@ fn Model.warn(edit self) {
     for counted in Counted.all {
       for (vessel, season, other), terms in @quotas {
         if other != counted or not terms.thresholds.percents.has(percent) { continue }
-        total = landed_kg(@hauls, vessel, season, counted)
+        total = landed_kg(@hauls, vessel, @days[season], counted)
         if total > 0 and total * 100 >= terms.fifties_of_kg * 50 * percent {
           @warned.add((vessel, season, counted, percent))
         }
@@ -127,7 +133,45 @@ fn quota_path(boat: Boat, season_id: Int, counted: Counted) -> Text {
   "/vessels/{boat.id}/quotas/{season_id}{species}"
 }
 
-// Every step is a valid request, so the server has to accept it.
+// A season is added when it's first needed, which may be after its hauls.
+fn Model.season_id(edit self, season: Season) -> Int {
+  if not @season_ids.has(season) {
+    @season_ids[season] = post_season("{season.year}-01-01", "{season.year}-12-31").int_at("id")
+    @days[season] = Day.all.filter(day => day.date.starts_with("{season.year}"))
+  }
+
+  @season_ids[season]
+}
+
+// The code that a change to these days is refused with.
+fn Model.refusal(self, season: Season, days: [Day]) -> Text? {
+  if @days.any((other, taken) => other != season and days.any(day => taken.has(day))) {
+    return "overlap"
+  }
+
+  given_up = @days[season].filter(day => not days.has(day))
+  for (vessel, other, counted), _ in @quotas {
+    if other == season and landed_kg(@hauls, vessel, given_up, counted) > 0 {
+      return "counted_haul"
+    }
+  }
+
+  none
+}
+
+fn Model.set_days(edit self, season: Season, days: [Day]) {
+  // Once one has moved, there may be no room to add the other.
+  ids = Season.all.map(it => @season_id(it))
+  reply = put_season(ids[Int(season)], days[0].date, days[days.size - 1].date)
+  if @refusal(season, days) is some(code) {
+    expect reply.status() == 409 and reply.text_at("code") == code
+  } else {
+    expect reply.status() == 200
+    @days[season] = copy days
+  }
+}
+
+// The server has to accept every step, apart from some changes of days.
 fn Model.take_step(edit self, boats: [Boat], step: Step) {
   match step {
     :report(haul) => {
@@ -150,14 +194,7 @@ fn Model.take_step(edit self, boats: [Boat], step: Step) {
       @voided.push(@hauls.remove(at))
     }
     :set_quota(terms) => {
-      // So a season may be added after its hauls.
-      year = terms.season.year
-      season_id = @season_ids.get_or_insert_by(
-        terms.season,
-        () => post_season("{year}-01-01", "{year}-12-31").int_at("id"),
-      )
-
-      path = quota_path(boats[Int(terms.vessel)], season_id, terms.counted)
+      path = quota_path(boats[Int(terms.vessel)], @season_id(terms.season), terms.counted)
       (limit_kg, fractions) = (terms.fifties_of_kg * 50, terms.thresholds.as_json)
       body = "\{\"limit_kg\":{limit_kg},\"warning_fractions\":{fractions}}"
       expect manager().put(path, body).status() == 200
@@ -169,6 +206,7 @@ fn Model.take_step(edit self, boats: [Boat], step: Step) {
       expect manager().delete(path).status() == 204
       _ = @quotas.swap_remove((vessel, season, counted))
     }
+    :set_days(season, one, other) => @set_days(season, days_from(one, other))
     :set_factor(gear, 0) => if @factors.swap_remove(gear) is not none {
       expect manager().delete("/gears/{gear.name}").status() == 204
     }
@@ -211,7 +249,7 @@ fn Model.check_vessel(self, boat: Boat, vessel: Vessel) {
     .map(((_, season, counted)) => ListedQuota {
       season_id: @season_ids[season],
       species: counted.name,
-      landed_kg: F64(landed_kg(@hauls, vessel, season, counted)),
+      landed_kg: F64(landed_kg(@hauls, vessel, @days[season], counted)),
     })
 
   expect listed<ListedQuota>(boat, "/quotas") == totals
@@ -231,7 +269,7 @@ fn Model.check_landings(self, boat: Boat, vessel: Vessel) {
   for season, id in @season_ids {
     landings = [Counted.cod, :had].map(species => ListedLanding {
       species: species.name,
-      landed_kg: F64(landed_kg(@hauls, vessel, season, species)),
+      landed_kg: F64(landed_kg(@hauls, vessel, @days[season], species)),
       has_quota: @quotas.has((vessel, season, species)),
     })
 
