@@ -5,7 +5,9 @@ import tasks
 import server/scenarios {
   HostProcess, becomes_true, checkpoint, kill, set_peer, start_command, wait,
 }
-import ./helpers { Boat, Progress, add_boat, add_season, manager, progress, test_keys, with_server }
+import ./helpers {
+  Boat, Progress, add_boat, add_season, manager, progress, put_season, test_keys, with_server,
+}
 
 with scenarios
 with Keys, KeyChecks = test_keys()
@@ -50,6 +52,17 @@ test "an account that's closed on one copy is turned away by another at once" {
     expect at_second.land("1").status() == 201
     expect manager().post("/accounts/2/close", "").status() == 200
     expect at_second.land("1").status() == 401
+  })
+}
+
+test "a season that's changed on one copy has its new days on another at once" {
+  with_server(() => {
+    (_, at_second) = start_copy(9002, boat_with_quota())
+    _ = at_second.land("1", "2027-02-01")
+    expect put_season(1, "2026-12-31", "2027-02-28").status() == 200
+    _ = at_second.land("2", "2026-12-31")
+    _ = at_second.land("4", "2027-03-01")
+    expect at_second.listed("/quotas", ["landed_kg"]) == ["3.000"]
   })
 }
 

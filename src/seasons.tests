@@ -156,3 +156,81 @@ test "a mail that's still waiting when its season is renamed has the new name" {
       == "ann has reached 80% of its quota for Spring"
   })
 }
+
+test "two managers go for the same days at once, and one is told of the overlap" {
+  with_server(() => {
+    first = post_season("2027-01-01", "2027-01-31").int_at("id")
+    second = post_season("2027-03-01", "2027-03-31").int_at("id")
+    is_new = each(false, true)
+    replies = simulate(only: [], () => tasks.map_index(2, i => {
+      if i == 0 {
+        put_season(first, "2027-01-01", "2027-02-14")
+      } else if is_new {
+        post_season("2027-02-14", "2027-02-28")
+      } else {
+        put_season(second, "2027-02-14", "2027-03-31")
+      }
+    }))
+
+    expect replies.count(reply => reply.status() == 409 and reply.text_at("code") == "overlap") == 1
+    expect seasons_listed()
+      == if replies[0].status() == 200 {
+        ["2027-01-01 2027-02-14", "2027-03-01 2027-03-31"]
+      } else if is_new {
+        ["2027-01-01 2027-01-31", "2027-03-01 2027-03-31", "2027-02-14 2027-02-28"]
+      } else {
+        ["2027-01-01 2027-01-31", "2027-02-14 2027-03-31"]
+      }
+  })
+}
+
+test "a season gains a day as a haul on it and a new quota arrive, and each haul counts once" {
+  with_server(() => {
+    (ann, season) = (add_boat("ann"), helpers.add_season())
+    _ = ann.set_quota(season, 1000)
+    _ = ann.land("60", "2026-12-31")
+    statuses = simulate(only: [], () => tasks.map_index(3, i => match i {
+      0 => put_season(season, "2026-12-31", "2027-12-31").status()
+      1 => ann.set_species_quota(season, "cod", 100).status()
+      else => ann.land("60", "2026-12-31").status()
+    }))
+
+    expect statuses == [200, 200, 201] and totals(ann) == ["- 120.000", "cod 120.000"]
+    expect ann.listed("/hauls", ["over_quota_species"]) == ["[]", "[cod]"]
+  })
+}
+
+test "a season gives up a day as a haul on it arrives, and is refused just if that was counted" {
+  with_server(() => {
+    (ann, season) = (add_boat("ann"), helpers.add_season())
+    _ = ann.set_quota(season, 10)
+    _ = ann.set_species_quota(season, "cod", 10)
+    replies = simulate(only: [], () => tasks.map_index(2, i => {
+      if i == 0 { put_season(season, "2027-01-01", "2027-02-28") } else { ann.land("60") }
+    }))
+
+    if replies[1].json_at("is_over_quota") == "true" {
+      expect replies[0].status() == 409 and totals(ann) == ["- 60.000", "cod 60.000"]
+    } else {
+      expect replies[0].status() == 200 and totals(ann) == ["- 0.000", "cod 0.000"]
+    }
+  })
+}
+
+test "a season gives up a haul's day as a quota is set, and is refused just if that counted it" {
+  with_server(() => {
+    (ann, season) = (add_boat("ann"), helpers.add_season())
+    _ = ann.land("60")
+    replies = simulate(only: [], () => tasks.map_index(2, i => {
+      if i == 0 {
+        put_season(season, "2027-01-01", "2027-02-28")
+      } else {
+        ann.set_species_quota(season, "cod", 100)
+      }
+    }))
+
+    counted = replies[1].json_at("landed_kg")
+    expect replies[0].status() == if counted == "60.000" { 409 } else { 200 }
+    expect totals(ann) == ["cod {counted}"]
+  })
+}
