@@ -3,7 +3,9 @@ import sql { Sql }
 import server/db { Schema }
 import server/scenarios { becomes_true, wait }
 import server/test_db
-import ./helpers { Boat, listed, manager, test_keys, with_old_database, with_token, write_directly }
+import ./helpers {
+  Boat, listed, manager, put_season, test_keys, with_old_database, with_token, write_directly,
+}
 
 with scenarios
 with Keys, KeyChecks = test_keys()
@@ -13,6 +15,10 @@ const first_release_steps = 15
 
 // The last release without quotas by species ended with the step closed_is_final.
 const steps_before_species = 57
+
+// The last release that couldn't change a season ended with the step
+// species_threshold_is_warned_of.
+const steps_before_season_changes = 78
 
 test "a database from the first release is upgraded, and its quotas go on" {
   old_rows: Sql = """
@@ -59,6 +65,22 @@ test "stored quotas and warnings are overall ones, and keep their totals, flags 
     _ = manager().put("/vessels/1/quotas/1/cod", `{"limit_kg":60}`)
     expect listed(manager(), "/quotas", ["species", "landed_kg"]) == ["- 120.000", "cod 50.000"]
     expect listed(manager(), "/warnings", ["species", "fraction"]) == ["- 0.800", "cod 0.800"]
+  })
+}
+
+test "a stored season with both kinds of quota can be extended" {
+  old_rows: Sql = """
+    insert into vessel (name, skipper_email) values ('ann', 'ann@example.com');
+    insert into season (name, first_day, last_day) values ('2027', '2027-01-01', '2027-01-31');
+    insert into quota (vessel_id, season_id, limit_kg) values (1, 1, 100);
+    insert into species_quota (vessel_id, season_id, species, limit_kg) values (1, 1, 'cod', 100);
+    insert into haul (vessel_id, hauled_on, area, gear, effort, soak_minutes, catch_kg, landed_kg)
+    values (1, '2027-02-01', '4a', 'trawl', 1, 60, '\{"cod":5,"had":7}', 12)
+    """
+
+  with_old_database(Migrations.steps[..steps_before_season_changes], [old_rows], () => {
+    expect put_season(1, "2027-01-01", "2027-02-07").status() == 200
+    expect listed(manager(), "/quotas", ["species", "landed_kg"]) == ["- 12.000", "cod 5.000"]
   })
 }
 
