@@ -79,6 +79,19 @@ Warnings stay, and a season has only one for each threshold. So to have a vessel
 void, or under a quota that's been changed or set again, use fractions that it hasn't yet been warned
 at, such as `[0.81, 0.99]`.
 
+## Changing a season
+A manager can change a season's name or days, and it keeps its quotas and warnings. Hauls that were
+already reported on its new days count at once, and may bring flags and warnings. A change gets 409,
+and saves nothing, with one of two codes:
+- `overlap`: another season has one of those days. To move a day between seasons, shorten one first.
+- `counted_haul`: it would leave out a haul that adds to one of the season's quotas. The reply names
+  the earliest. Keep that day, or void the haul if it's wrong.
+
+A new name takes no time, but reports wait while new days are counted. Adding a week took 4 s for 100
+vessels with 11 quotas and 500 hauls each, and taking in 10,000 hauls that each count in 41 quotas took
+44 s. A report that waits for 30 s gets 503 and has to be sent again, so make a change of that size in
+steps.
+
 ## Routes
 An account's role is `manager`, `scientist` or `skipper`. Every route but `GET /healthz` needs a
 bearer token.
@@ -96,6 +109,7 @@ bearer token.
 | `GET /gears`, `GET /seasons` | Any role | |
 | `PUT /gears/:code`, `DELETE /gears/:code` | Manager | |
 | `POST /seasons`, `DELETE /seasons/:id` | Manager | Deleting one that has a quota or a warning gets 409 |
+| `PUT /seasons/:id` | Manager | Takes `name`, `first_day` and `last_day`, as `POST` does, and replies with the season |
 | `GET /vessels`, `POST /vessels`, `PUT /vessels/:id` | Manager | |
 | `PUT /vessels/:vessel_id/quotas/:season_id` | Manager | The overall quota. `warning_fractions` is `[0.8, 1]` if it's left out |
 | `PUT /vessels/:vessel_id/quotas/:season_id/:species` | Manager | The same, for one species |
@@ -133,7 +147,9 @@ whichever route, job or program made it:
 - A void records a time, a manager and a reason, and is never undone or reworded.
 - When a haul is added or voided, or a quota is written, that quota's total is the sum of its
   season's hauls that aren't void. For a species' quota it's that species' weight in them, and no
-  other's. Seasons don't overlap, and one that has a quota can't have its days changed.
+  other's.
+- Seasons don't overlap. When one's days change, each of its quotas counts the hauls on the days that
+  it gains, and loses none that added to its total.
 - The hauls flagged under a quota are exactly those that aren't void, land something that it counts,
   and leave its total over the limit. None is flagged under a quota that's been removed.
 - Each threshold that a quota's total has reached has a warning of that quota's own. A new warning is
@@ -157,6 +173,9 @@ landings of each species in the report that has a quota.
 - Putting each quota's flags together in a haul's reply and its filter, the list of landings, the
   order of each list, and what a mail says. src/model.tests compares all but the mail's words with the
   plain model too. test/many_quotas.py times the reports of a vessel with 40 species quotas.
+- That a change to a season is accepted when it should be, and says why when it isn't. src/model.tests
+  changes days too, and src/seasons.tests races that with reports, new quotas and another manager.
+  test/longer_season.py extends a season while its fleet reports.
 - That the table downloads in full however many areas and species have been reported.
   test/crowded_week.py sends weeks of up to a million rows to a server with 64 MB. Such a week is
   added up in parts, and src/week.tests checks that this changes no row.
