@@ -39,3 +39,38 @@ Each was tried, and is as NOTES.md, README.md or the last closing note says, or 
 - **Upgrading from the first release doesn't recheck stored totals.** A wrong one that was planted
   there was shown until the quota was next reviewed. And while that release is still serving, the
   database refuses its way of queuing a declined mail again, which leaves that mail `unconfirmed`.
+
+## 2027-01-07, after seasons could be changed
+Read all of the code and its claims, and ran the built server on Postgres. Tried odd names, dates,
+ids, species, weights and repeated keys; 7,500 random reports, voids, quotas and season changes, eight
+at a time over two copies, with the totals, flags, landings, warnings and mail then worked out afresh;
+150 races of two managers for the same days; a kill during a change; and changes for up to 500
+vessels with 11 quotas and 500 hauls each. None lost a haul, gave a wrong figure or repeated a mail.
+
+### Bugs
+1. **A season can't be extended while warnings are being mailed.** Take README.md's fleet of 100
+   vessels, each with 11 quotas and 500 hauls, and give each a haul on the day after the season. Lower
+   each vessel's overall quota so that it's warned, with a working relay that takes a second for each
+   mail. Then add that day with `PUT /seasons/1`. It should get 200, as it does in 3 s when no mail is
+   waiting, since the ticket says that it works on a season with warnings, and NOTES.md gives it five
+   minutes. It got 503, "it can't be done now", after 7 or 8 s, in 3 tries of 3. Nobody else was calling.
+   - With the relay down and only 20 warnings waiting, it got 503 in 2 tries of 5, after 13 and 15 s.
+     With 500 vessels, it did in 3 of 4, after up to 25 s.
+   - It also got 503 in 19 of the 1,866 changes among the random calls above, with only 3 vessels. No
+     other route did.
+   - Nothing was saved, and a later try can succeed. Until then, hauls on the new day count in no quota.
+
+### For the owner to decide
+Each was tried, and is as NOTES.md or README.md says, or else the spec is silent.
+- **A mistyped last day can be hard to take back.** Typing 2025 for 2024 got 200, took in an autumn
+  haul, and raised both of that vessel's warnings. Putting the date right then got 409 `counted_haul`,
+  and adding the autumn season got 409 `overlap`. The way back is to void true hauls, or to remove the
+  quotas of every such vessel and set them again. The warnings stay used up, so when the vessel
+  really crossed its quota, it had no new one. By the same rule, one haul on a season's last day keeps
+  it from being closed early. This is NOTES.md's open question.
+- **Reads can wait for a change of days too.** README.md says that reports do. With 20 skippers
+  reporting during its largest change, which took 47 s, each had a report get 503. The lists of
+  quotas, hauls and warnings, and the rates, each took 29 s.
+- **One skipper's made-up species slow the fleet's list of landings.** After 1,600 hauls, each with
+  5,000 new species at 0 kg, a page of one row took 14 s, and the time grew in step with the hauls.
+  Asking for another vessel by `vessel_id` was still quick.
