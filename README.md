@@ -129,17 +129,17 @@ A skipper sees only their own vessel. A JSON list has up to 100 `items`, or `lim
   catch and its standard effort.
 - A species' rate is its total catch over the total effort, to 14 digits, and is never below zero.
   Turning those two totals into floats is only tested.
-- Given the landings that a quota counts, the ones over it are exactly those that land something and
-  leave its total over the limit. So is a new landing, given the total before it.
-- Given a quota's total and its earlier warnings, there's one new warning for each threshold that
-  it has reached and hasn't been warned of, and no other. With a total of 0 kg there's none.
+- A haul is flagged under a quota exactly when it adds to the total and leaves that over the limit.
+- A quota gets one new warning for each threshold that its total has reached and that hasn't been
+  warned of, and no other. With a total of 0 kg it gets none.
 - No mail is written for a warning that's marked as sent or unconfirmed.
-- A warning counts as sent only if the mail library says that the relay took it. After a try, it's
-  queued again exactly when the library says to try again, or the relay refused an address that has
-  since changed.
+- A warning counts as `sent` only if the mail library says that the relay took it. It stays `waiting`
+  if the library says to try again, and never if the mail may have arrived. Scheduling the next try is
+  only tested. So is listing a refused mail as `refused`, and sending it to a corrected address.
 
-The proofs stop at those functions, and say nothing of the SQL around them, or of which landings and
-warnings belong to a quota.
+The proofs stop at those functions. They don't cover finding the hauls, factors, totals and earlier
+warnings that go into them, or saving and showing their answers. Nothing about voids, changing a
+season or who may see what is proved. The next two lists say what checks those.
 
 **Checked at run time** by the database, which refuses any commit that would break one of these,
 whichever route, job or program made it:
