@@ -74,3 +74,42 @@ Each was tried, and is as NOTES.md or README.md says, or else the spec is silent
 - **One skipper's made-up species slow the fleet's list of landings.** After 1,600 hauls, each with
   5,000 new species at 0 kg, a page of one row took 14 s, and the time grew in step with the hauls.
   Asking for another vessel by `vessel_id` was still quick.
+
+## 2027-01-07, a second look
+Read all of the code and its claims, and ran the built server on Postgres, on what the last review
+didn't try. Its bug is still open, and wasn't tried again. These all went right:
+- Mail, over TLS, to a relay that refused it, put it off or hung up in 12 ways, and with odd names.
+  Of 1,980 warnings raised by 60 skippers at once over two copies, with 833 tries put off, each
+  arrived once. So did those whose answer came during a shutdown, a change of days, or a database
+  outage of up to a minute.
+- Rates for 3,000 hauls at the ends of each range and across new years, against exact fractions. A
+  download that lost its database ended in an error, with or without gzip, and in HTTP/1.0 too.
+- A dump and restore, keys reused across callers and tokens, odd paths, quotas and voids with 32,000
+  hauls in one vessel's season, and the lists and rates with 500,000 hauls.
+
+### Bugs
+1. **A replaced token can still write, so whoever has a manager's leaked token can keep the account.**
+   With manager 2's token, send the headers of `POST /accounts/2/token`, with `Content-Length: 2`, and
+   hold back the body. As account 1, give account 2 a new token. The old one now gets 401 on
+   `GET /gears`. A second later, send the body, `{}`. That should be refused, since "only an account's
+   latest token works" (NOTES.md, rule 7), and README.md says that a new token ends the last one. It got
+   201 and a working manager's token, and the token that had just been handed out got 401.
+   - The body has to come within about 3 s of the headers, but that takes no luck. A script that opened
+     such a request every second, and finished one once its token had stopped working, kept the
+     account through 20 replacements of 20.
+   - In the same way, a replaced token added a manager's account and voided a haul, and a skipper's
+     reported a haul of 9,000 kg.
+   - Closing the account did stop it, with 401, but that can't be undone.
+
+### For the owner to decide
+Each was tried, and is as NOTES.md or README.md says, or else the spec is silent.
+- **A query parameter that a route doesn't know is ignored,** though an unknown field in a body gets
+  400. `GET /quotas` takes `?species=cod`, but `DELETE /vessels/2/quotas/1?species=cod` got 204,
+  removed the overall quota and left the one for cod. A `PUT` there replaced the overall limit with
+  the one meant for cod, and used up both of its warnings. `GET /catch-rates?species=cod` sent the
+  whole table, as did a misspelt `from`, and `GET /warnings?season_id=9` listed another season's.
+- **A full mailbox loses a warning until a manager steps in.** The relay's `552 5.2.2` made it
+  `refused`, as did `zoë@example.com` on a relay without SMTPUTF8. It's tried again only when that
+  vessel's details are saved, and nobody is told unless they list `GET /warnings?delivery=refused`.
+- **Changing only a quota's limit resets its thresholds.** One with `[0.5, 0.6]` was sent a new
+  `limit_kg` alone, and then had `[0.8, 1]`. So that vessel would be warned later than was chosen.
