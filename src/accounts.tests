@@ -4,8 +4,8 @@ import tasks
 import server/scenarios { Reply, TestClient, checkpoint, set_peer, start, wait }
 import server/test_db
 import ./helpers {
-  Boat, add_boat, add_manager, add_scientist, add_season, manager, test_keys, void, with_server,
-  with_token, write_directly,
+  Boat, across_new_token, add_boat, add_manager, add_scientist, add_season, manager, test_keys,
+  void, with_server, with_token, write_directly,
 }
 
 with scenarios
@@ -157,6 +157,15 @@ test "a write that signed in before its account was closed, and arrives after, i
     expect status_across_closing(:other_manager, max, slow => slow.post("/accounts", new_manager))
       == 401
     expect manager().get("/accounts").int_at("items.size") == 4
+  })
+}
+
+test "a replaced token can't get its account another by a body that arrives afterward" {
+  with_server(() => {
+    leaked = add_manager("max")
+    (status, rightful) = across_new_token(2, leaked, slow => slow.post("/accounts/2/token", `{}`))
+    expect status == 401
+    expect rightful.get("/gears").status() == 200 and leaked.get("/gears").status() == 401
   })
 }
 

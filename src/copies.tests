@@ -6,7 +6,8 @@ import server/scenarios {
   HostProcess, becomes_true, checkpoint, kill, set_peer, start_command, wait,
 }
 import ./helpers {
-  Boat, Progress, add_boat, add_season, manager, progress, put_season, test_keys, with_server,
+  Boat, Progress, across_new_token, add_boat, add_manager, add_season, manager, progress,
+  put_season, test_keys, with_server,
 }
 
 with scenarios
@@ -52,6 +53,32 @@ test "an account that's closed on one copy is turned away by another at once" {
     expect at_second.land("1").status() == 201
     expect manager().post("/accounts/2/close", "").status() == 200
     expect at_second.land("1").status() == 401
+  })
+}
+
+test "a token that's replaced on either copy adds no manager, void or haul by a late body" {
+  with_server(() => {
+    port: net.Port = each(8090, 9002)
+    ann = add_boat("ann")
+    var max = add_manager("max")
+    _ = start_copy(9002, ann)
+    skipper = ann.skipper.with_port(port)
+    expect Boat { id: ann.id, skipper: skipper.with_slow_body(1s) }.land("1").status() == 201
+
+    lists = ["/accounts", "/hauls"]
+    before = lists.map(path => manager().get(path).body)
+    for (path, body) in [
+      ("/accounts", `{"name":"mole","role":"manager"}`),
+      ("/hauls/1/void", `{"reason":"spite"}`),
+    ] {
+      (status, next) = across_new_token(3, max.with_port(port), slow => slow.post(path, body))
+      expect status == 401
+      max = next
+    }
+
+    (reported, _) =
+      across_new_token(2, skipper, slow => Boat { id: ann.id, skipper: slow }.land("9000"))
+    expect reported == 401 and lists.map(path => manager().get(path).body) == before
   })
 }
 

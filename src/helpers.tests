@@ -4,9 +4,10 @@ import json
 import keys { FakeKeys }
 import settings
 import sql { Row, Sql }
+import tasks
 import server/db { Schema }
 import server/scenarios {
-  Reply, TestClient, anonymous, as_user, becomes_true, mail_relay_address, start_command,
+  Reply, TestClient, anonymous, as_user, becomes_true, mail_relay_address, start_command, wait,
 }
 import server/test_db
 import ./database
@@ -67,6 +68,22 @@ pub fn add_manager(name: Str) -> TestClient {
 pub fn add_skipper(name: Str, vessel_id: Int) -> TestClient {
   account = json.object().put("name", name).put("role", "skipper").put("vessel_id", vessel_id)
   add_account(name, account.finish())
+}
+
+// Sends a request that signs in, and whose body only arrives once its account has a new token.
+// Returns its status, and a client that has the new token.
+pub fn across_new_token(
+  account_id: Int,
+  client: TestClient,
+  send: concurrent fn(TestClient) -> Reply,
+) -> (Int, TestClient) {
+  replies = tasks.map_index(2, i => {
+    if i == 0 { return send(client.with_slow_body(1s)) }
+    wait(250ms)
+    manager().post("/accounts/{account_id}/token", "")
+  })
+
+  (replies[0].status(), with_token("account {account_id}", replies[1].text_at("token")))
 }
 
 pub data Boat { id: Int, skipper: TestClient }
