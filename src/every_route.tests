@@ -1,0 +1,84 @@
+// Rules for every route. The tests ask the server for its routes, so a new one fails them until it
+// has a call in `good_call`.
+import keys { KeyChecks }
+import server/scenarios { Reply, TestClient, served_routes }
+import server/test_db
+import ./helpers {
+  across_new_token, add_boat, add_manager, add_scientist, add_season, manager, post_season,
+  test_keys, with_server,
+}
+
+with scenarios
+with Keys, KeyChecks = test_keys()
+
+table Caller | account_id: Int {
+  skipper    | 2
+  manager    | 3
+}
+
+data Call { method: Text, target: Text, body: Text, by: Caller }
+
+// A call that the route accepts after `set_up`. A write always has a body, so that it can be late.
+fn good_call(method: Str, pattern: Str) -> Call {
+  season = `{"name":"new","first_day":"2025-01-01","last_day":"2025-12-31"}`
+  vessel = `{"name":"new","skipper_email":"new@example.com"}`
+  haul =
+    `{"hauled_on":"2027-03-01","area":"6a","gear":"pot","effort":1,"soak_minutes":0,"catch_kg":{}}`
+  (target, body): (Str, Str) = match (method, pattern) {
+    ("GET", "/landings") => ("/landings?season_id=1", "")
+    ("GET", _) => (pattern, "")
+    (_, "/accounts") => (pattern, `{"name":"new","role":"manager"}`)
+    (_, "/accounts/:id/close") => ("/accounts/4/close", `{}`)
+    (_, "/accounts/:id/token") => ("/accounts/4/token", `{}`)
+    (_, "/gears/:code") => ("/gears/trawl", `{"factor":3}`)
+    (_, "/hauls") => (pattern, haul)
+    (_, "/hauls/:id/void") => ("/hauls/1/void", `{"reason":"mistyped"}`)
+    (_, "/seasons") => (pattern, season)
+    (_, "/seasons/:id") => ("/seasons/2", season)
+    (_, "/vessels") => (pattern, vessel)
+    (_, "/vessels/:id") => ("/vessels/1", vessel)
+    (_, "/vessels/:vessel_id/quotas/:season_id") => ("/vessels/1/quotas/1", `{"limit_kg":90}`)
+    (_, "/vessels/:vessel_id/quotas/:season_id/:species") =>
+      ("/vessels/1/quotas/1/cod", `{"limit_kg":90}`)
+    else => panic("a route has no call here")
+  }
+
+  Call { method, target, body, by: if body == haul { :skipper } else { :manager } }
+}
+
+fn Call.send(self, client: TestClient) -> Reply { client.call(@method, @target, @body) }
+
+fn good_calls() -> List<Call> {
+  served_routes()
+    .filter(((_, pattern)) => pattern != "/healthz")
+    .map(((method, pattern)) => good_call(method, pattern))
+}
+
+fn set_up() -> Map<Caller, TestClient> {
+  (ann, max, _) = (add_boat("ann"), add_manager("max"), add_scientist("sam"))
+  season = add_season()
+  _ = post_season("2026-01-01", "2026-12-31")
+  _ = manager().put("/gears/trawl", `{"factor":2}`)
+  _ = ann.set_quota(season, 100)
+  _ = ann.set_species_quota(season, "cod", 100)
+  _ = ann.land("10")
+  Map.of_pairs([(Caller.skipper, ann.skipper), (Caller.manager, max)])
+}
+
+// All that one of the calls could change.
+fn everything() -> List<Text> {
+  lists = ["/accounts", "/gears", "/vessels", "/seasons", "/quotas", "/hauls", "/warnings"]
+  lists.map(path => manager().get(path).body)
+    + test_db.rows("select token_hash::text from account where id = 4")[0].filter_map(hash => hash)
+}
+
+test "no write is carried out if its token is replaced before its body arrives" {
+  set_time_limit(120s)
+  with_server(() => {
+    (clients, before) = (set_up(), everything())
+    call = each(good_calls().filter(it => it.method != "GET"))
+    (status, rightful) = across_new_token(call.by.account_id, clients[call.by], it => call.send(it))
+    expect status == 401 and everything() == before
+    expect call.send(rightful).status() < 300 and everything() != before
+  })
+}
