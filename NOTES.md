@@ -103,5 +103,6 @@ Accounts
 - Changing a vessel's skipper address ends no token.
 - A closed account can't be reopened or given a token. A manager may close their own, but nobody can
   close account 1. Closing changes no haul, quota, warning or mail.
-- A write whose transaction has begun when its account is closed counts as coming first. A read that
-  has signed in by then may finish, and a download goes on for up to 30 seconds.
+- A write whose body arrives after its account is closed, or its token replaced, gets 401 on any copy.
+  One whose transaction has begun by then counts as coming first. A read that has signed in by then
+  may finish, and a download goes on for up to 30 seconds.

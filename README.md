@@ -189,3 +189,4 @@ landings of each species in the report that has a quota.
   (NOTES.md).
 - That only an account's latest token works, and that a closed account is turned away. That's tried
   on a second copy, after a restart, and with a write that signed in just before the closing.
+  src/every_route.tests replaces the token between the headers and the body of every kind of write.

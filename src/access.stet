@@ -8,6 +8,7 @@ import sql { Row }
 import server/auth
 import server/db { Tx }
 import server/http { SignedIn, Staff }
+import server/row
 import server/row_ids
 import server/tables
 import server/verbs
@@ -19,26 +20,33 @@ pub type Role = skipper | scientist | manager
 pub Role is Json
 pub Role is Row
 
+// An account, and the token that it signed in with. The first manager's has no stored hash.
+pub type Identity { account_id: Int, token_hash: [u8; 32]? }
+
 pub check Manager { pub account_id: Int }
 
-pub Manager is verbs.Caller<Text> {
+pub Manager is verbs.Caller<Identity> {
   checks = ["manager"]
-  fn admit(take by: Staff<Text>, _given: (), edit tx: Tx) -> Manager {
-    Manager { account_id: open_account(by.id, edit tx).id }
+  fn enter(by: Staff<Identity>, request: http.Request) { check_before_repeat(by.id, request) }
+
+  fn admit(take by: Staff<Identity>, _given: (), edit tx: Tx) -> Manager {
+    Manager { account_id: still_signed_in(by.id, edit tx).id }
   }
 }
 
 // A scientist or a manager.
-pub type Analyst = verbs.HasRole<Text, 1>
+pub type Analyst = verbs.HasRole<Identity, 1>
 
 expect Int(Role.scientist) == 1
 
 // The right to write one vessel's records. As a route's caller, it's that vessel's skipper.
 pub check ForVessel { pub vessel_id: Int }
 
-pub ForVessel is verbs.Caller<Text> {
+pub ForVessel is verbs.Caller<Identity> {
   checks = ["skipper"]
-  fn admit(take by: SignedIn<Text>, _given: (), edit tx: Tx) -> ForVessel {
+  fn enter(by: SignedIn<Identity>, request: http.Request) { check_before_repeat(by.id, request) }
+
+  fn admit(take by: SignedIn<Identity>, _given: (), edit tx: Tx) -> ForVessel {
     ForVessel { vessel_id: vessel_of(by, edit tx) }
   }
 }
@@ -48,9 +56,9 @@ pub fn act_for(_: Manager, vessel_id: Int) -> ForVessel { ForVessel { vessel_id 
 // Someone who may read vessels' records. A manager reads them all, and a skipper only their own.
 pub check Viewer { only_vessel: Int? }
 
-pub Viewer is verbs.Caller<Text> {
+pub Viewer is verbs.Caller<Identity> {
   checks = ["skipper or manager"]
-  fn admit(take by: SignedIn<Text>, _given: (), edit tx: Tx) -> Viewer {
+  fn admit(take by: SignedIn<Identity>, _given: (), edit tx: Tx) -> Viewer {
     if by.role == Int(Role.manager) { return Viewer { only_vessel: none } }
     Viewer { only_vessel: vessel_of(by, edit tx) }
   }
@@ -59,19 +67,32 @@ pub Viewer is verbs.Caller<Text> {
 pub fn as_viewer(_: Manager) -> Viewer { Viewer { only_vessel: none } }
 
 // Fails with 403 unless the caller is a skipper.
-fn vessel_of(caller: SignedIn<Text>, edit tx: Tx) -> Int {
-  open_account(caller.id, edit tx).vessel_id else fail error.forbidden()
+fn vessel_of(caller: SignedIn<Identity>, edit tx: Tx) -> Int {
+  still_signed_in(caller.id, edit tx).vessel_id else fail error.forbidden()
 }
 
-data OpenAccount is Row { id: Int, vessel_id: Int? }
+data Standing is Row { id: Int, vessel_id: Int?, is_closed: Bool, has_same_token: Bool }
 
-// A request signs in before its body is read, and the account may have been closed since. So every
-// caller that can write is looked up again, in the write's own transaction.
-fn open_account(caller_id: Str, edit tx: Tx) -> OpenAccount {
-  tx.one<OpenAccount>("""
-    select id, vessel_id from {Accounts.rows()} where id = {caller_id}::bigint and not is_closed
-    """)
-    else fail error.new(401, code: "closed")
+// A request signs in before its body is read, and the account may have been closed or given a new
+// token since. So every caller that can write is looked up again, in the write's own transaction.
+fn still_signed_in(caller: Identity, edit tx: Tx) -> Standing {
+  account = row.required(tx.one<Standing>("""
+    select id, vessel_id, is_closed,
+      token_hash is not distinct from {caller.token_hash} as has_same_token
+    from {Accounts.rows()} where id = {caller.account_id}
+    """))
+
+  if account.is_closed { fail error.new(401, code: "closed") }
+  if not account.has_same_token { fail error.new(401, code: "token_replaced") }
+  account
+}
+
+// If `admit` refuses a write whose idempotency key has been used, the library answers 409 in place
+// of the 401. So a request that has a key is also checked before its transaction.
+fn check_before_repeat(caller: Identity, request: http.Request) {
+  if request.header("idempotency-key") is not none {
+    _ = db.snapshot(tx => still_signed_in(caller, edit tx))
+  }
 }
 
 // The first migration adds this account, which is a manager.
@@ -80,20 +101,26 @@ pub const admin_id = 1
 data TokenOwner is Row { id: Int, role: Role }
 
 // The admin's token is a setting. Every other is stored, as its hash.
-pub fn sign_in(request: http.SignInRequest, admin_token: keys.Key) -> auth.SignIn<Text> {
+pub fn sign_in(request: http.SignInRequest, admin_token: keys.Key) -> auth.SignIn<Identity> {
   proof = auth.verify_key("ADMIN_TOKEN", request.bearer(), admin_token) catch e {
     return auth.key_unavailable(e)
   }
 
   if proof is not none {
-    return auth.by_proof_lookup(proof, _ => :found("{admin_id}", Int(Role.manager)))
+    admin = Identity { account_id: admin_id, token_hash: none }
+    return auth.by_proof_lookup_with_id(proof, _ => :found(admin, Int(Role.manager)), account_of)
   }
 
-  auth.by_hash(request.bearer(), hash => {
-    owner = Accounts.whole().find_by_token<TokenOwner>("token_hash", hash) else return :unknown
-    :found("{owner.id}", Int(owner.role))
-  })
+  auth.by_hash_with_id(request.bearer(), find_owner, account_of)
 }
+
+fn find_owner(take token_hash: [u8; 32]) -> auth.LookupResult<Identity> {
+  owner = Accounts.whole().find_by_token<TokenOwner>("token_hash", token_hash) else return :unknown
+  :found(Identity { account_id: owner.id, token_hash }, Int(owner.role))
+}
+
+// Idempotency keys go by this, so they outlast a token.
+fn account_of(caller: Identity) -> Text { "{caller.account_id}" }
 
 // ## Tables
 

@@ -169,6 +169,20 @@ test "a replaced token can't get its account another by a body that arrives afte
   })
 }
 
+test "a report's key gets its first reply with the account's new token, and not with the old" {
+  with_server(() => {
+    ann = add_boat("ann")
+    keyed = ann.skipper.with_header("idempotency-key", "k")
+    first = Boat { id: ann.id, skipper: keyed }.land("1")
+    (status, next) =
+      across_new_token(2, keyed, slow => Boat { id: ann.id, skipper: slow }.land("1"))
+    expect status == 401
+
+    repeat = Boat { id: ann.id, skipper: next.with_header("idempotency-key", "k") }.land("1")
+    expect repeat.body == first.body and manager().get("/hauls").int_at("items.size") == 1
+  })
+}
+
 test "two managers close each other at once, and only one of them can" {
   with_server(() => {
     managers = [add_manager("max"), add_manager("mia")]

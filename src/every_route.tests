@@ -54,6 +54,8 @@ fn good_calls() -> List<Call> {
     .map(((method, pattern)) => good_call(method, pattern))
 }
 
+fn good_writes() -> List<Call> { good_calls().filter(call => call.method != "GET") }
+
 fn set_up() -> Map<Caller, TestClient> {
   (ann, max, _) = (add_boat("ann"), add_manager("max"), add_scientist("sam"))
   season = add_season()
@@ -76,9 +78,19 @@ test "no write is carried out if its token is replaced before its body arrives" 
   set_time_limit(120s)
   with_server(() => {
     (clients, before) = (set_up(), everything())
-    call = each(good_calls().filter(it => it.method != "GET"))
+    call = each(good_writes())
     (status, rightful) = across_new_token(call.by.account_id, clients[call.by], it => call.send(it))
     expect status == 401 and everything() == before
     expect call.send(rightful).status() < 300 and everything() != before
+  })
+}
+
+test "a repeat of a write gets 401 too, if its token is replaced before its body arrives" {
+  set_time_limit(120s)
+  with_server(() => {
+    (clients, call) = (set_up(), each(good_writes()))
+    keyed = clients[call.by].with_header("idempotency-key", "k")
+    expect call.send(keyed).status() < 300
+    expect across_new_token(call.by.account_id, keyed, it => call.send(it)).0 == 401
   })
 }

@@ -4,12 +4,12 @@ import sql { Row }
 import server/db { Page, Tx }
 import server/http { SignedIn }
 import server/verbs { Verbs }
-import ./access { Manager }
+import ./access { Identity, Manager }
 import ./effort { Conversion }
 import ./paging { Paging }
 import ./units { Code }
 
-pub fn add_routes(edit router: http.Router<Text>) {
+pub fn add_routes(edit router: http.Router<Identity>) {
   router.read("GET /gears", list_gears)
   router.change("PUT /gears/:code", set_gear)
   router.change("DELETE /gears/:code", withdraw_gear)
@@ -21,7 +21,7 @@ pub fn conversions() -> Map<Code, Conversion> {
   Map.of(db.all<Gear>("select * from {access.gears()}"), gear => (copy gear.code, gear.conversion))
 }
 
-fn list_gears(_: SignedIn<Text>, paging: Paging) -> Page<Gear> {
+fn list_gears(_: SignedIn<Identity>, paging: Paging) -> Page<Gear> {
   db.page<Gear>(access.gears(), "code", paging.page())
 }
 

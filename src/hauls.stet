@@ -10,7 +10,7 @@ import server/http { Created }
 import server/row
 import server/row_ids { Id }
 import server/verbs { Verbs }
-import ./access { ForVessel, Hauls, Manager, Viewer }
+import ./access { ForVessel, Hauls, Identity, Manager, Viewer }
 import ./effort { Effort }
 import ./paging { Paging }
 import ./quotas
@@ -18,7 +18,7 @@ import ./seasons
 import ./species_quotas
 import ./units { Catch, Code, Day, Minutes, Weight }
 
-pub fn add_routes(edit router: http.Router<Text>) {
+pub fn add_routes(edit router: http.Router<Identity>) {
   router.change("POST /hauls", report_haul)
   router.change("POST /hauls/:id/void", void_haul)
 

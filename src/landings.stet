@@ -4,12 +4,14 @@ import sql { Row }
 import server/db { Page, Tx }
 import server/http
 import server/verbs { Verbs }
-import ./access { Viewer }
+import ./access { Identity, Viewer }
 import ./paging { Paging }
 import ./seasons { Season }
 import ./units { Code, Kg }
 
-pub fn add_routes(edit router: http.Router<Text>) { router.query("GET /landings", list_landings) }
+pub fn add_routes(edit router: http.Router<Identity>) {
+  router.query("GET /landings", list_landings)
+}
 
 data Landed is Json, Row { vessel_id: Int, species: Code, landed_kg: Kg, has_quota: Bool }
 

@@ -8,7 +8,7 @@ import system
 import server/config
 import server/db { Db, Tx }
 import server/http
-import ./access { Role }
+import ./access { Identity, Role }
 import ./accounts
 import ./database
 import ./gears
@@ -22,7 +22,7 @@ import ./species_quotas
 import ./vessels
 import ./warnings
 
-fn add_routes(edit router: http.Router<Text>, outbox: Mailer) {
+fn add_routes(edit router: http.Router<Identity>, outbox: Mailer) {
   from outbox
 
   accounts.add_routes(edit router)

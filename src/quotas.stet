@@ -8,7 +8,7 @@ import server/http
 import server/row
 import server/row_ids
 import server/verbs { Verbs }
-import ./access { ForVessel, Manager, Viewer }
+import ./access { ForVessel, Identity, Manager, Viewer }
 import ./limits { Fraction, Limit }
 import ./paging { Paging }
 import ./seasons { Season }
@@ -16,7 +16,7 @@ import ./units { Code, Kg, Weight }
 import ./vessels
 import ./warnings
 
-pub fn add_routes(edit router: http.Router<Text>) {
+pub fn add_routes(edit router: http.Router<Identity>) {
   router.query("GET /quotas", list_quotas)
   router.change("PUT /vessels/:vessel_id/quotas/:season_id", set_quota)
   router.change("DELETE /vessels/:vessel_id/quotas/:season_id", remove_quota)

@@ -8,7 +8,7 @@ import server/compression
 import server/db { Page }
 import server/http
 import server/verbs { Verbs }
-import ./access { Analyst, Hauls }
+import ./access { Analyst, Hauls, Identity }
 import ./effort { Effort }
 import ./gears
 import ./paging { Paging }
@@ -16,7 +16,7 @@ import ./tally { Haul, Tally }
 import ./units { Catch, Code, Day, Minutes }
 import ./week
 
-pub fn add_routes(edit router: http.Router<Text>) {
+pub fn add_routes(edit router: http.Router<Identity>) {
   // It may sort `max_places` rows between one read or write and the next.
   router.with(http.Options { cpu: 2s }, group => group.stream("GET /catch-rates", download_rates))
   router.read("GET /hauls-without-factor", list_without_factor)

@@ -8,13 +8,13 @@ import server/http { Created, SignedIn }
 import server/row
 import server/row_ids { Id }
 import server/verbs { Verbs }
-import ./access { Hauls, Manager, Seasons }
+import ./access { Hauls, Identity, Manager, Seasons }
 import ./paging { Paging }
 import ./quotas
 import ./species_quotas
 import ./units { Day, Name }
 
-pub fn add_routes(edit router: http.Router<Text>) {
+pub fn add_routes(edit router: http.Router<Identity>) {
   router.read("GET /seasons", list_seasons)
   router.change("POST /seasons", add_season)
   router.change("DELETE /seasons/:id", remove_season)
@@ -44,7 +44,7 @@ pub fn containing(edit tx: Tx, day: Date) -> Season? {
   tx.one<Season>("select * from {access.seasons()} where {day} between first_day and last_day")
 }
 
-fn list_seasons(_: SignedIn<Text>, paging: Paging) -> Page<Season> {
+fn list_seasons(_: SignedIn<Identity>, paging: Paging) -> Page<Season> {
   db.page<Season>(access.seasons(), "id", paging.page())
 }
 

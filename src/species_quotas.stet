@@ -8,7 +8,7 @@ import server/db { Tx }
 import server/http
 import server/row
 import server/verbs { Verbs }
-import ./access { ForVessel, Manager, SpeciesLandings }
+import ./access { ForVessel, Identity, Manager, SpeciesLandings }
 import ./limits
 import ./quotas { Landing, Quota, Terms }
 import ./seasons { Season }
@@ -16,7 +16,7 @@ import ./units { Catch, Code, Kg }
 import ./vessels
 import ./warnings
 
-pub fn add_routes(edit router: http.Router<Text>) {
+pub fn add_routes(edit router: http.Router<Identity>) {
   router.change("PUT /vessels/:vessel_id/quotas/:season_id/:species", set_quota)
   router.change("DELETE /vessels/:vessel_id/quotas/:season_id/:species", remove_quota)
 }

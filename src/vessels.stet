@@ -8,12 +8,12 @@ import server/http { Created }
 import server/row
 import server/row_ids { Id }
 import server/verbs { Verbs }
-import ./access { Manager, Vessels }
+import ./access { Identity, Manager, Vessels }
 import ./paging { Paging }
 import ./units { Name }
 import ./warnings
 
-pub fn add_routes(edit router: http.Router<Text>) {
+pub fn add_routes(edit router: http.Router<Identity>) {
   router.read("GET /vessels", list_vessels)
   router.change("POST /vessels", add_vessel)
   router.change("PUT /vessels/:id", replace_vessel)

@@ -5,13 +5,15 @@ import sql { Row }
 import server/db { Page, Tx }
 import server/http
 import server/verbs { Verbs }
-import ./access { ForVessel, Viewer }
+import ./access { ForVessel, Identity, Viewer }
 import ./limits { Fraction, Limit }
 import ./paging { Paging }
 import ./quotas { Quota }
 import ./units { Code, Kg }
 
-pub fn add_routes(edit router: http.Router<Text>) { router.query("GET /warnings", list_warnings) }
+pub fn add_routes(edit router: http.Router<Identity>) {
+  router.query("GET /warnings", list_warnings)
+}
 
 pub fn raise_due(edit tx: Tx, vessel: ForVessel, quota: Quota) {
   rows = access.warnings_of(vessel)
