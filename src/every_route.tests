@@ -94,3 +94,61 @@ test "a repeat of a write gets 401 too, if its token is replaced before its body
     expect across_new_token(call.by.account_id, keyed, it => call.send(it)).0 == 401
   })
 }
+
+// As README.md lists them.
+fn Call.parameters(self) -> List<Str> {
+  if @method != "GET" { return [] }
+  filters: List<Str> = match @target.cut('?').0 {
+    "/catch-rates" => return ["from", "to", "area"]
+    "/hauls-without-factor" => ["from", "to", "area"]
+    "/accounts" => ["vessel_id"]
+    "/hauls" => ["vessel_id", "is_over_quota", "is_void"]
+    "/landings" => ["season_id", "vessel_id", "has_quota"]
+    "/quotas" => ["vessel_id", "season_id", "species"]
+    "/warnings" => ["vessel_id", "species", "delivery"]
+    else => []
+  }
+
+  filters + ["after", "limit"]
+}
+
+// Each one that any route takes, and then a name from a path, one from a body and a misspelling.
+const parameters: List<Text> = [
+  "after=", "limit=1", "vessel_id=1", "season_id=1", "species=cod", "is_over_quota=true",
+  "is_void=true", "has_quota=true", "delivery=sent", "from=2027-01-01", "to=2027-01-01", "area=4a",
+  "id=1", "limit_kg=1", "form=2027-01-01",
+]
+
+fn Call.with_parameter(self, parameter: Str) -> Call {
+  Call { ..copy self, target: "{@target}{if @target.has('?') { "&" } else { "?" }}{parameter}" }
+}
+
+test "each route takes its own parameters, and for any other names it and changes nothing" {
+  with_server(() => {
+    (clients, before) = (set_up(), everything())
+    for call in good_calls() {
+      for parameter in parameters.filter(it => not call.target.contains(it)) {
+        (name, reply) =
+          (parameter.cut('=').0, call.with_parameter(parameter).send(clients[call.by]))
+        if call.parameters().has(name) {
+          expect reply.status() == 200
+        } else {
+          expect reply.status() == 400 and reply.text_at("field") == name
+        }
+      }
+    }
+
+    expect everything() == before
+  })
+}
+
+test "a stray parameter uses up no idempotency key, and is refused under one that's been used" {
+  set_time_limit(120s)
+  with_server(() => {
+    (clients, call) = (set_up(), each(good_writes()))
+    keyed = clients[call.by].with_header("idempotency-key", "k")
+    expect call.with_parameter("x=1").send(keyed).status() == 400
+    expect call.send(keyed).status() < 300
+    expect call.with_parameter("x=1").send(keyed).status() == 400
+  })
+}
