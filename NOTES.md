@@ -23,8 +23,13 @@
     flags a haul under it or brings its warning.
 11. No day is ever in two seasons, even when two managers make changes at once.
 12. A refused change leaves a season, and everything that belongs to it, as it was.
+13. A request with a parameter that its route doesn't take changes nothing.
 
 ## Other rules
+Requests
+- A stray query parameter is refused even if it has no value. Of several, the first is named. A 401 or
+  a 403 comes before that 400.
+
 Hauls
 - A haul's whole catch is its landing, on the day of the haul. Discards aren't taken off.
 - A haul dated after tomorrow, in UTC, is refused. No date may be before 1900.

@@ -119,7 +119,8 @@ bearer token.
 | `POST /accounts/:id/close` | Manager | Ends its token, for good. Account 1 gets 409 |
 
 A skipper sees only their own vessel. A JSON list has up to 100 `items`, or `limit`. If it has a
-`next`, pass that as `after` for more.
+`next`, pass that as `after` for more. A query parameter that a route doesn't take gets 400, with its
+name in `field`, as does an unknown field in a body. `GET /healthz` ignores its query.
 
 ## What's proved, what's checked, and what's tested
 **Proved** of the functions that decide them, for every input:
@@ -190,3 +191,5 @@ landings of each species in the report that has a quota.
 - That only an account's latest token works, and that a closed account is turned away. That's tried
   on a second copy, after a restart, and with a write that signed in just before the closing.
   src/every_route.tests replaces the token between the headers and the body of every kind of write.
+- That a stray query parameter is refused, and changes nothing. src/every_route.tests sends each route
+  every other route's parameters.

@@ -13,3 +13,6 @@ limits src/main.stet
 
   // Mail from anywhere else would go round the mailer's guard against a second copy.
   only src/mailer may use server/mail
+
+  // The library's own verbs ignore a stray query parameter.
+  only src/routes may use verbs.Verbs.read, verbs.Verbs.query, verbs.Verbs.stream, verbs.Verbs.change

@@ -7,9 +7,9 @@ import server/db { Page, Tx }
 import server/http { Created }
 import server/row
 import server/row_ids { Id }
-import server/verbs { Verbs }
 import ./access { Accounts, Identity, Manager, Role }
 import ./paging { Paging }
+import ./routes { Verbs }
 import ./units { Name }
 import ./vessels
 

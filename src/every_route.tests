@@ -1,7 +1,7 @@
 // Rules for every route. The tests ask the server for its routes, so a new one fails them until it
 // has a call in `good_call`.
 import keys { KeyChecks }
-import server/scenarios { Reply, TestClient, served_routes }
+import server/scenarios { Reply, TestClient, anonymous, served_routes }
 import server/test_db
 import ./helpers {
   across_new_token, add_boat, add_manager, add_scientist, add_season, manager, post_season,
@@ -150,5 +150,19 @@ test "a stray parameter uses up no idempotency key, and is refused under one tha
     expect call.with_parameter("x=1").send(keyed).status() == 400
     expect call.send(keyed).status() < 300
     expect call.with_parameter("x=1").send(keyed).status() == 400
+  })
+}
+
+test "a caller who may not use a route is told that, and not of a stray parameter" {
+  with_server(() => {
+    clients = set_up()
+    for call in good_writes().map(it => it.with_parameter("x=1")) {
+      other: Caller = if call.by is :skipper { :manager } else { :skipper }
+      expect call.send(anonymous()).status() == 401 and call.send(clients[other]).status() == 403
+    }
+
+    expect across_new_token(3, clients[:manager], it => it.post("/seasons?x=1", `{}`)).0 == 401
+    expect clients[:skipper].get("/catch-rates?x=1").status() == 403
+    expect add_scientist("sue").get("/hauls?x=1").status() == 403
   })
 }

@@ -3,10 +3,10 @@ import json { Json }
 import sql { Row }
 import server/db { Page, Tx }
 import server/http { SignedIn }
-import server/verbs { Verbs }
 import ./access { Identity, Manager }
 import ./effort { Conversion }
 import ./paging { Paging }
+import ./routes { Verbs }
 import ./units { Code }
 
 pub fn add_routes(edit router: http.Router<Identity>) {

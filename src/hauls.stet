@@ -9,11 +9,11 @@ import server/db { Page, Tx }
 import server/http { Created }
 import server/row
 import server/row_ids { Id }
-import server/verbs { Verbs }
 import ./access { ForVessel, Hauls, Identity, Manager, Viewer }
 import ./effort { Effort }
 import ./paging { Paging }
 import ./quotas
+import ./routes { Verbs }
 import ./seasons
 import ./species_quotas
 import ./units { Catch, Code, Day, Minutes, Weight }

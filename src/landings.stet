@@ -3,9 +3,9 @@ import json { Json }
 import sql { Row }
 import server/db { Page, Tx }
 import server/http
-import server/verbs { Verbs }
 import ./access { Identity, Viewer }
 import ./paging { Paging }
+import ./routes { Verbs }
 import ./seasons { Season }
 import ./units { Code, Kg }
 

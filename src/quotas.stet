@@ -7,10 +7,10 @@ import server/db { Page, Tx }
 import server/http
 import server/row
 import server/row_ids
-import server/verbs { Verbs }
 import ./access { ForVessel, Identity, Manager, Viewer }
 import ./limits { Fraction, Limit }
 import ./paging { Paging }
+import ./routes { Verbs }
 import ./seasons { Season }
 import ./units { Code, Kg, Weight }
 import ./vessels

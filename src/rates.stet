@@ -7,11 +7,11 @@ import time { Date }
 import server/compression
 import server/db { Page }
 import server/http
-import server/verbs { Verbs }
 import ./access { Analyst, Hauls, Identity }
 import ./effort { Effort }
 import ./gears
 import ./paging { Paging }
+import ./routes { Verbs }
 import ./tally { Haul, Tally }
 import ./units { Catch, Code, Day, Minutes }
 import ./week

@@ -7,10 +7,10 @@ import server/db { Page, Tx }
 import server/http { Created, SignedIn }
 import server/row
 import server/row_ids { Id }
-import server/verbs { Verbs }
 import ./access { Hauls, Identity, Manager, Seasons }
 import ./paging { Paging }
 import ./quotas
+import ./routes { Verbs }
 import ./species_quotas
 import ./units { Day, Name }
 

@@ -7,10 +7,10 @@ import sql { Row }
 import server/db { Tx }
 import server/http
 import server/row
-import server/verbs { Verbs }
 import ./access { ForVessel, Identity, Manager, SpeciesLandings }
 import ./limits
 import ./quotas { Landing, Quota, Terms }
+import ./routes { Verbs }
 import ./seasons { Season }
 import ./units { Catch, Code, Kg }
 import ./vessels

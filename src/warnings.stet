@@ -4,11 +4,11 @@ import json { Json }
 import sql { Row }
 import server/db { Page, Tx }
 import server/http
-import server/verbs { Verbs }
 import ./access { ForVessel, Identity, Viewer }
 import ./limits { Fraction, Limit }
 import ./paging { Paging }
 import ./quotas { Quota }
+import ./routes { Verbs }
 import ./units { Code, Kg }
 
 pub fn add_routes(edit router: http.Router<Identity>) {
