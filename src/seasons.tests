@@ -234,3 +234,47 @@ test "a season gives up a haul's day as a quota is set, and is refused just if t
     expect totals(ann) == ["cod {counted}"]
   })
 }
+
+// Each has a haul in the season, and one on the day before it.
+fn fleet_with_early_hauls() -> List<Boat> {
+  (boats, season) = (["ann", "bo", "cy"].map(name => add_boat(name)), helpers.add_season())
+  for boat in boats {
+    _ = boat.set_quota(season, 1000)
+    _ = boat.set_species_quota(season, "cod", 1000)
+    _ = boat.land("50")
+    _ = boat.land("1", "2026-12-31")
+  }
+
+  boats
+}
+
+// It has then reached 1% of its quota, 2%, and so on.
+fn raise_warnings(boat: Boat, count: Int) {
+  fractions = List.filled_by(count, at => "0.{(at + 1).zero_pad(2)}").join(",")
+  terms = "\{\"limit_kg\":100,\"warning_fractions\":[{fractions}]}"
+  expect manager().put("/vessels/{boat.id}/quotas/1", terms).status() == 200
+}
+
+// A slow database makes this take seconds, as a large fleet would.
+fn add_early_day_slowly() -> Int {
+  set_peer("sql", :slow(200ms))
+  days = `{"name":"2027","first_day":"2026-12-31","last_day":"2027-12-31"}`
+  status = manager().with_timeout(5m).put("/seasons/1", days).status()
+  set_peer("sql", :ok)
+  status
+}
+
+test "a season is extended while its warnings are being mailed, and each is mailed once" {
+  set_time_limit(120s)
+  with_server(() => {
+    (boats, since) = (fleet_with_early_hauls(), checkpoint())
+    set_peer("smtp", :slow(1s))
+    for boat in boats { raise_warnings(boat, 50) }
+    expect add_early_day_slowly() == 200
+    for boat in boats { expect totals(boat) == ["- 51.000", "cod 51.000"] }
+
+    wait(1m)
+    expect listed(manager(), "/warnings", ["delivery"]) == List.filled(150, "sent")
+    expect since.outgoing_calls("MAIL").size == 150
+  })
+}
