@@ -1,6 +1,6 @@
 import keys { KeyChecks }
 import tasks
-import server/scenarios { checkpoint, last_as_reply, set_peer, wait }
+import server/scenarios { checkpoint, count_writes_containing, last_as_reply, set_peer, wait }
 import ./helpers {
   Boat, Report, add_boat, listed, manager, post_season, put_season, test_keys, void, with_server,
 }
@@ -258,7 +258,7 @@ fn raise_warnings(boat: Boat, count: Int) {
 // A slow database makes this take seconds, as a large fleet would.
 fn add_early_day_slowly() -> Int {
   set_peer("sql", :slow(200ms))
-  days = `{"name":"2027","first_day":"2026-12-31","last_day":"2027-12-31"}`
+  days = `{"name":"a day longer","first_day":"2026-12-31","last_day":"2027-12-31"}`
   status = manager().with_timeout(5m).put("/seasons/1", days).status()
   set_peer("sql", :ok)
   status
@@ -276,5 +276,19 @@ test "a season is extended while its warnings are being mailed, and each is mail
     wait(1m)
     expect listed(manager(), "/warnings", ["delivery"]) == List.filled(150, "sent")
     expect since.outgoing_calls("MAIL").size == 150
+  })
+}
+
+test "whatever becomes of the mail, it never makes a change of days start again" {
+  set_time_limit(120s)
+  with_server(() => {
+    boats = fleet_with_early_hauls()
+
+    // The change raises a warning of its own, among those that are being mailed.
+    _ = boats[0].set_species_quota(1, "cod", 51)
+    set_peer("smtp", each(:ok, :slow(1s), :down, :status(451), :status(550), :drop, :stall))
+    for boat in boats { raise_warnings(boat, 20) }
+    expect add_early_day_slowly() == 200 and count_writes_containing("a day longer") == 1
+    expect boats[0].listed("/warnings?species=cod", ["fraction"]) == ["0.800", "1.000"]
   })
 }
