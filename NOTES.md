@@ -68,7 +68,7 @@ Seasons
 - It can't give up the day of a haul that adds to one of its quotas' totals. No other haul holds it
   back, such as a void one, one of 0 kg, or one whose vessel has no quota for what it landed.
 - Every vessel's reports wait while a season's days are being changed, and get 503 after 30 seconds.
-  The change itself may take five minutes.
+  The change itself may take five minutes. Mail never makes it fail, whatever the relay does.
 - Each try at a mail uses the season's name as it then is. Renaming sends nothing again.
 
 Quotas

@@ -18,7 +18,7 @@ start again on the upgraded database.
 
 | Setting | |
 |-|-|
-| `DATABASE_URL` | The Postgres URL. The server creates its tables as it starts |
+| `DATABASE_URL` | The Postgres URL. The server creates its tables as it starts. Each copy uses up to 16 connections for requests, and 6 for mail |
 | `ADMIN_TOKEN` | The first manager's token, of 16 bytes or more. To replace it, change this and restart every copy |
 | `SMTP` | The mail relay's HOST:PORT, which has to offer TLS, or `log` to print each mail |
 | `SMTP_LOGIN` | `user:password@HOST`, if the relay needs a login |
@@ -67,9 +67,9 @@ A misspelt species counts in no species' quota. To find one, look through
 `GET /landings?season_id=1&has_quota=false`.
 
 With 40 species quotas and 2,000 hauls that each land all 40, a report takes about 0.25 s. It's run
-again if it conflicts with other reports or with warnings that are being mailed, and under heavy load
-that has taken it over a second. A report under 2,000 quotas at once takes 5 s, and has got 503 when
-Postgres ran out of predicate locks. For so many, raise its `max_pred_locks_per_transaction`.
+again if it conflicts with other reports, and under heavy load that has taken it over a second. A
+report under 2,000 quotas at once takes 5 s, and has got 503 when Postgres ran out of predicate locks.
+For so many, raise its `max_pred_locks_per_transaction`.
 
 ## Correcting a mistake
 A haul can't be edited. A manager voids it, which can't be undone, and the skipper reports the right
@@ -90,7 +90,7 @@ and saves nothing, with one of two codes:
 A new name takes no time, but reports wait while new days are counted. Adding a week took 4 s for 100
 vessels with 11 quotas and 500 hauls each, and taking in 10,000 hauls that each count in 41 quotas took
 44 s. A report that waits for 30 s gets 503 and has to be sent again, so make a change of that size in
-steps.
+steps. Warnings go on being mailed meanwhile, and can't hold the change up.
 
 ## Routes
 An account's role is `manager`, `scientist` or `skipper`. Every route but `GET /healthz` needs a
@@ -176,7 +176,8 @@ landings of each species in the report that has a quota.
   plain model too. test/many_quotas.py times the reports of a vessel with 40 species quotas.
 - That a change to a season is accepted when it should be, and says why when it isn't. src/model.tests
   changes days too, and src/seasons.tests races that with reports, new quotas and another manager.
-  test/longer_season.py extends a season while its fleet reports.
+  test/longer_season.py extends a season while its fleet reports. src/seasons.tests and
+  slow/season_during_mail.py extend one while its warnings are being mailed.
 - That the table downloads in full however many areas and species have been reported.
   test/crowded_week.py sends weeks of up to a million rows to a server with 64 MB. Such a week is
   added up in parts, and src/week.tests checks that this changes no row.

@@ -156,6 +156,12 @@ pub fn visible_vessels(viewer: Viewer) -> sql.Rows<Vessels> {
   Vessels.rows().where("id = {id}").read_only()
 }
 
+pub type AddressTurns {}
+AddressTurns is tables.Shared { name = "address_turn" }
+
+// These rows are only locks, so they need no caller.
+pub fn address_turns() -> sql.Writable<AddressTurns, sql.Everyone> { AddressTurns.rows() }
+
 pub type Hauls {}
 
 Hauls is tables.Shared {

@@ -731,6 +731,9 @@ pub Migrations is db.Schema {
         """,
     ),
     db.step("drop_warning_by_time_v2", "drop index concurrently if exists warning_by_time_v2"),
+    // It has no foreign key, which would wait while a season's change has the vessels locked.
+    db.step("create_address_turn", "create table address_turn (vessel_id bigint primary key)")
+      .ignorable(),
   ]
 }
 

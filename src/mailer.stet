@@ -3,6 +3,9 @@
 // A warning is saved as `unconfirmed` just before the line that completes its mail is sent. So a
 // crash before that point only delays it, and a crash after it can't lead to a second copy. It goes
 // back to `waiting` only when it's certain that the relay didn't take it.
+//
+// Its transactions are at read committed, and rely on locks. Serializable ones would conflict with
+// any request that reads warnings, and a long one, such as a change of days, would lose every time.
 import error
 import settings
 import smtp
@@ -21,29 +24,35 @@ import ./access
 import ./quotas
 import ./units
 
-pub unique type Mailer { relay: mail.Relay, sender: smtp.Address }
+pub unique type Mailer { relay: mail.Relay, sender: smtp.Address, database: db.Database }
 
 pub fn Mailer.from_settings() -> Mailer {
   sender = settings.parsed("MAIL_FROM", text => smtp.Address.parse(text), "an email address")
     else fail settings.invalid("MAIL_FROM", "it isn't set")
   relay = mail.relay("SMTP")
+  var database = db.open_from_settings(db.all_read_committed())
+  database.set_max_connections(6)
   Mailer {
     relay: if settings.has("SMTP_LOGIN") { relay.with_login_from_env("SMTP_LOGIN") } else { relay },
     sender,
+    database,
   }
 }
 
 pub fn Mailer.run(self) {
-  jobs_sql.run_due(
-    "warnings",
-    () => access.warnings_for_job(),
-    "due_at",
-    once_per: "id",
-    begin,
-    job => @send(job.value),
-    save,
-    jobs.Options { max_concurrent: 8, try_timeout: mail.try_timeout },
-  )
+  // In the requests' pool, each database would keep closing the other's connections.
+  with db.Pool = db.new_pool(), db.Db = @database {
+    jobs_sql.run_due(
+      "warnings",
+      () => access.warnings_for_job(),
+      "due_at",
+      once_per: "id",
+      begin,
+      job => @send(job.value),
+      save,
+      jobs.Options { max_concurrent: 8, try_timeout: mail.try_timeout },
+    )
+  }
 }
 
 data Queued is Row { warning: Warning, tries: Int, declined_try: Int }
@@ -165,6 +174,7 @@ fn wait_after(tries: Int) -> Duration { 30s * min(tries, 30) }
 
 fn save(edit tx: Tx, found: Queued?, outcome: Outcome) {
   queued = found else panic("a warning is never deleted")
+  if outcome.delivery is :refused { vessels.take_address_turn(edit tx, queued.warning.vessel_id) }
   vessel = row.required(tx.find<Vessel>(access.vessels_for_job(), queued.warning.vessel_id))
   delivery = outcome.delivery_for(vessel.skipper_email)
   due_at = if delivery is :waiting { some(Clock.now() + wait_after(queued.tries)) } else { none }

@@ -165,6 +165,21 @@ test "whenever an address is corrected, a warning is only left refused once that
   })
 }
 
+test "a refusal that's saved partway through a correction doesn't hide from it" {
+  set_time_limit(120s)
+  with_server(() => {
+    (ann, since) = (boat_with_quota(), checkpoint())
+    set_peer("smtp", :status(550))
+    reach_into_try(ann, 0ms)
+    set_peer("sql", :slow(50ms))
+    wait(25ms * each(0..=16))
+    correct_address(ann)
+    set_peer("sql", :ok)
+    wait(35s)
+    expect since.outgoing_calls("RCPT new@example.com").size == 1
+  })
+}
+
 test "whenever an address is corrected, a mail that the relay took isn't sent again" {
   set_time_limit(120s)
   with_server(() => {

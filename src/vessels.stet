@@ -41,10 +41,22 @@ fn add_vessel(manager: Manager, edit tx: Tx, new: VesselDetails) -> Created<Vess
 }
 
 fn replace_vessel(manager: Manager, edit tx: Tx, id: Int, new: VesselDetails) -> Vessel {
-  // The address may have been why they were refused.
-  warnings.retry_refused(edit tx, access.act_for(manager, id))
-  error.found(tx.execute_one<Vessel>("""
+  vessel = error.found(tx.execute_one<Vessel>("""
     update {access.vessels(manager)} set name = {new.name}, skipper_email = {new.skipper_email}
     where id = {id} returning *
     """))
+
+  // The address may have been why they were refused.
+  take_address_turn(edit tx, id)
+  warnings.retry_refused(edit tx, access.act_for(manager, id))
+  vessel
+}
+
+// A new address and a mail's refusal are saved in turn, so that whichever is second sees the first.
+// The row is written, and not just locked, so that a request that began too early is run again.
+pub fn take_address_turn(edit tx: Tx, vessel_id: Int) {
+  tx.execute("""
+    insert into {access.address_turns()} (vessel_id) values ({vessel_id})
+    on conflict (vessel_id) do update set vessel_id = excluded.vessel_id
+    """)
 }
