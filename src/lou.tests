@@ -1,4 +1,4 @@
-// A manager mistypes some requests about Lou's quotas. Each part goes on from the last.
+// A manager mistypes some requests, and then changes Lou's limits. Each part goes on from the last.
 import keys { KeyChecks }
 import server/scenarios { Reply, anonymous }
 import ./helpers { Boat, add_boat, manager, post_season, test_keys, with_server }
@@ -49,6 +49,25 @@ fn make_up_filters(lou: Boat) {
   expect anonymous().get("/healthz?x=1").status() == 200
 }
 
+fn fractions_after(path: Str, terms: Str) -> Text {
+  manager().put(path, terms).json_at("warning_fractions")
+}
+
+fn change_the_limits(lou: Boat) {
+  expect fractions_after(cod_quota, `{"limit_kg":1100}`) == "[0.500,0.600]"
+    and warnings(lou).is_empty()
+  _ = lou.skipper.post("/hauls", haul("2021-04-02", `{"cod":300}`))
+  expect warnings(lou) == ["cod 0.500 700.000", "cod 0.600 700.000"]
+
+  expect fractions_after(overall_quota, `{"limit_kg":6000,"warning_fractions":[0.9]}`) == "[0.900]"
+  expect fractions_after(overall_quota, `{"limit_kg":1700}`) == "[0.900]"
+  expect warnings(lou)[2..] == ["- 0.900 1600.000"]
+
+  expect manager().delete(cod_quota).status() == 204
+  expect fractions_after(cod_quota, `{"limit_kg":1100}`) == "[0.800,1.000]"
+    and warnings(lou).size == 3
+}
+
 test "a vessel's quotas change only as a manager asked" {
   with_server(() => {
     (lou, _) = (add_boat("Lou"), post_season("2021-03-01", "2021-05-31"))
@@ -58,5 +77,6 @@ test "a vessel's quotas change only as a manager asked" {
 
     put_the_species_in_the_query(lou)
     make_up_filters(lou)
+    change_the_limits(lou)
   })
 }
