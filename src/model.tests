@@ -64,15 +64,18 @@ data Terms {
   season: Season,
   counted: Counted,
   fifties_of_kg: Small,
-  thresholds: Thresholds,
+  thresholds: Thresholds?,
 }
 
+data Quota { limit_kg: Int, thresholds: Thresholds }
+
 // A factor of 0 withdraws the gear's. A void counts round the hauls that aren't void yet, and a
-// removal round the quotas.
+// removal or a new limit round the quotas.
 type Step =
   | report(Haul)
   | void(Tens)
   | set_quota(Terms)
+  | set_limit(Tens, Small)
   | remove_quota(Tens)
   | set_days(Season, Day, Day)
   | set_factor(Gear, Small)
@@ -85,7 +88,7 @@ type Model {
   hauls: List<Haul> = [],
   haul_ids: List<Int> = [],
   voided: List<Haul> = [],
-  quotas: Map<(Vessel, Season, Counted), Terms> = Map(),
+  quotas: Map<(Vessel, Season, Counted), Quota> = Map(),
   factors: Map<Gear, Int> = Map(),
   season_ids: Map<Season, Int> = Map(),
   days: Map<Season, List<Day>> = Map(),
@@ -99,9 +102,9 @@ fn landed_kg(hauls: [Haul], vessel: Vessel, days: [Day], counted: Counted) -> In
 fn Model.is_over(self, at: Int, counted: Counted) -> Bool {
   haul = @hauls[at]
   season = @days.keys().first_where(it => @days[it].has(haul.day)) else return false
-  terms = @quotas.get((haul.vessel, season, counted)) else return false
+  quota = @quotas.get((haul.vessel, season, counted)) else return false
   haul.kg(counted) > 0
-    and landed_kg(@hauls[..at + 1], haul.vessel, @days[season], counted) > terms.fifties_of_kg * 50
+    and landed_kg(@hauls[..at + 1], haul.vessel, @days[season], counted) > quota.limit_kg
 }
 
 data Flags is Json { is_over_quota: Bool, over_quota_species: List<Text> }
@@ -117,10 +120,10 @@ fn Model.flags(self, at: Int) -> Flags {
 fn Model.warn(edit self) {
   for percent in [50, 80, 100] {
     for counted in Counted.all {
-      for (vessel, season, other), terms in @quotas {
-        if other != counted or not terms.thresholds.percents.has(percent) { continue }
+      for (vessel, season, other), quota in @quotas {
+        if other != counted or not quota.thresholds.percents.has(percent) { continue }
         total = landed_kg(@hauls, vessel, @days[season], counted)
-        if total > 0 and total * 100 >= terms.fifties_of_kg * 50 * percent {
+        if total > 0 and total * 100 >= quota.limit_kg * percent {
           @warned.add((vessel, season, counted, percent))
         }
       }
@@ -171,6 +174,17 @@ fn Model.set_days(edit self, season: Season, days: [Day]) {
   }
 }
 
+fn Model.set_quota(edit self, boats: [Boat], terms: Terms) {
+  path = quota_path(boats[Int(terms.vessel)], @season_id(terms.season), terms.counted)
+  limit_kg = terms.fifties_of_kg * 50
+  fractions = terms.thresholds.map(sent => ",\"warning_fractions\":{sent.as_json}") else ""
+  expect manager().put(path, "\{\"limit_kg\":{limit_kg}{fractions}}").status() == 200
+
+  key = (terms.vessel, terms.season, terms.counted)
+  thresholds = terms.thresholds else @quotas.get(key)?.thresholds else :usual
+  @quotas[key] = Quota { limit_kg, thresholds }
+}
+
 // The server has to accept every step, apart from some changes of days.
 fn Model.take_step(edit self, boats: [Boat], step: Step) {
   match step {
@@ -193,12 +207,10 @@ fn Model.take_step(edit self, boats: [Boat], step: Step) {
       expect void(@haul_ids.remove(at)).status() == 200
       @voided.push(@hauls.remove(at))
     }
-    :set_quota(terms) => {
-      path = quota_path(boats[Int(terms.vessel)], @season_id(terms.season), terms.counted)
-      (limit_kg, fractions) = (terms.fifties_of_kg * 50, terms.thresholds.as_json)
-      body = "\{\"limit_kg\":{limit_kg},\"warning_fractions\":{fractions}}"
-      expect manager().put(path, body).status() == 200
-      @quotas[(terms.vessel, terms.season, terms.counted)] = terms
+    :set_quota(terms) => @set_quota(boats, terms)
+    :set_limit(count, fifties_of_kg) => if not @quotas.is_empty() {
+      (vessel, season, counted) = @quotas.keys()[count % @quotas.size]
+      @set_quota(boats, Terms { vessel, season, counted, fifties_of_kg, thresholds: none })
     }
     :remove_quota(count) => if not @quotas.is_empty() {
       (vessel, season, counted) = @quotas.keys()[count % @quotas.size]
@@ -223,7 +235,13 @@ fn Model.take_step(edit self, boats: [Boat], step: Step) {
   @warn()
 }
 
-data ListedQuota is Json { season_id: Int, species: Text = "overall", landed_kg: F64 }
+data ListedQuota is Json {
+  season_id: Int,
+  species: Text = "overall",
+  warning_fractions: List<F64>,
+  landed_kg: F64,
+}
+
 data ListedWarning is Json { season_id: Int, species: Text = "overall", fraction: F64 }
 data ListedLanding is Json { species: Text, landed_kg: F64, has_quota: Bool }
 
@@ -249,6 +267,9 @@ fn Model.check_vessel(self, boat: Boat, vessel: Vessel) {
     .map(((_, season, counted)) => ListedQuota {
       season_id: @season_ids[season],
       species: counted.name,
+      warning_fractions: @quotas[(vessel, season, counted)].thresholds.percents.map(
+        it => F64(it) / 100.0
+      ),
       landed_kg: F64(landed_kg(@hauls, vessel, @days[season], counted)),
     })
 
