@@ -111,7 +111,7 @@ bearer token.
 | `POST /seasons`, `DELETE /seasons/:id` | Manager | Deleting one that has a quota or a warning gets 409 |
 | `PUT /seasons/:id` | Manager | Takes `name`, `first_day` and `last_day`, as `POST` does, and replies with the season |
 | `GET /vessels`, `POST /vessels`, `PUT /vessels/:id` | Manager | |
-| `PUT /vessels/:vessel_id/quotas/:season_id` | Manager | The overall quota. `warning_fractions` is `[0.8, 1]` if it's left out |
+| `PUT /vessels/:vessel_id/quotas/:season_id` | Manager | The overall quota. If `warning_fractions` is left out, an existing quota keeps its own. A new one gets `[0.8, 1]`, as does one that was removed and is set again |
 | `PUT /vessels/:vessel_id/quotas/:season_id/:species` | Manager | The same, for one species |
 | `DELETE` on either of those paths | Manager | Removes that quota alone, and its flags. Its warnings stay |
 | `GET /accounts` | Manager | Each one's `id`, `name`, `role`, `is_closed` and any `vessel_id`. Filter: `vessel_id` |

@@ -108,7 +108,7 @@ test "a warning that was raised at 0 kg stays, is mailed, and is still its thres
   with_old_database(Migrations.steps[..first_release_steps], [old_rows], () => {
     token = manager().post("/accounts/2/token", "").text_at("token")
     ann = Boat { id: 1, skipper: with_token("ann", token) }
-    _ = ann.set_quota(1, 1000)
+    _ = manager().put("/vessels/1/quotas/1", `{"limit_kg":1000,"warning_fractions":[0.8,1]}`)
     _ = ann.land("1200")
     wait(3s)
     expect test_db.rows("select fraction, landed_kg, delivery from warning order by fraction")

@@ -50,13 +50,19 @@ pub fn wrongly_flagged(limit: Limit, landings: [Landing]) -> List<Int> {
   ids
 }
 
+fn find(edit tx: Tx, vessel: ForVessel, season: Season) -> Quota? {
+  tx.one<Quota>(
+    "select *, '' as species from {access.quotas_of(vessel)} where season_id = {season.id}"
+  )
+}
+
 // Brings the overall quota's total, flags and warnings up to date. Call it in any transaction that
 // adds or voids a haul, sets that quota or gives its season more hauls. It works from all of the
 // season's hauls that count, so it doesn't matter which came first. Returns none if the vessel has
 // no overall quota for the season.
 pub fn review(edit tx: Tx, vessel: ForVessel, season: Season) -> Quota? {
   (quotas, hauls) = (access.quotas_of(vessel), access.hauls_of(vessel))
-  before = try tx.one<Quota>("select *, '' as species from {quotas} where season_id = {season.id}")
+  before = try find(edit tx, vessel, season)
   landings = tx.all<Landing>("""
     select id, landed_kg, is_over_quota from {hauls}
     where hauled_on between {season.first_day} and {season.last_day} order by id
@@ -79,15 +85,21 @@ pub fn review(edit tx: Tx, vessel: ForVessel, season: Season) -> Quota? {
 
 pub type Thresholds = List<Fraction> where not it.is_empty(), "needs at least one fraction"
 
-pub data Terms is Json { limit_kg: Limit, warning_fractions: Thresholds = [0.8, 1] }
+pub data Terms { limit_kg: Limit, warning_fractions: Thresholds? = none }
+pub Terms is Json { null_is_none = false }
+
+pub fn Terms.fractions_for(self, existing: Quota?) -> List<Fraction> {
+  @warning_fractions else existing?.warning_fractions else [0.8, 1]
+}
 
 fn set_quota(manager: Manager, edit tx: Tx, vessel_id: Int, season_id: Int, terms: Terms) -> Quota {
   _ = vessels.find(manager, edit tx, vessel_id)
   season = error.found(tx.find<Season>(access.seasons(), season_id))
   vessel = access.act_for(manager, vessel_id)
+  fractions = terms.fractions_for(find(edit tx, vessel, season))
   tx.execute("""
     insert into {access.quotas_of(vessel)} (vessel_id, season_id, limit_kg, warning_fractions)
-    values ({vessel_id}, {season_id}, {terms.limit_kg}, {terms.warning_fractions}::numeric[])
+    values ({vessel_id}, {season_id}, {terms.limit_kg}, {fractions}::numeric[])
     on conflict (vessel_id, season_id) do update
     set limit_kg = excluded.limit_kg, warning_fractions = excluded.warning_fractions
     """)

@@ -127,11 +127,11 @@ fn set_quota(
   _ = vessels.find(manager, edit tx, vessel_id)
   season = error.found(tx.find<Season>(access.seasons(), season_id))
   vessel = access.act_for(manager, vessel_id)
+  fractions = terms.fractions_for(quotas_for(edit tx, vessel, season, [species]).first())
   quota = row.required(tx.execute_one<Quota>("""
     insert into {access.species_quotas_of(vessel)}
       (vessel_id, season_id, species, limit_kg, warning_fractions)
-    values
-      ({vessel_id}, {season_id}, {species}, {terms.limit_kg}, {terms.warning_fractions}::numeric[])
+    values ({vessel_id}, {season_id}, {species}, {terms.limit_kg}, {fractions}::numeric[])
     on conflict (vessel_id, season_id, species) do update
     set limit_kg = excluded.limit_kg, warning_fractions = excluded.warning_fractions
     returning *

@@ -66,7 +66,7 @@ test "a manager chooses the thresholds, and each season has its own warnings" {
     ann = add_boat("ann")
     for season in [post_season("2026-01-01", "2026-12-31").int_at("id"), add_season()] {
       path = "/vessels/{ann.id}/quotas/{season}"
-      for fractions in ["[]", "[0]", "[1.001]"] {
+      for fractions in ["[]", "[0]", "[1.001]", "null"] {
         body = "\{\"limit_kg\":100,\"warning_fractions\":{fractions}}"
         expect manager().put(path, body).status() == 400
       }
