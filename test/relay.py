@@ -29,7 +29,10 @@ class Session(socketserver.StreamRequestHandler):
                 self.rfile = self.request.makefile("rb")
             elif verb == "RCPT":
                 address = line.partition("<")[2].partition(">")[0]
-                self.say("250 ok")
+                refusal = relay.refused_addresses.get(address)
+                self.say(refusal or "250 ok")
+            elif verb == "DATA" and refusal:
+                self.say("554 5.5.1 no recipients")
             elif verb == "DATA":
                 self.say("354 go on")
                 if b".\r\n" not in self.rfile:
@@ -61,6 +64,8 @@ class Relay(socketserver.ThreadingTCPServer):
         )
         self.tls = ssl.SSLContext(ssl.PROTOCOL_TLS_SERVER)
         self.tls.load_cert_chain(f"{folder}/relay.pem", f"{folder}/relay.key")
+        # For each address that it won't take, its answer.
+        self.refused_addresses = {}
         # The address of each mail that it has accepted.
         self.taken = []
         # What the service needs in order to find it and trust it.
