@@ -38,8 +38,10 @@ class Session(socketserver.StreamRequestHandler):
                 if b".\r\n" not in self.rfile:
                     return
                 time.sleep(relay.seconds_per_mail)
-                relay.taken.append(address)
-                self.say("250 ok")
+                refusal = relay.refused_mails.get(address)
+                if not refusal:
+                    relay.taken.append(address)
+                self.say(refusal or "250 ok")
             elif verb == "QUIT":
                 return
             else:
@@ -66,6 +68,8 @@ class Relay(socketserver.ThreadingTCPServer):
         self.tls.load_cert_chain(f"{folder}/relay.pem", f"{folder}/relay.key")
         # For each address that it won't take, its answer.
         self.refused_addresses = {}
+        # The same, for those that it only refuses once it has read the mail.
+        self.refused_mails = {}
         # The address of each mail that it has accepted.
         self.taken = []
         # What the service needs in order to find it and trust it.
