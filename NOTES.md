@@ -100,7 +100,8 @@ Warnings
 - A haul that passes several thresholds brings a mail for each, even if it also crosses the quota.
 - A mail that the relay hasn't taken is tried again without end, at most 15 minutes apart. If the
   relay refuses it for good, it's tried again when a manager next saves the vessel's details, or
-  if the address has changed since that try began.
+  if the address has changed since that try began. A full mailbox isn't a refusal for good, but a
+  warning that an earlier release listed as `refused` for one stays so.
 - If the relay may have taken a warning but never said so, it's listed as `unconfirmed`, and is never
   sent again. Nothing alerts a manager to it.
 

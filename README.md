@@ -71,6 +71,12 @@ again if it conflicts with other reports, and under heavy load that has taken it
 report under 2,000 quotas at once takes 5 s, and has got 503 when Postgres ran out of predicate locks.
 For so many, raise its `max_pred_locks_per_transaction`.
 
+## Mail
+A warning is `waiting` until the relay takes its mail, and is tried again meanwhile. That includes
+while the skipper's mailbox is full. Only the status `5.2.2` is taken to mean a full mailbox, as in
+`552 5.2.2 mailbox full`. So a plain `552` leaves the warning `refused`, as an unknown address does,
+until a manager next saves the vessel.
+
 ## Correcting a mistake
 A haul can't be edited. A manager voids it, which can't be undone, and the skipper reports the right
 figures as a new haul. Totals, flags and rates are then as if the first had never been reported.
@@ -135,8 +141,10 @@ name in `field`, as does an unknown field in a body. `GET /healthz` ignores its 
   warned of, and no other. With a total of 0 kg it gets none.
 - No mail is written for a warning that's marked as sent or unconfirmed.
 - A warning counts as `sent` only if the mail library says that the relay took it. It stays `waiting`
-  if the library says to try again, and never if the mail may have arrived. Scheduling the next try is
-  only tested. So is listing a refused mail as `refused`, and sending it to a corrected address.
+  if the library says to try again, and never if the mail may have arrived. A refusal leaves it `waiting`
+  just if it's recognized as a full mailbox. Recognizing that is only tested, by test/full_mailbox.py
+  on a real relay. So are scheduling the next try, listing any other refusal as `refused`, and sending
+  that to a corrected address.
 
 The proofs stop at those functions. They don't cover finding the hauls, factors, totals and earlier
 warnings that go into them, or saving and showing their answers. Nothing about voids, changing a

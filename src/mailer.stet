@@ -146,15 +146,20 @@ fn delivery_after(verdict: error.Verdict<Text>) -> Delivery {
 
   // Nor is a mail said to be sent when it wasn't, or left untried when the relay only put it off.
   claim (result is :sent) == (verdict is :done(_))
-  claim (result is :waiting) == (verdict is :retry(_) | :busy(_))
+  claim (result is :waiting)
+    == (verdict is :retry(_) | :busy(_) or (verdict is :give_up(e, _) and is_mailbox_full(e)))
 
   match verdict {
     :done(_) => :sent
     :outcome_unknown(_) => :unconfirmed
-    :give_up(_, _) => :refused
+    :give_up(refusal, _) => if is_mailbox_full(refusal) { :waiting } else { :refused }
     :retry(_) | :busy(_) => :waiting
   }
 }
+
+// The library only gives the status in its message, as in "the mail was refused (552 5.2.2 at
+// recipients)", which has none of the relay's own words. test/full_mailbox.py checks both of those.
+fn is_mailbox_full(refusal: error.Error) -> Bool { "{refusal}".contains(" 5.2.2 ") }
 
 // A manager who corrects the address during a try finds no refused warning to queue again, so the
 // try has to do that itself.
