@@ -1,9 +1,7 @@
 # Notes
 
 ## Open questions
-- **May a season give up a day on which a haul counts in one of its quotas?** It may not, and the
-  change gets 409. A manager may close a season early, but this would take a haul off a quota with no
-  void, against rule 8. To do it anyway, void the haul, or remove the quota and set it again afterward.
+None.
 
 ## Rules that must always hold
 1. A haul whose gear has no conversion factor is left out of the rates and listed. It's never
@@ -24,6 +22,7 @@
 11. No day is ever in two seasons, even when two managers make changes at once.
 12. A refused change leaves a season, and everything that belongs to it, as it was.
 13. A request with a parameter that its route doesn't take changes nothing.
+14. No warning is mailed twice, whatever is tried again.
 
 ## Other rules
 Requests
@@ -66,7 +65,8 @@ Seasons
 - Hauls that were already reported on the days that it gains count at once, in the order they were
   reported. So they may bring flags and warnings, and flag hauls that were reported after them.
 - It can't give up the day of a haul that adds to one of its quotas' totals. No other haul holds it
-  back, such as a void one, one of 0 kg, or one whose vessel has no quota for what it landed.
+  back, such as a void one, one of 0 kg, or one whose vessel has no quota for what it landed. To
+  give up the day anyway, void the haul, or remove the quota and set it again afterward.
 - Every vessel's reports wait while a season's days are being changed, and get 503 after 30 seconds.
   The change itself may take five minutes. Mail never makes it fail, whatever the relay does.
 - Each try at a mail uses the season's name as it then is. Renaming sends nothing again.

@@ -47,7 +47,7 @@ at a time over two copies, with the totals, flags, landings, warnings and mail t
 150 races of two managers for the same days; a kill during a change; and changes for up to 500
 vessels with 11 quotas and 500 hauls each. None lost a haul, gave a wrong figure or repeated a mail.
 
-### Bugs
+### Bugs, since fixed
 1. **A season can't be extended while warnings are being mailed.** Take README.md's fleet of 100
    vessels, each with 11 quotas and 500 hauls, and give each a haul on the day after the season. Lower
    each vessel's overall quota so that it's warned, with a working relay that takes a second for each
@@ -87,7 +87,7 @@ didn't try. Its bug is still open, and wasn't tried again. These all went right:
 - A dump and restore, keys reused across callers and tokens, odd paths, quotas and voids with 32,000
   hauls in one vessel's season, and the lists and rates with 500,000 hauls.
 
-### Bugs
+### Bugs, since fixed
 1. **A replaced token can still write, so whoever has a manager's leaked token can keep the account.**
    With manager 2's token, send the headers of `POST /accounts/2/token`, with `Content-Length: 2`, and
    hold back the body. As account 1, give account 2 a new token. The old one now gets 401 on
@@ -102,7 +102,7 @@ didn't try. Its bug is still open, and wasn't tried again. These all went right:
    - Closing the account did stop it, with 401, but that can't be undone.
 
 ### For the owner to decide
-Each was tried, and is as NOTES.md or README.md says, or else the spec is silent.
+Each was tried, and the owner has since had all three changed.
 - **A query parameter that a route doesn't know is ignored,** though an unknown field in a body gets
   400. `GET /quotas` takes `?species=cod`, but `DELETE /vessels/2/quotas/1?species=cod` got 204,
   removed the overall quota and left the one for cod. A `PUT` there replaced the overall limit with
