@@ -78,8 +78,11 @@ test "no write is carried out if its token is replaced before its body arrives" 
   set_time_limit(120s)
   with_server(() => {
     (clients, before) = (set_up(), everything())
-    call = each(good_writes())
-    (status, rightful) = across_new_token(call.by.account_id, clients[call.by], it => call.send(it))
+
+    // After 3 s, the library signs a request in again by itself.
+    (call, delay) = (each(good_writes()), each(1s, 5s))
+    (status, rightful) =
+      across_new_token(call.by.account_id, clients[call.by], it => call.send(it), delay)
     expect status == 401 and everything() == before
     expect call.send(rightful).status() < 300 and everything() != before
   })

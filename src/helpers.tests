@@ -76,9 +76,10 @@ pub fn across_new_token(
   account_id: Int,
   client: TestClient,
   send: concurrent fn(TestClient) -> Reply,
+  delay: Duration = 1s,
 ) -> (Int, TestClient) {
   replies = tasks.map_index(2, i => {
-    if i == 0 { return send(client.with_slow_body(1s)) }
+    if i == 0 { return send(client.with_slow_body(delay)) }
     wait(250ms)
     manager().post("/accounts/{account_id}/token", "")
   })
