@@ -27,8 +27,6 @@ pub check Manager { pub account_id: Int }
 
 pub Manager is verbs.Caller<Identity> {
   checks = ["manager"]
-  fn enter(by: Staff<Identity>, request: http.Request) { check_before_repeat(by.id, request) }
-
   fn admit(take by: Staff<Identity>, _given: (), edit tx: Tx) -> Manager {
     Manager { account_id: still_signed_in(by.id, edit tx).id }
   }
@@ -44,8 +42,6 @@ pub check ForVessel { pub vessel_id: Int }
 
 pub ForVessel is verbs.Caller<Identity> {
   checks = ["skipper"]
-  fn enter(by: SignedIn<Identity>, request: http.Request) { check_before_repeat(by.id, request) }
-
   fn admit(take by: SignedIn<Identity>, _given: (), edit tx: Tx) -> ForVessel {
     ForVessel { vessel_id: vessel_of(by, edit tx) }
   }
@@ -87,11 +83,26 @@ fn still_signed_in(caller: Identity, edit tx: Tx) -> Standing {
   account
 }
 
-// If `admit` refuses a write whose idempotency key has been used, the library answers 409 in place
-// of the 401. So a request that has a key is also checked before its transaction.
-fn check_before_repeat(caller: Identity, request: http.Request) {
-  if request.header("idempotency-key") is not none {
-    _ = db.snapshot(tx => still_signed_in(caller, edit tx))
+// The usual order of a request's steps, except that a write whose token has ended always gets 401.
+// The library would say 503 for a body that's over 3 s late, and 409 for a used idempotency key.
+pub data EndedTokenFirst {}
+
+pub EndedTokenFirst is http.Order<Identity> {
+  fn answer(
+    self,
+    edit arrived: http.Arrived<Identity>,
+    steps: http.OrderSteps<Identity>,
+  ) -> http.Response {
+    arrived.require_path()
+    route = arrived.require_route()
+    caller = arrived.caller()
+    arrived.run(steps, route) catch e {
+      if route.writes and e.cause is :not_started | :already_done and caller is some(identity) {
+        _ = db.snapshot(tx => still_signed_in(identity, edit tx))
+      }
+
+      fail e
+    }
   }
 }
 

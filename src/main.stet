@@ -71,6 +71,7 @@ pub fn main() {
         request => access.sign_in(request, admin_token),
         http.json_errors,
         router => add_routes(edit router, outbox),
+        order: access.EndedTokenFirst {},
       )
     }
   })
