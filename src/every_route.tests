@@ -145,6 +145,33 @@ test "each route takes its own parameters, and for any other names it and change
   })
 }
 
+fn refused_field(reply: Reply) -> Text {
+  expect reply.status() == 400
+  reply.text_at("field")
+}
+
+test "the first stray parameter is named, even with no value, and one with no name is refused too" {
+  with_server(() => {
+    expect refused_field(manager().get("/gears?b&a=1")) == "b"
+    nameless = manager().get("/gears?=1")
+    expect nameless.status() == 400 and not nameless.body.contains(`"field"`)
+    expect manager().get("/gears?").status() == 200
+  })
+}
+
+test "a route's own parameter is refused if it's repeated or out of range, and ignored if empty" {
+  with_server(() => {
+    una = add_boat("Una")
+    _ = una.set_quota(add_season(), 1000)
+    expect refused_field(manager().get("/quotas?vessel_id=1&vessel_id=2")) == "vessel_id"
+    for limit in [0, 101] {
+      expect refused_field(manager().get("/quotas?limit={limit}")) == "limit"
+    }
+
+    expect una.listed("/quotas?species=", ["species", "limit_kg"]) == ["- 1000.000"]
+  })
+}
+
 test "a stray parameter uses up no idempotency key, and is refused under one that's been used" {
   set_time_limit(120s)
   with_server(() => {

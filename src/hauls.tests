@@ -3,7 +3,7 @@ import sql { Sql }
 import server/scenarios
 import server/test_db
 import ./helpers {
-  Boat, Report, add_boat, add_scientist, insert_haul, manager, test_keys, with_server,
+  Boat, Report, add_boat, add_scientist, insert_haul, manager, post_season, test_keys, with_server,
   write_directly,
 }
 
@@ -61,6 +61,21 @@ test "a retry under one key doesn't land the catch twice, even if a reply is los
     _ = simulate(only: [:lost_reply], () => ann.report(Report {}))
     expect ann.report(Report {}).status() == 201
     expect ann.skipper.get("/hauls").int_at("items.size") == 1
+  })
+}
+
+test "another report under a key that's been used is refused, and lands nothing" {
+  with_server(() => {
+    una = add_boat("Una")
+    _ = una.set_quota(post_season("2020-01-01", "2020-03-31").int_at("id"), 1000)
+    _ = una.land("125", "2020-03-04")
+    keyed = Boat { id: una.id, skipper: una.skipper.with_header("idempotency-key", "k") }
+    expect keyed.land("875", "2020-02-05").json_at("is_over_quota") == "false"
+
+    refused = keyed.land("876", "2020-02-05")
+    expect refused.status() == 409 and refused.text_at("code") == "key_reused"
+    expect una.listed("/hauls", ["landed_kg"]) == ["125.000", "875.000"]
+    expect una.listed("/quotas", ["species", "landed_kg"]) == ["- 1000.000"]
   })
 }
 

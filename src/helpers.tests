@@ -116,8 +116,8 @@ pub fn Boat.report(self, haul: Report) -> Reply {
   )
 }
 
-pub fn post_season(first_day: Str, last_day: Str) -> Reply {
-  season = json.object().put("name", "from {first_day}")
+pub fn post_season(first_day: Str, last_day: Str, name: Text? = none) -> Reply {
+  season = json.object().put("name", name else "from {first_day}")
   manager().post("/seasons", season.put("first_day", first_day).put("last_day", last_day).finish())
 }
 

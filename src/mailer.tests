@@ -4,7 +4,8 @@ import server/scenarios {
 }
 import server/test_db
 import ./helpers {
-  Boat, add_boat, add_season, manager, progress, test_keys, with_server, write_directly,
+  Boat, add_boat, add_season, manager, post_season, progress, test_keys, with_server,
+  write_directly,
 }
 
 with scenarios
@@ -34,6 +35,28 @@ test "the skipper is mailed once at each threshold, and told where they stand" {
 
     _ = ann.land("1")
     expect consistently(1m, () => since.outgoing_calls("MAIL").size == 2)
+  })
+}
+
+test "a fraction that's sent twice is listed twice and mailed once, as an exact percentage" {
+  with_server(() => {
+    (una, since) = (add_boat("Una"), checkpoint())
+    _ = post_season("2020-01-01", "2020-03-31", name: "Winter")
+    _ = manager()
+      .put("/vessels/1/quotas/1", `{"limit_kg":1000,"warning_fractions":[1,0.125,0.125]}`)
+    expect una.listed("/quotas", ["warning_fractions"]) == ["[1.000,0.125,0.125]"]
+
+    for at, (kg, hauled_on, percent, standing) in [
+      ("125", "2020-03-04", "12.5%", "That is 875 kg left"),
+      ("875", "2020-02-05", "100%", "That is 0 kg left"),
+    ] {
+      _ = una.land(kg, hauled_on)
+      wait(3s)
+      expect since.outgoing_calls("MAIL Una@example.com").size == at + 1
+      sent = last_as_reply(since.outgoing_calls("MAIL"))
+      expect sent.header("subject") == "Una has reached {percent} of its quota for Winter"
+      expect sent.contains(standing)
+    }
   })
 }
 

@@ -58,6 +58,29 @@ test "a week runs from Monday to Sunday, and a filter takes whole weeks" {
   })
 }
 
+test "a gear may saturate before its standard soak, and `from` may be later than `to`" {
+  with_server(() => {
+    creel = `{"factor":2,"standard_soak_minutes":120,"saturation_minutes":60}`
+    expect manager().put("/gears/creel", creel).status() == 200
+    una = add_boat("Una")
+    for (hauled_on, catch_kg) in [("2020-03-04", `{"cod":125}`), ("2020-02-05", `{"cod":875}`)] {
+      _ = una.report(Report {
+        hauled_on,
+        area: "7b",
+        gear: "creel",
+        effort: "10",
+        soak_minutes: "600",
+        catch_kg,
+      })
+    }
+
+    march = "2020-03-02,7b,cod,125.000,10,12.5,1,0"
+    expect rows("?area=7b") == ["2020-02-03,7b,cod,875.000,10,87.5,1,0", march]
+    expect rows("?area=7b&from=2020-03-08&to=2020-03-02") == [march]
+    expect rows("?area=7b&from=2020-03-09&to=2020-03-08").is_empty()
+  })
+}
+
 test "a haul with zero effort adds to no rate, and one that caught nothing adds its effort" {
   with_server(() => {
     set_gears()

@@ -123,6 +123,19 @@ test "a season can't give up the day of a haul that counts in a quota, until tha
   })
 }
 
+test "of the hauls that a change would leave out, the earliest is named, and not the first reported" {
+  with_server(() => {
+    (una, winter) = (add_boat("Una"), post_season("2020-01-01", "2020-03-31").int_at("id"))
+    _ = una.set_quota(winter, 1000)
+    _ = una.land("125", "2020-03-04")
+    earliest = una.land("875", "2020-02-05").int_at("id")
+
+    refused = put_season(winter, "2020-01-01", "2020-01-31")
+    expect refused.status() == 409 and refused.text_at("code") == "counted_haul"
+    expect refused.contains("leave out haul {earliest},")
+  })
+}
+
 test "a haul that adds to none of its season's quotas can move to the next season" {
   with_server(() => {
     (ann, bo, cy) = (add_boat("ann"), add_boat("bo"), add_boat("cy"))
