@@ -4,8 +4,8 @@ import tasks
 import server/scenarios { Reply, TestClient, checkpoint, set_peer, start, wait }
 import server/test_db
 import ./helpers {
-  Boat, across_new_token, add_boat, add_manager, add_scientist, add_season, manager, test_keys,
-  void, with_server, with_token, write_directly,
+  Boat, across_new_token, add_boat, add_manager, add_scientist, add_season, manager, snapshot,
+  test_keys, vessel_lists, void, with_server, with_token, write_directly,
 }
 
 with scenarios
@@ -81,11 +81,10 @@ test "a manager may close their own account, and closing changes no record or ma
     _ = void(2, by: max)
     wait(3s)
 
-    lists = ["/hauls", "/quotas", "/warnings"]
-    before = lists.map(path => manager().get(path).body)
+    before = snapshot(vessel_lists)
     for id in [2, 3] { expect max.post("/accounts/{id}/close", "").status() == 200 }
     expect max.get("/accounts").status() == 401
-    expect lists.map(path => manager().get(path).body) == before
+    expect snapshot(vessel_lists) == before
 
     set_peer("smtp", :ok)
     wait(1m)

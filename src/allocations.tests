@@ -2,7 +2,8 @@
 import keys { KeyChecks }
 import server/scenarios { Checkpoint, Reply, TestClient, checkpoint, last_as_reply, wait }
 import ./helpers {
-  Boat, Report, add_boat, add_scientist, manager, post_season, test_keys, void, with_server,
+  Boat, Report, add_boat, add_scientist, mails_to, manager, post_season, test_keys, void,
+  with_server,
 }
 
 with scenarios
@@ -20,39 +21,30 @@ fn flags(receipt: Reply) -> Text {
 
 // Each is known by its weight. Eve's fourth, fifth and sixth are 60, 20 and 622 kg.
 fn flagged(boat: Boat) -> List<Text> {
-  boat.listed("/hauls?is_over_quota=true", ["landed_kg", "is_over_quota", "over_quota_species"])
+  boat.flagged(["landed_kg", "is_over_quota", "over_quota_species"])
 }
-
-fn totals(boat: Boat) -> List<Text> { boat.listed("/quotas", ["species", "landed_kg"]) }
-
-fn warned(boat: Boat) -> List<Text> { boat.listed("/warnings", ["species", "fraction"]) }
 
 fn landings(boat: Boat, filter: Str = "") -> List<Text> {
   boat.listed("/landings?season_id={season}{filter}", ["species", "landed_kg", "has_quota"])
-}
-
-fn mails_to_eve(since: Checkpoint) -> Int {
-  wait(3s)
-  since.outgoing_calls("MAIL Eve@example.com").size
 }
 
 fn reach_one_species_threshold(eve: Boat, since: Checkpoint) {
   _ = eve.set_species_quota(season, "cod", 1000)
   _ = eve.set_species_quota(season, "had", 2000)
   _ = haul(eve, `{"cod":799.999,"had":100}`)
-  expect warned(eve).is_empty()
+  expect eve.warned().is_empty()
 
   _ = haul(eve, `{"cod":0.001,"had":1400}`)
   expect eve.listed("/warnings", ["species", "fraction", "limit_kg", "landed_kg"])
     == ["cod 0.800 1000.000 800.000"]
-  expect mails_to_eve(since) == 1
+  expect mails_to("Eve", since) == 1
   expect last_as_reply(since.outgoing_calls("MAIL")).header("subject")
     == "Eve has reached 80% of its cod quota for 2026"
 }
 
 fn cross_one_species_quota(eve: Boat) {
   expect flags(haul(eve, `{"cod":200,"had":100}`)) == "false []"
-  expect warned(eve) == ["cod 0.800", "had 0.800", "cod 1.000"]
+  expect eve.warned() == ["cod 0.800", "had 0.800", "cod 1.000"]
   expect flags(haul(eve, `{"cod":50,"had":10}`)) == `true ["cod"]`
   expect flags(haul(eve, `{"cod":0,"had":20}`)) == "false []"
 }
@@ -60,16 +52,16 @@ fn cross_one_species_quota(eve: Boat) {
 fn add_an_overall_quota(eve: Boat) {
   _ = eve.set_quota(season, 2670)
   expect flagged(eve) == ["60.000 true [cod]", "20.000 true []"]
-  expect warned(eve) == ["cod 0.800", "had 0.800", "cod 1.000", "- 0.800", "- 1.000"]
-  expect totals(eve) == ["- 2680.000", "cod 1050.000", "had 1630.000"]
+  expect eve.warned() == ["cod 0.800", "had 0.800", "cod 1.000", "- 0.800", "- 1.000"]
+  expect eve.totals() == ["- 2680.000", "cod 1050.000", "had 1630.000"]
   expect eve.listed("/quotas?species=cod", ["species"]) == ["cod"]
   expect eve.listed("/warnings?species=cod", ["species"]) == ["cod", "cod"]
 }
 
 fn void_a_haul_and_cross_two_quotas(eve: Boat) {
   expect void(eve.skipper.get("/hauls").int_at("items.2.id")).status() == 200
-  expect totals(eve) == ["- 2380.000", "cod 850.000", "had 1530.000"]
-  expect flagged(eve).is_empty() and warned(eve).size == 5
+  expect eve.totals() == ["- 2380.000", "cod 850.000", "had 1530.000"]
+  expect flagged(eve).is_empty() and eve.warned().size == 5
 
   expect flags(haul(eve, `{"cod":151,"had":471}`)) == `true ["cod","had"]`
   expect eve.listed("/warnings", ["species", "fraction", "landed_kg"])[5..]
@@ -85,16 +77,16 @@ fn remove_quotas_and_set_one_again(eve: Boat, since: Checkpoint) {
   expect flagged(eve) == ["622.000 true [had]"]
   expect eve.set_species_quota(season, "cod", 820).json_at("landed_kg") == "1001.000"
   expect flagged(eve) == ["60.000 true [cod]", "622.000 true [cod,had]"]
-  expect warned(eve).size == 6 and mails_to_eve(since) == 6
+  expect eve.warned().size == 6 and mails_to("Eve", since) == 6
 }
 
 fn land_under_a_quota_of_no_skate(fay: Boat) {
   _ = fay.set_species_quota(season, "skate", 0)
-  expect flags(haul(fay, `{"cod":500,"skate":0}`)) == "false []" and warned(fay).is_empty()
+  expect flags(haul(fay, `{"cod":500,"skate":0}`)) == "false []" and fay.warned().is_empty()
   expect flags(haul(fay, `{"skate":2}`, gear: "seine")) == `true ["skate"]`
-  expect warned(fay) == ["skate 0.800", "skate 1.000"]
+  expect fay.warned() == ["skate 0.800", "skate 1.000"]
   expect flags(haul(fay, `{"skate":5}`, hauled_on: "2025-12-31")) == "false []"
-  expect totals(fay) == ["skate 2.000"]
+  expect fay.totals() == ["skate 2.000"]
 }
 
 fn find_a_misspelt_species(eve: Boat, fay: Boat, sam: TestClient) {
@@ -125,7 +117,7 @@ fn refuse_changes(fay: Boat, sam: TestClient) {
 fn add_an_earlier_season(fay: Boat) {
   earlier = post_season("2025-01-01", "2025-12-31").int_at("id")
   expect fay.set_species_quota(earlier, "skate", 5).json_at("landed_kg") == "5.000"
-  expect fay.listed("/hauls?is_over_quota=true", ["hauled_on"]) == ["2026-06-03"]
+  expect fay.flagged(["hauled_on"]) == ["2026-06-03"]
   expect fay.listed("/warnings", ["season_id", "fraction"])[2..]
     == ["{earlier} 0.800", "{earlier} 1.000"]
 

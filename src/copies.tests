@@ -7,7 +7,7 @@ import server/scenarios {
 }
 import ./helpers {
   Boat, Progress, across_new_token, add_boat, add_manager, add_season, manager, progress,
-  put_season, test_keys, with_server,
+  put_season, snapshot, test_keys, with_server,
 }
 
 with scenarios
@@ -65,8 +65,7 @@ test "a token that's replaced on either copy adds no manager, void or haul by a 
     skipper = ann.skipper.with_port(port)
     expect Boat { id: ann.id, skipper: skipper.with_slow_body(1s) }.land("1").status() == 201
 
-    lists = ["/accounts", "/hauls"]
-    before = lists.map(path => manager().get(path).body)
+    before = snapshot()
     for (path, body) in [
       ("/accounts", `{"name":"mole","role":"manager"}`),
       ("/hauls/1/void", `{"reason":"spite"}`),
@@ -78,7 +77,7 @@ test "a token that's replaced on either copy adds no manager, void or haul by a 
 
     (reported, _) =
       across_new_token(2, skipper, slow => Boat { id: ann.id, skipper: slow }.land("9000"))
-    expect reported == 401 and lists.map(path => manager().get(path).body) == before
+    expect reported == 401 and snapshot() == before
   })
 }
 

@@ -2,8 +2,8 @@
 import keys { KeyChecks }
 import server/scenarios { Checkpoint, Reply, TestClient, checkpoint, kill, start, wait }
 import ./helpers {
-  Boat, Report, add_boat, add_scientist, add_skipper, manager, post_season, test_keys, void,
-  with_server,
+  Boat, Report, add_boat, add_scientist, add_skipper, mails_to, manager, post_season, rate_rows,
+  test_keys, void, with_server,
 }
 
 with scenarios
@@ -21,92 +21,74 @@ fn haul(boat: Boat, kg: Str, area: Str = "4b", gear: Str = "trawl") -> Reply {
   })
 }
 
-// One field of each item in a list.
-fn column(boat: Boat, path: Str, field: Str) -> List<Text> {
-  page = boat.skipper.get(path)
-  List.filled_by(page.int_at("items.size"), at => page.json_at("items.{at}.{field}"))
-}
-
-fn flagged_kg(boat: Boat) -> List<Text> { column(boat, "/hauls?is_over_quota=true", "landed_kg") }
-
-fn total(boat: Boat) -> Text { boat.skipper.get("/quotas").json_at("items.0.landed_kg") }
-
-// The table's rows, without its header.
-fn rates(area: Str) -> List<Text> {
-  manager().get("/catch-rates?area={area}").body.lines()[1..].map(line => Text(line))
-}
-
-fn mails_to(name: Str, since: Checkpoint) -> Int {
-  wait(3s)
-  since.outgoing_calls("MAIL {name}@example.com").size
-}
-
 fn wait_for_an_allocation(annie: Boat) {
   since = checkpoint()
   _ = annie.set_quota(season, 0)
   expect haul(annie, "0").json_at("is_over_quota") == "false"
-  expect column(annie, "/warnings", "fraction").is_empty() and mails_to("annie", since) == 0
+  expect annie.listed("/warnings", ["fraction"]).is_empty() and mails_to("annie", since) == 0
 
   _ = annie.set_quota(season, 1000)
   _ = haul(annie, "800")
-  expect column(annie, "/warnings", "fraction") == ["0.800"]
-  expect column(annie, "/warnings", "limit_kg") == ["1000.000"]
-  expect column(annie, "/warnings", "landed_kg") == ["800.000"]
+  expect annie.listed("/warnings", ["fraction"]) == ["0.800"]
+  expect annie.listed("/warnings", ["limit_kg"]) == ["1000.000"]
+  expect annie.listed("/warnings", ["landed_kg"]) == ["800.000"]
   expect mails_to("annie", since) == 1
 }
 
 fn land_under_a_quota_of_nothing(cara: Boat) {
   _ = cara.set_quota(season, 0)
   expect haul(cara, "0.001").json_at("is_over_quota") == "true"
-  expect column(cara, "/warnings", "fraction") == ["0.800", "1.000"]
+  expect cara.listed("/warnings", ["fraction"]) == ["0.800", "1.000"]
 }
 
 fn void_a_mistyped_haul(bess: Boat) {
   _ = bess.set_quota(season, 2000)
   ids = ["300", "8000", "200"].map(kg => haul(bess, kg, "4a").int_at("id"))
-  expect flagged_kg(bess) == ["8000.000", "200.000"]
-  expect column(bess, "/warnings", "fraction") == ["0.800", "1.000"]
+  expect bess.flagged(["landed_kg"]) == ["8000.000", "200.000"]
+  expect bess.listed("/warnings", ["fraction"]) == ["0.800", "1.000"]
 
   expect void(ids[1], "typed 8000 for 800").status() == 200
-  expect total(bess) == "500.000" and flagged_kg(bess).is_empty()
-  expect rates("4a") == ["2026-06-01,4a,cod,500.000,20,25,2,0"]
-  expect column(bess, "/hauls", "id").size == 3
-  expect column(bess, "/warnings", "fraction") == ["0.800", "1.000"]
-  expect column(bess, "/hauls?is_void=true", "landed_kg") == ["8000.000"]
-  expect column(bess, "/hauls?is_void=true", "voided.by") == ["1"]
-  expect column(bess, "/hauls?is_void=true", "voided.reason") == [`"typed 8000 for 800"`]
+  expect bess.totals() == ["- 500.000"] and bess.flagged(["landed_kg"]).is_empty()
+  expect rate_rows("?area=4a") == ["2026-06-01,4a,cod,500.000,20,25,2,0"]
+  expect bess.listed("/hauls", ["id"]).size == 3
+  expect bess.listed("/warnings", ["fraction"]) == ["0.800", "1.000"]
+  expect bess.listed("/hauls?is_void=true", ["landed_kg"]) == ["8000.000"]
+  voided = bess.skipper.get("/hauls?is_void=true")
+  expect voided.int_at("items.0.voided.by") == 1
+  expect voided.text_at("items.0.voided.reason") == "typed 8000 for 800"
 }
 
 fn warn_again_at_a_new_fraction(bess: Boat) {
   for kg in ["800", "400"] { _ = haul(bess, kg) }
-  expect total(bess) == "1700.000" and column(bess, "/warnings", "fraction").size == 2
+  expect bess.totals() == ["- 1700.000"] and bess.listed("/warnings", ["fraction"]).size == 2
 
   terms = `{"limit_kg":2000,"warning_fractions":[0.9,0.99]}`
   _ = manager().put("/vessels/{bess.id}/quotas/{season}", terms)
   _ = haul(bess, "100")
-  expect column(bess, "/warnings", "fraction") == ["0.800", "1.000", "0.900"]
-  expect column(bess, "/warnings", "landed_kg")[2] == "1800.000"
+  expect bess.listed("/warnings", ["fraction"]) == ["0.800", "1.000", "0.900"]
+  expect bess.listed("/warnings", ["landed_kg"])[2] == "1800.000"
 }
 
 fn void_before_and_after_a_quota(dee: Boat) {
   ids = ["600", "500", "450", "100", "70"].map(kg => haul(dee, kg).int_at("id"))
   _ = void(ids[4])
   _ = dee.set_quota(season, 1000)
-  expect total(dee) == "1650.000" and flagged_kg(dee) == ["500.000", "450.000", "100.000"]
+  expect dee.totals() == ["- 1650.000"]
+    and dee.flagged(["landed_kg"]) == ["500.000", "450.000", "100.000"]
 
   _ = void(ids[0])
-  expect total(dee) == "1050.000" and flagged_kg(dee) == ["100.000"]
+  expect dee.totals() == ["- 1050.000"] and dee.flagged(["landed_kg"]) == ["100.000"]
 }
 
 fn void_a_haul_with_no_factor(annie: Boat) {
   id = haul(annie, "5", "4c", "dredge").int_at("id")
-  expect rates("4c").size == 1 and total(annie) == "805.000"
+  expect rate_rows("?area=4c").size == 1 and annie.totals() == ["- 805.000"]
 
   _ = void(id)
-  expect rates("4c").is_empty() and total(annie) == "800.000"
+  expect rate_rows("?area=4c").is_empty() and annie.totals() == ["- 800.000"]
   expect manager().get("/hauls-without-factor").int_at("items.size") == 0
   expect manager().put("/gears/dredge", `{"factor":1}`).status() == 200
-  expect rates("4c").is_empty()
+  expect rate_rows("?area=4c").is_empty()
 }
 
 fn refuse_voids(bess: Boat, sam: TestClient) {
@@ -116,7 +98,7 @@ fn refuse_voids(bess: Boat, sam: TestClient) {
   for reason in ["", "x".repeat(201)] { expect void(of_300_kg, reason).status() == 400 }
   expect void(of_8000_kg, "another reason").status() == 409
   expect void(999_999).status() == 404
-  expect bess.skipper.get("/hauls").body == before.body and total(bess) == "1800.000"
+  expect bess.skipper.get("/hauls").body == before.body and bess.totals() == ["- 1800.000"]
 }
 
 fn close_a_skippers_account(bess: Boat, sam: TestClient) {
@@ -143,7 +125,7 @@ fn close_a_skippers_account(bess: Boat, sam: TestClient) {
   expect manager().post("{account}/token", "").status() == 409
 
   relief = Boat { id: bess.id, skipper: add_skipper("relief", bess.id) }
-  expect column(relief, "/hauls", "id").size == 6 and column(relief, "/warnings", "id").size == 3
+  expect relief.listed("/hauls", ["id"]).size == 6 and relief.listed("/warnings", ["id"]).size == 3
   expect manager().post("/accounts/1/close", "").status() == 409
 }
 

@@ -5,7 +5,7 @@ import server/scenarios { Reply, TestClient, anonymous, served_routes }
 import server/test_db
 import ./helpers {
   across_new_token, add_boat, add_manager, add_scientist, add_season, manager, post_season,
-  test_keys, with_server,
+  snapshot, test_keys, with_server,
 }
 
 with scenarios
@@ -67,24 +67,22 @@ fn set_up() -> Map<Caller, TestClient> {
   Map.of_pairs([(Caller.skipper, ann.skipper), (Caller.manager, max)])
 }
 
-// All that one of the calls could change.
-fn everything() -> List<Text> {
-  lists = ["/accounts", "/gears", "/vessels", "/seasons", "/quotas", "/hauls", "/warnings"]
-  lists.map(path => manager().get(path).body)
-    + test_db.rows("select token_hash::text from account where id = 4")[0].filter_map(hash => hash)
+// One of the calls replaces the scientist's token, which no list shows.
+fn snapshot_and_token() -> (List<Text>, List<Text?>) {
+  (snapshot(), test_db.rows("select token_hash::text from account where id = 4")[0])
 }
 
 test "no write is carried out if its token is replaced before its body arrives" {
   set_time_limit(120s)
   with_server(() => {
-    (clients, before) = (set_up(), everything())
+    (clients, before) = (set_up(), snapshot_and_token())
 
     // After 3 s, the library signs a request in again by itself.
     (call, delay) = (each(good_writes()), each(1s, 5s))
     (status, rightful) =
       across_new_token(call.by.account_id, clients[call.by], it => call.send(it), delay)
-    expect status == 401 and everything() == before
-    expect call.send(rightful).status() < 300 and everything() != before
+    expect status == 401 and snapshot_and_token() == before
+    expect call.send(rightful).status() < 300 and snapshot_and_token() != before
   })
 }
 
@@ -128,7 +126,7 @@ fn Call.with_parameter(self, parameter: Str) -> Call {
 
 test "each route takes its own parameters, and for any other names it and changes nothing" {
   with_server(() => {
-    (clients, before) = (set_up(), everything())
+    (clients, before) = (set_up(), snapshot_and_token())
     for call in good_calls() {
       for parameter in parameters.filter(it => not call.target.contains(it)) {
         (name, reply) =
@@ -141,7 +139,7 @@ test "each route takes its own parameters, and for any other names it and change
       }
     }
 
-    expect everything() == before
+    expect snapshot_and_token() == before
   })
 }
 

@@ -75,7 +75,7 @@ test "another report under a key that's been used is refused, and lands nothing"
     refused = keyed.land("876", "2020-02-05")
     expect refused.status() == 409 and refused.text_at("code") == "key_reused"
     expect una.listed("/hauls", ["landed_kg"]) == ["125.000", "875.000"]
-    expect una.listed("/quotas", ["species", "landed_kg"]) == ["- 1000.000"]
+    expect una.totals() == ["- 1000.000"]
   })
 }
 

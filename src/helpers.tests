@@ -7,11 +7,14 @@ import sql { Row, Sql }
 import tasks
 import server/db { Schema }
 import server/scenarios {
-  Reply, TestClient, anonymous, as_user, becomes_true, mail_relay_address, start_command, wait,
+  Checkpoint, Reply, TestClient, anonymous, as_user, becomes_true, mail_relay_address,
+  start_command, wait,
 }
 import server/test_db
 import ./database
 import ./main
+
+// ## Starting the server
 
 const admin_token: Str = "the admin's token for tests"
 
@@ -45,6 +48,8 @@ fn run_scene(steps: [db.Step], inserts: [Sql], autostart: Bool, scene: fn()) {
     scene,
   )
 }
+
+// ## Accounts and vessels
 
 pub fn with_token(name: Str, token: Str) -> TestClient {
   as_user(name).with_header("authorization", "Bearer {token}")
@@ -96,6 +101,8 @@ pub fn add_boat(name: Str) -> Boat {
   Boat { id, skipper: add_skipper(name, id) }
 }
 
+// ## Hauls
+
 // The numbers are text, so that a test can send ones that don't fit.
 pub data Report {
   hauled_on: Text = "2027-03-01",
@@ -115,6 +122,18 @@ pub fn Boat.report(self, haul: Report) -> Reply {
       """,
   )
 }
+
+pub fn Boat.land_catch(self, catch_kg: Str) -> Reply { @report(Report { catch_kg }) }
+
+pub fn Boat.land(self, kg: Str, hauled_on: Str = "2027-03-01") -> Reply {
+  @report(Report { hauled_on, catch_kg: "\{\"cod\":{kg}}" })
+}
+
+pub fn void(haul_id: Int, reason: Str = "mistyped", by: TestClient = manager()) -> Reply {
+  by.post("/hauls/{haul_id}/void", json.object().put("reason", reason).finish())
+}
+
+// ## Seasons and quotas
 
 pub fn post_season(first_day: Str, last_day: Str, name: Text? = none) -> Reply {
   season = json.object().put("name", name else "from {first_day}")
@@ -146,6 +165,8 @@ pub fn Boat.remove_species_quota(self, season_id: Int, species: Str) -> Reply {
   manager().delete("/vessels/{@id}/quotas/{season_id}/{species}")
 }
 
+// ## Reading what happened
+
 // A line for each item on every page of a list, with these fields and no quotes. One that the item
 // doesn't have is "-".
 pub fn listed(client: TestClient, path: Str, fields: [Str]) -> List<Text> {
@@ -164,11 +185,49 @@ pub fn listed(client: TestClient, path: Str, fields: [Str]) -> List<Text> {
 
 pub fn Boat.listed(self, path: Str, fields: [Str]) -> List<Text> { listed(@skipper, path, fields) }
 
-pub fn Boat.land_catch(self, catch_kg: Str) -> Reply { @report(Report { catch_kg }) }
+pub fn Boat.totals(self) -> List<Text> { @listed("/quotas", ["species", "landed_kg"]) }
 
-pub fn Boat.land(self, kg: Str, hauled_on: Str = "2027-03-01") -> Reply {
-  @report(Report { hauled_on, catch_kg: "\{\"cod\":{kg}}" })
+// This and `flagged` read a page for each item, so that they also check the list's cursor.
+pub fn Boat.warned(self) -> List<Text> { @listed("/warnings?limit=1", ["species", "fraction"]) }
+
+pub fn Boat.flagged(self, fields: [Str]) -> List<Text> {
+  @listed("/hauls?is_over_quota=true&limit=1", fields)
 }
+
+pub const vessel_lists: List<Str> = ["/quotas", "/hauls", "/warnings"]
+const all_lists: List<Str> = vessel_lists + ["/accounts", "/gears", "/vessels", "/seasons"]
+
+// The lists as they're sent. Compare two of these to see that nothing has changed.
+pub fn snapshot(lists: [Str] = all_lists, by: TestClient = manager()) -> List<Text> {
+  lists.map(path => by.get(path).body)
+}
+
+// The table's rows, without its header.
+pub fn rate_rows(query: Str = "") -> List<Text> {
+  reply = manager().get("/catch-rates{query}")
+  expect reply.status() == 200
+  reply.body.lines()[1..].map(line => Text(line))
+}
+
+// Gives the mailer time to send what's due, and counts the mails to the boat of this name.
+pub fn mails_to(name: Str, since: Checkpoint) -> Int {
+  wait(3s)
+  since.outgoing_calls("MAIL {name}@example.com").size
+}
+
+pub data Progress is Row { delivery: Text, tries: Int }
+
+// How far each warning's mail has got. It asks the scene's replica, so it isn't held up by a frozen
+// server or a slow database. `test_db.read_rows` can leave the database refusing new connections.
+pub fn progress() -> List<Progress> {
+  url = settings.parse_postgres("postgres://app@127.0.0.1:5433/app?sslmode=disable")
+    else panic("it's an address")
+  with db.Pool = db.new_pool(), db.Db = db.open(url, db.all_serializable()) {
+    db.all<Progress>(db.unchecked("select delivery, tries from warning order by id"))
+  }
+}
+
+// ## Going round the server
 
 // Writes straight to the scene's database, in one transaction, as a faulty route or another program
 // might. Returns why it was refused, which names the rule or the constraint, or else "saved".
@@ -182,22 +241,6 @@ pub fn write_directly(statements: [Sql]) -> Text {
   }
 
   "saved"
-}
-
-pub fn void(haul_id: Int, reason: Str = "mistyped", by: TestClient = manager()) -> Reply {
-  by.post("/hauls/{haul_id}/void", json.object().put("reason", reason).finish())
-}
-
-pub data Progress is Row { delivery: Text, tries: Int }
-
-// How far each warning's mail has got. It asks the scene's replica, so it isn't held up by a frozen
-// server or a slow database. `test_db.read_rows` can leave the database refusing new connections.
-pub fn progress() -> List<Progress> {
-  url = settings.parse_postgres("postgres://app@127.0.0.1:5433/app?sslmode=disable")
-    else panic("it's an address")
-  with db.Pool = db.new_pool(), db.Db = db.open(url, db.all_serializable()) {
-    db.all<Progress>(db.unchecked("select delivery, tries from warning order by id"))
-  }
 }
 
 // It's the first vessel's.

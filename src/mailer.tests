@@ -4,7 +4,7 @@ import server/scenarios {
 }
 import server/test_db
 import ./helpers {
-  Boat, add_boat, add_season, manager, post_season, progress, test_keys, with_server,
+  Boat, add_boat, add_season, mails_to, manager, post_season, progress, test_keys, with_server,
   write_directly,
 }
 
@@ -51,8 +51,7 @@ test "a fraction that's sent twice is listed twice and mailed once, as an exact 
       ("875", "2020-02-05", "100%", "That is 0 kg left"),
     ] {
       _ = una.land(kg, hauled_on)
-      wait(3s)
-      expect since.outgoing_calls("MAIL Una@example.com").size == at + 1
+      expect mails_to("Una", since) == at + 1
       sent = last_as_reply(since.outgoing_calls("MAIL"))
       expect sent.header("subject") == "Una has reached {percent} of its quota for Winter"
       expect sent.contains(standing)

@@ -4,7 +4,7 @@ import json { Json }
 import keys { KeyChecks }
 import server/scenarios { checkpoint, wait }
 import ./helpers {
-  Boat, Report, add_boat, manager, post_season, put_season, test_keys, void, with_server,
+  Boat, Report, add_boat, manager, post_season, put_season, rate_rows, test_keys, void, with_server,
 }
 
 with scenarios
@@ -318,7 +318,7 @@ fn Model.check_rates(self) {
     }
   }
 
-  expect manager().get("/catch-rates").body.lines()[1..].map(line => Text(line)) == rows
+  expect rate_rows() == rows
   expect manager().get("/hauls-without-factor").int_at("items.size")
     == @hauls.count(haul => not @factors.has(haul.gear))
 }

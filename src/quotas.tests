@@ -10,11 +10,6 @@ import ./helpers {
 with scenarios
 with Keys, KeyChecks = test_keys()
 
-fn flagged_ids(boat: Boat) -> List<Int> {
-  page = boat.skipper.get("/hauls?is_over_quota=true")
-  List.filled_by(page.int_at("items.size"), at => page.int_at("items.{at}.id"))
-}
-
 fn landed(boat: Boat, season_id: Int) -> Text {
   boat.skipper.get("/quotas?season_id={season_id}").json_at("items.0.landed_kg")
 }
@@ -28,7 +23,7 @@ test "a landing that crosses the quota is recorded and flagged, and so are later
     crossing = ann.land("0.001")
     expect crossing.status() == 201 and crossing.json_at("is_over_quota") == "true"
     _ = ann.land("50")
-    expect flagged_ids(ann) == [2, 3] and landed(ann, season) == "150.001"
+    expect ann.flagged(["id"]) == ["2", "3"] and landed(ann, season) == "150.001"
   })
 }
 
@@ -38,7 +33,7 @@ test "a haul that's in no rate still counts against the quota" {
     _ = ann.set_quota(season, 15)
     _ = ann.report(Report { gear: "unknown" })
     _ = ann.report(Report { effort: "0" })
-    expect flagged_ids(ann) == [2]
+    expect ann.flagged(["id"]) == ["2"]
   })
 }
 
@@ -53,7 +48,7 @@ test "a landing counts only for its own vessel and season" {
     _ = ann.land("4", "2026-12-31")
     _ = ann.land("8", "2027-01-01")
     expect landed(ann, last) == "6.000" and landed(ann, this) == "8.000"
-    expect flagged_ids(bo).is_empty() and bo.skipper.get("/quotas").int_at("items.size") == 0
+    expect bo.flagged(["id"]).is_empty() and bo.skipper.get("/quotas").int_at("items.size") == 0
   })
 }
 
@@ -64,11 +59,11 @@ test "the flags follow a quota that's set late or changed" {
 
     season = add_season()
     expect ann.set_quota(season, 100).json_at("landed_kg") == "120.000"
-    expect flagged_ids(ann) == [3]
+    expect ann.flagged(["id"]) == ["3"]
     _ = ann.set_quota(season, 50)
-    expect flagged_ids(ann) == [2, 3]
+    expect ann.flagged(["id"]) == ["2", "3"]
     _ = ann.set_quota(season, 120)
-    expect flagged_ids(ann).is_empty()
+    expect ann.flagged(["id"]).is_empty()
   })
 }
 
@@ -94,7 +89,7 @@ test "removing a quota clears its flags, and no other vessel's or season's" {
     _ = bo.land("20")
 
     expect ann.remove_quota(this).status() == 204
-    expect flagged_ids(ann) == [1] and flagged_ids(bo) == [3]
+    expect ann.flagged(["id"]) == ["1"] and bo.flagged(["id"]) == ["3"]
     expect ann.skipper.get("/quotas").int_at("items.size") == 1
     for season in [this, 9] { expect ann.remove_quota(season).status() == 404 }
     expect manager().delete("/vessels/9/quotas/{last}").status() == 404
@@ -109,7 +104,7 @@ test "a quota is removed as a landing crosses it, and nothing is left flagged" {
       if i == 0 { ann.remove_quota(season).status() } else { ann.land("60").status() }
     }))
 
-    expect statuses == [204, 201] and flagged_ids(ann).is_empty()
+    expect statuses == [204, 201] and ann.flagged(["id"]).is_empty()
   })
 }
 
@@ -121,7 +116,7 @@ test "two landings and their quota all arrive at once, and the later landing is 
     }))
 
     expect statuses == [200, 201, 201] and landed(ann, season) == "120.000"
-    expect flagged_ids(ann) == [ann.skipper.get("/hauls").int_at("items.1.id")]
+    expect ann.flagged(["id"]) == [ann.listed("/hauls", ["id"])[1]]
   })
 }
 
@@ -201,7 +196,7 @@ test "the database refuses an overrun that isn't flagged from the landing that c
 
     counted: Sql = "update quota set landed_kg = 111"
     expect write_directly([insert_haul(`{"cod":5}`, 5), counted]).contains(rule)
-    expect flagged_ids(ann) == [3, 5]
+    expect ann.flagged(["id"]) == ["3", "5"]
   })
 }
 

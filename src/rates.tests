@@ -1,6 +1,6 @@
 import keys { KeyChecks }
 import server/scenarios
-import ./helpers { Report, add_boat, add_scientist, manager, test_keys, with_server }
+import ./helpers { Report, add_boat, add_scientist, manager, rate_rows, test_keys, with_server }
 
 with scenarios
 with Keys, KeyChecks = test_keys()
@@ -8,13 +8,6 @@ with Keys, KeyChecks = test_keys()
 fn set_gears() {
   _ = manager().put("/gears/trawl", `{"factor":2}`)
   _ = manager().put("/gears/pot", `{"factor":0.1,"standard_soak_minutes":1440}`)
-}
-
-// The rows, without the header.
-fn rows(query: Str = "") -> List<Text> {
-  reply = manager().get("/catch-rates{query}")
-  expect reply.status() == 200
-  reply.body.lines()[1..].map(line => Text(line))
 }
 
 test "vessels with different gears and soaks share one rate for each area, week and species" {
@@ -50,11 +43,11 @@ test "a week runs from Monday to Sunday, and a filter takes whole weeks" {
     }
 
     new_year = "2026-12-28,4a,cod,20.000,4,5,2,0"
-    expect rows().map(line => Text(line[..10]))
+    expect rate_rows().map(line => Text(line[..10]))
       == ["1900-01-01", "2026-12-21", "2026-12-28", "2027-01-04"]
-    expect rows("?from=2026-12-31&to=2026-12-31") == [new_year]
-    expect rows("?from=1900-01-01&to=9999-12-31&area=4a").size == 4
-    expect rows("?area=4b").is_empty()
+    expect rate_rows("?from=2026-12-31&to=2026-12-31") == [new_year]
+    expect rate_rows("?from=1900-01-01&to=9999-12-31&area=4a").size == 4
+    expect rate_rows("?area=4b").is_empty()
   })
 }
 
@@ -75,9 +68,9 @@ test "a gear may saturate before its standard soak, and `from` may be later than
     }
 
     march = "2020-03-02,7b,cod,125.000,10,12.5,1,0"
-    expect rows("?area=7b") == ["2020-02-03,7b,cod,875.000,10,87.5,1,0", march]
-    expect rows("?area=7b&from=2020-03-08&to=2020-03-02") == [march]
-    expect rows("?area=7b&from=2020-03-09&to=2020-03-08").is_empty()
+    expect rate_rows("?area=7b") == ["2020-02-03,7b,cod,875.000,10,87.5,1,0", march]
+    expect rate_rows("?area=7b&from=2020-03-08&to=2020-03-02") == [march]
+    expect rate_rows("?area=7b&from=2020-03-09&to=2020-03-08").is_empty()
   })
 }
 
@@ -86,16 +79,16 @@ test "a haul with zero effort adds to no rate, and one that caught nothing adds 
     set_gears()
     ann = add_boat("ann")
     _ = ann.report(Report { effort: "0" })
-    expect rows().is_empty()
+    expect rate_rows().is_empty()
 
     _ = ann.report(Report { catch_kg: "\{}" })
-    expect rows() == ["2027-03-01,4a,,,2,,1,0"]
+    expect rate_rows() == ["2027-03-01,4a,,,2,,1,0"]
 
     _ = ann.report(Report {})
-    expect rows() == ["2027-03-01,4a,cod,10.000,4,2.5,2,0"]
+    expect rate_rows() == ["2027-03-01,4a,cod,10.000,4,2.5,2,0"]
 
     _ = ann.report(Report { area: "4b", catch_kg: `{"had":0}` })
-    expect rows("?area=4b") == ["2027-03-01,4b,had,0.000,2,0,1,0"]
+    expect rate_rows("?area=4b") == ["2027-03-01,4b,had,0.000,2,0,1,0"]
   })
 }
 
@@ -107,17 +100,18 @@ test "a haul is left out and listed for as long as its gear has no factor" {
     _ = ann.report(Report { gear: "seine", catch_kg: `{"cod":50}` })
     _ = ann.report(Report { gear: "seine", area: "4b" })
     without_seine: List<Text> = ["2027-03-01,4a,cod,10.000,2,5,1,1", "2027-03-01,4b,,,0,,0,1"]
-    expect rows() == without_seine
+    expect rate_rows() == without_seine
     expect sam.get("/hauls-without-factor?area=4a").json_at("items")
       == `[{"id":2,"hauled_on":"2027-03-01","area":"4a","gear":"seine"}]`
     expect ann.skipper.get("/hauls-without-factor").status() == 403
 
     _ = manager().put("/gears/seine", `{"factor":4}`)
-    expect rows() == ["2027-03-01,4a,cod,60.000,6,10,2,0", "2027-03-01,4b,cod,10.000,4,2.5,1,0"]
+    expect rate_rows()
+      == ["2027-03-01,4a,cod,60.000,6,10,2,0", "2027-03-01,4b,cod,10.000,4,2.5,1,0"]
     expect sam.get("/hauls-without-factor").int_at("items.size") == 0
 
     _ = manager().delete("/gears/seine")
-    expect rows() == without_seine
+    expect rate_rows() == without_seine
     expect sam.get("/hauls-without-factor").int_at("items.size") == 2
   })
 }

@@ -2,7 +2,8 @@ import keys { KeyChecks }
 import tasks
 import server/scenarios { checkpoint, count_writes_containing, last_as_reply, set_peer, wait }
 import ./helpers {
-  Boat, Report, add_boat, listed, manager, post_season, put_season, test_keys, void, with_server,
+  Boat, Report, add_boat, listed, manager, post_season, put_season, snapshot, test_keys,
+  vessel_lists, void, with_server,
 }
 
 with scenarios
@@ -31,18 +32,11 @@ test "of two overlapping seasons that are added at once, only one is kept" {
 
 fn seasons_listed() -> List<Text> { listed(manager(), "/seasons", ["first_day", "last_day"]) }
 
-fn totals(boat: Boat) -> List<Text> { boat.listed("/quotas", ["species", "landed_kg"]) }
-
-// All that a season's change could touch.
-fn everything() -> List<Text> {
-  ["/seasons", "/quotas", "/hauls", "/warnings"].map(path => manager().get(path).body)
-}
-
 test "a season may move over its own days and up to another's, but not onto them" {
   with_server(() => {
     id = post_season("2027-03-01", "2027-03-31").int_at("id")
     _ = post_season("2027-05-01", "2027-05-31")
-    before = everything()
+    before = snapshot()
     for (first_day, last_day) in [
       ("2027-03-01", "2027-05-01"),
       ("2027-05-31", "2027-06-30"),
@@ -51,7 +45,7 @@ test "a season may move over its own days and up to another's, but not onto them
     ] {
       refused = put_season(id, first_day, last_day)
       expect refused.status() == 409 and refused.text_at("code") == "overlap"
-      expect everything() == before
+      expect snapshot() == before
     }
 
     changed = put_season(id, "2027-03-02", "2027-04-30")
@@ -77,11 +71,9 @@ test "hauls on the days that a season gains count at once, in the order they wer
     since = checkpoint()
     for _ in 0..2 {
       expect put_season(season, "2027-01-31", "2027-02-17").status() == 200
-      expect totals(ann) == ["- 201.000", "cod 110.000"] and totals(bo) == ["cod 1.000"]
-      expect ann.listed("/hauls?is_over_quota=true", ["id", "over_quota_species"])
-        == ["2 [cod]", "3 []"]
-      expect ann.listed("/warnings", ["species", "fraction"])
-        == ["- 0.800", "cod 0.800", "- 1.000", "cod 1.000"]
+      expect ann.totals() == ["- 201.000", "cod 110.000"] and bo.totals() == ["cod 1.000"]
+      expect ann.flagged(["id", "over_quota_species"]) == ["2 [cod]", "3 []"]
+      expect ann.warned() == ["- 0.800", "cod 0.800", "- 1.000", "cod 1.000"]
       wait(3s)
       expect since.outgoing_calls("MAIL").size == 4
     }
@@ -102,7 +94,7 @@ test "a season can't give up the day of a haul that counts in a quota, until tha
     _ = ann.land("500", "2026-12-31")
     _ = ann.land("20", "2027-02-01")
     wait(3s)
-    before = everything()
+    (before, vessel_before) = (snapshot(), snapshot(vessel_lists))
     for (first_day, last_day) in [
       ("2027-02-02", "2027-12-31"),
       ("2026-12-31", "2027-01-31"),
@@ -111,11 +103,11 @@ test "a season can't give up the day of a haul that counts in a quota, until tha
       refused = put_season(season, first_day, last_day)
       expect refused.status() == 409 and refused.text_at("code") == "counted_haul"
       expect refused.contains("haul 2, which counts in a quota of vessel 1")
-      expect everything() == before
+      expect snapshot() == before
     }
 
     expect put_season(season, "2027-02-01", "2027-02-01").status() == 200
-    expect everything()[1..] == before[1..]
+    expect snapshot(vessel_lists) == vessel_before
 
     _ = void(2)
     expect put_season(season, "2027-02-02", "2027-12-31").status() == 200
@@ -149,7 +141,7 @@ test "a haul that adds to none of its season's quotas can move to the next seaso
 
     expect put_season(first, "2026-01-01", "2026-12-30").status() == 200
     expect put_season(next, "2026-12-31", "2027-12-31").status() == 200
-    expect totals(bo) == ["had 0.000", "- 1.000"] and totals(cy) == ["- 2.000"]
+    expect bo.totals() == ["had 0.000", "- 1.000"] and cy.totals() == ["- 2.000"]
   })
 }
 
@@ -208,7 +200,7 @@ test "a season gains a day as a haul on it and a new quota arrive, and each haul
       else => ann.land("60", "2026-12-31").status()
     }))
 
-    expect statuses == [200, 200, 201] and totals(ann) == ["- 120.000", "cod 120.000"]
+    expect statuses == [200, 200, 201] and ann.totals() == ["- 120.000", "cod 120.000"]
     expect ann.listed("/hauls", ["over_quota_species"]) == ["[]", "[cod]"]
   })
 }
@@ -223,9 +215,9 @@ test "a season gives up a day as a haul on it arrives, and is refused just if th
     }))
 
     if replies[1].json_at("is_over_quota") == "true" {
-      expect replies[0].status() == 409 and totals(ann) == ["- 60.000", "cod 60.000"]
+      expect replies[0].status() == 409 and ann.totals() == ["- 60.000", "cod 60.000"]
     } else {
-      expect replies[0].status() == 200 and totals(ann) == ["- 0.000", "cod 0.000"]
+      expect replies[0].status() == 200 and ann.totals() == ["- 0.000", "cod 0.000"]
     }
   })
 }
@@ -244,7 +236,7 @@ test "a season gives up a haul's day as a quota is set, and is refused just if t
 
     counted = replies[1].json_at("landed_kg")
     expect replies[0].status() == if counted == "60.000" { 409 } else { 200 }
-    expect totals(ann) == ["cod {counted}"]
+    expect ann.totals() == ["cod {counted}"]
   })
 }
 
@@ -284,7 +276,7 @@ test "a season is extended while its warnings are being mailed, and each is mail
     set_peer("smtp", :slow(1s))
     for boat in boats { raise_warnings(boat, 50) }
     expect add_early_day_slowly() == 200
-    for boat in boats { expect totals(boat) == ["- 51.000", "cod 51.000"] }
+    for boat in boats { expect boat.totals() == ["- 51.000", "cod 51.000"] }
 
     wait(1m)
     expect listed(manager(), "/warnings", ["delivery"]) == List.filled(150, "sent")

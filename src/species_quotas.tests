@@ -3,14 +3,12 @@ import sql { Sql }
 import tasks
 import server/scenarios
 import ./helpers {
-  Boat, Report, add_boat, add_season, insert_haul, listed, manager, move_season, post_season,
-  test_keys, void, with_server, write_directly,
+  Report, add_boat, add_season, insert_haul, listed, manager, move_season, post_season, test_keys,
+  void, with_server, write_directly,
 }
 
 with scenarios
 with Keys, KeyChecks = test_keys()
-
-fn totals(boat: Boat) -> List<Text> { boat.listed("/quotas", ["species", "landed_kg"]) }
 
 test "a species' quota counts that species alone, in earlier and later hauls that aren't void" {
   with_server(() => {
@@ -30,11 +28,11 @@ test "a species' quota counts that species alone, in earlier and later hauls tha
     _ = ann.report(Report { effort: "0", catch_kg: `{"cod":4.001,"had":10}` })
     _ = ann.land("800", "2026-12-31")
     _ = bo.land("400")
-    expect totals(ann) == ["- 315.001", "cod 5.001"] and totals(bo).is_empty()
+    expect ann.totals() == ["- 315.001", "cod 5.001"] and bo.totals().is_empty()
 
     _ = void(1)
     expect ann.set_species_quota(season, "cod", 900).json_at("landed_kg") == "4.001"
-    expect totals(ann) == ["- 214.001", "cod 4.001"]
+    expect ann.totals() == ["- 214.001", "cod 4.001"]
   })
 }
 
@@ -68,9 +66,9 @@ test "a species' quota is removed alone, and keeps its season until then" {
       expect ann.remove_species_quota(season, "cod").status() == status
     }
 
-    expect totals(ann) == ["- 3.000", "had 2.000"] and totals(bo) == ["cod 0.000"]
+    expect ann.totals() == ["- 3.000", "had 2.000"] and bo.totals() == ["cod 0.000"]
     _ = ann.remove_quota(season)
-    expect totals(ann) == ["had 2.000"]
+    expect ann.totals() == ["had 2.000"]
 
     _ = ann.remove_species_quota(season, "had")
     expect manager().delete("/seasons/{season}").status() == 409
@@ -92,13 +90,11 @@ test "a malformed species is refused as a malformed gear is, and so are bad term
       expect manager().put("/vessels/1/quotas/1/cod", terms).status() == 400
     }
 
-    expect totals(ann).is_empty()
+    expect ann.totals().is_empty()
   })
 }
 
-fn flagged(boat: Boat) -> List<Text> {
-  boat.listed("/hauls?is_over_quota=true&limit=1", ["id", "is_over_quota", "over_quota_species"])
-}
+const id_and_flags: List<Str> = ["id", "is_over_quota", "over_quota_species"]
 
 test "a haul is over the quota of each species that it lands and leaves above its limit" {
   with_server(() => {
@@ -117,7 +113,7 @@ test "a haul is over the quota of each species that it lands and leaves above it
 
     // A report that meets the mailer is run again, and skips an id.
     ids = ann.listed("/hauls", ["id"])
-    expect flagged(ann) == ["{ids[1]} true [cod]", "{ids[3]} true [cod,had]"]
+    expect ann.flagged(id_and_flags) == ["{ids[1]} true [cod]", "{ids[3]} true [cod,had]"]
     expect ann.listed("/hauls?is_over_quota=false", ["id", "is_over_quota", "over_quota_species"])
       == ["{ids[0]} false []", "{ids[2]} false []"]
   })
@@ -129,7 +125,7 @@ test "a species that SQL could take for a null or a position has a quota like an
     _ = ann.land_catch("\{\"{species}\":1}")
     _ = ann.set_species_quota(season, species, 1)
     expect ann.land_catch("\{\"{species}\":2}").json_at("over_quota_species") == "[\"{species}\"]"
-    expect void(1).status() == 200 and totals(ann) == ["{species} 2.000"]
+    expect void(1).status() == 200 and ann.totals() == ["{species} 2.000"]
   })
 }
 
@@ -142,20 +138,21 @@ test "each quota's flags follow its own limit, voids and removal" {
 
     for species in ["cod", "had"] { _ = ann.set_species_quota(season, species, 100) }
     _ = ann.set_quota(season, 200)
-    expect flagged(ann) == ["2 true [cod]", "3 true [had]", "4 true []"]
+    expect ann.flagged(id_and_flags) == ["2 true [cod]", "3 true [had]", "4 true []"]
     expect ann.listed("/hauls?is_over_quota=false", ["id"]) == ["1"]
 
     _ = ann.remove_quota(season)
     _ = ann.set_species_quota(season, "had", 50)
-    expect flagged(ann) == ["2 true [cod,had]", "3 true [had]"]
+    expect ann.flagged(id_and_flags) == ["2 true [cod,had]", "3 true [had]"]
     _ = void(1)
-    expect flagged(ann) == ["2 true [had]", "3 true [had]"]
+    expect ann.flagged(id_and_flags) == ["2 true [had]", "3 true [had]"]
 
     voided = void(2)
     expect voided.json_at("is_over_quota") == "false"
-    expect voided.json_at("over_quota_species") == "[]" and flagged(ann) == ["3 true [had]"]
+    expect voided.json_at("over_quota_species") == "[]"
+      and ann.flagged(id_and_flags) == ["3 true [had]"]
     _ = ann.remove_species_quota(season, "had")
-    expect flagged(ann).is_empty()
+    expect ann.flagged(id_and_flags).is_empty()
   })
 }
 
@@ -169,8 +166,9 @@ test "two landings, a void and their species' quota all arrive at once" {
       else => ann.land("60").status()
     }))
 
-    expect statuses == [200, 200, 201, 201] and totals(ann) == ["cod 120.000"]
-    expect flagged(ann) == ["{ann.skipper.get("/hauls").int_at("items.2.id")} true [cod]"]
+    expect statuses == [200, 200, 201, 201] and ann.totals() == ["cod 120.000"]
+    expect ann.flagged(id_and_flags)
+      == ["{ann.skipper.get("/hauls").int_at("items.2.id")} true [cod]"]
   })
 }
 
@@ -179,7 +177,7 @@ test "of three landings at once, the two with the later ids are over the species
     ann = add_boat("ann")
     _ = ann.set_species_quota(add_season(), "cod", 100)
     statuses = simulate(only: [], () => tasks.map_index(3, _ => ann.land("60").status()))
-    expect statuses == [201, 201, 201] and totals(ann) == ["cod 180.000"]
+    expect statuses == [201, 201, 201] and ann.totals() == ["cod 180.000"]
     expect ann.listed("/hauls", ["over_quota_species"]) == ["[]", "[cod]", "[cod]"]
   })
 }
@@ -196,7 +194,7 @@ test "a species' quota is removed as a landing crosses it, and nothing is left f
       }
     }))
 
-    expect statuses == [204, 201] and flagged(ann).is_empty()
+    expect statuses == [204, 201] and ann.flagged(id_and_flags).is_empty()
   })
 }
 

@@ -3,8 +3,8 @@
 import keys { KeyChecks }
 import server/scenarios { Checkpoint, Reply, anonymous, checkpoint, last_as_reply, wait }
 import ./helpers {
-  Boat, Report, add_boat, add_scientist, listed, manager, post_season, put_season, test_keys,
-  with_server,
+  Boat, Report, add_boat, add_scientist, listed, mails_to, manager, post_season, put_season,
+  snapshot, test_keys, vessel_lists, with_server,
 }
 
 with scenarios
@@ -21,54 +21,43 @@ fn seasons() -> List<Text> {
   listed(manager(), "/seasons", ["name", "first_day", "last_day"])
 }
 
-fn totals(gus: Boat) -> List<Text> { gus.listed("/quotas", ["species", "landed_kg"]) }
-
-fn records(gus: Boat) -> List<Text> {
-  ["/quotas", "/hauls", "/warnings"].map(path => gus.skipper.get(path).body)
-}
-
-fn mails(since: Checkpoint) -> Int {
-  wait(3s)
-  since.outgoing_calls("MAIL Gus@example.com").size
-}
-
 fn correct_the_name(gus: Boat, since: Checkpoint) {
   _ = gus.set_species_quota(spring, "cod", 1000)
   _ = gus.set_quota(spring, 5000)
   _ = land_cod(gus, 800, "2022-04-10")
-  expect mails(since) == 1 and gus.listed("/warnings", ["delivery"]) == ["sent"]
+  expect mails_to("Gus", since) == 1 and gus.listed("/warnings", ["delivery"]) == ["sent"]
 
-  before = records(gus)
+  before = snapshot(vessel_lists, by: gus.skipper)
   for _ in 0..2 {
     renamed = put_season(spring, "2022-03-01", "2022-05-31", name: "Spring")
     expect renamed.status() == 200
     expect renamed.body
       == `{"id":1,"name":"Spring","first_day":"2022-03-01","last_day":"2022-05-31"}`
-    expect mails(since) == 1 and records(gus) == before
+    expect mails_to("Gus", since) == 1 and snapshot(vessel_lists, by: gus.skipper) == before
   }
 }
 
 fn extend_by_a_week(gus: Boat, since: Checkpoint) {
   expect put_season(spring, "2022-03-01", "2022-06-07", name: "Spring").status() == 200
-  expect totals(gus) == ["- 800.000", "cod 800.000"]
+  expect gus.totals() == ["- 800.000", "cod 800.000"]
 
   expect land_cod(gus, 250, "2022-06-07").json_at("over_quota_species") == `["cod"]`
-  expect totals(gus) == ["- 1050.000", "cod 1050.000"] and mails(since) == 2
+  expect gus.totals() == ["- 1050.000", "cod 1050.000"] and mails_to("Gus", since) == 2
   expect last_as_reply(since.outgoing_calls("MAIL")).header("subject")
     == "Gus has reached 100% of its cod quota for Spring"
 
   expect land_cod(gus, 10, "2022-06-08").json_at("is_over_quota") == "false"
-  expect totals(gus) == ["- 1050.000", "cod 1050.000"]
+  expect gus.totals() == ["- 1050.000", "cod 1050.000"]
   expect gus.listed("/landings?season_id={spring}", ["species", "landed_kg"]) == ["cod 1050.000"]
 }
 
 fn open_a_month_later(gus: Boat) {
-  before = records(gus)
+  before = snapshot(vessel_lists, by: gus.skipper)
   expect put_season(spring, "2022-04-01", "2022-06-07", name: "Spring").status() == 200
-  expect records(gus) == before
+  expect snapshot(vessel_lists, by: gus.skipper) == before
 
   expect land_cod(gus, 5, "2022-03-31").json_at("is_over_quota") == "false"
-  expect totals(gus) == ["- 1050.000", "cod 1050.000"]
+  expect gus.totals() == ["- 1050.000", "cod 1050.000"]
   expect post_season("2022-03-01", "2022-03-30").status() == 201
 }
 

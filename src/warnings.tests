@@ -3,30 +3,25 @@ import sql { Sql }
 import tasks
 import server/scenarios { checkpoint, set_peer, wait }
 import ./helpers {
-  Boat, add_boat, add_season, insert_haul, listed, manager, post_season, put_season, test_keys,
-  void, with_server, write_directly,
+  add_boat, add_season, insert_haul, listed, manager, post_season, put_season, test_keys, void,
+  with_server, write_directly,
 }
 
 with scenarios
 with Keys, KeyChecks = test_keys()
-
-fn warned_of(boat: Boat) -> List<Text> {
-  page = boat.skipper.get("/warnings")
-  List.filled_by(page.int_at("items.size"), at => page.json_at("items.{at}.fraction"))
-}
 
 test "a vessel is warned once at each threshold, as soon as it's reached" {
   with_server(() => {
     (ann, bo) = (add_boat("ann"), add_boat("bo"))
     _ = ann.set_quota(add_season(), 100)
     _ = ann.land("79.999")
-    expect warned_of(ann).is_empty()
+    expect ann.warned().is_empty()
     _ = ann.land("0.001")
-    expect warned_of(ann) == ["0.800"]
+    expect ann.warned() == ["- 0.800"]
     _ = ann.land("10")
-    expect warned_of(ann) == ["0.800"]
+    expect ann.warned() == ["- 0.800"]
     for _ in 0..2 { _ = ann.land("10") }
-    expect warned_of(ann) == ["0.800", "1.000"] and warned_of(bo).is_empty()
+    expect ann.warned() == ["- 0.800", "- 1.000"] and bo.warned().is_empty()
   })
 }
 
@@ -36,10 +31,10 @@ test "lowering a quota can raise a warning, but changing it again can't repeat t
     _ = ann.set_quota(season, 1000)
     _ = ann.land("90")
     _ = ann.set_quota(season, 100)
-    expect warned_of(ann) == ["0.800"]
+    expect ann.warned() == ["- 0.800"]
     _ = ann.set_quota(season, 200)
     _ = ann.land("90")
-    expect warned_of(ann) == ["0.800"]
+    expect ann.warned() == ["- 0.800"]
   })
 }
 
@@ -57,7 +52,7 @@ test "a removed quota's warnings stay, are mailed, keep their season, and aren't
     wait(1m)
     expect since.outgoing_calls("MAIL").size == 1
     _ = ann.set_quota(season, 80)
-    expect warned_of(ann) == ["0.800", "1.000"]
+    expect ann.warned() == ["- 0.800", "- 1.000"]
   })
 }
 
@@ -76,7 +71,7 @@ test "a manager chooses the thresholds, and each season has its own warnings" {
 
     _ = ann.land("300", "2026-07-01")
     _ = ann.land("50")
-    expect warned_of(ann) == ["0.500", "0.900", "0.500"]
+    expect ann.warned() == ["- 0.500", "- 0.900", "- 0.500"]
   })
 }
 
@@ -121,13 +116,8 @@ test "landings that reach a threshold at once raise one warning" {
     _ = ann.set_quota(add_season(), 100)
     _ = ann.land("40")
     statuses = simulate(only: [], () => tasks.map_index(3, _ => ann.land("19.9").status()))
-    expect statuses == [201, 201, 201] and warned_of(ann) == ["0.800"]
+    expect statuses == [201, 201, 201] and ann.warned() == ["- 0.800"]
   })
-}
-
-// It reads a page for each one.
-fn thresholds(boat: Boat) -> List<Text> {
-  boat.listed("/warnings?limit=1", ["species", "fraction"])
 }
 
 test "each quota warns by its own total, once, whatever is voided, removed or set again" {
@@ -136,16 +126,16 @@ test "each quota warns by its own total, once, whatever is voided, removed or se
     for species in ["cod", "had"] { _ = ann.set_species_quota(season, species, 100) }
     _ = ann.set_species_quota(season, "skate", 0)
     _ = ann.land_catch(`{"cod":79.999,"pok":500,"skate":0}`)
-    expect thresholds(ann).is_empty()
+    expect ann.warned().is_empty()
     _ = ann.land("0.001")
-    expect thresholds(ann) == ["cod 0.800"]
+    expect ann.warned() == ["cod 0.800"]
 
     _ = void(2)
     _ = ann.remove_species_quota(season, "cod")
     _ = ann.set_species_quota(season, "cod", 90)
     _ = ann.land_catch(`{"cod":1,"had":80}`)
     _ = ann.set_quota(season, 800)
-    expect thresholds(ann) == ["cod 0.800", "had 0.800", "- 0.800"]
+    expect ann.warned() == ["cod 0.800", "had 0.800", "- 0.800"]
     expect ann.listed("/warnings?species=had", ["limit_kg", "landed_kg"]) == ["100.000 80.000"]
   })
 }
@@ -156,7 +146,7 @@ test "warnings that are raised together are listed by fraction, and then as thei
     for species in ["ab", "a_c", "a-d"] { _ = ann.set_species_quota(season, species, 1) }
     _ = ann.set_quota(season, 1)
     _ = ann.land_catch(`{"ab":1,"a_c":1,"a-d":1}`)
-    expect thresholds(ann) == [
+    expect ann.warned() == [
       "- 0.800", "a-d 0.800", "a_c 0.800", "ab 0.800", "- 1.000", "a-d 1.000", "a_c 1.000",
       "ab 1.000",
     ]
@@ -174,7 +164,7 @@ test "landings that reach a species' threshold as its quota is set again raise o
       ann.set_species_quota(season, "cod", 100).status()
     }))
 
-    expect statuses == [200, 201, 201] and thresholds(ann) == ["cod 0.800"]
+    expect statuses == [200, 201, 201] and ann.warned() == ["cod 0.800"]
   })
 }
 
@@ -206,7 +196,7 @@ test "the database refuses to repeat, forget or move a warning" {
     }
 
     expect write_directly(["update warning set species = 'cod'"]).contains("keeps_its_species")
-    expect warned_of(ann) == ["0.800"]
+    expect ann.warned() == ["- 0.800"]
   })
 }
 
@@ -240,7 +230,7 @@ test "the database refuses a warning that isn't due" {
     }
 
     expect write_directly([insert_warning(0.8, 100, 72)]) != "saved"
-    expect warned_of(ann).is_empty()
+    expect ann.warned().is_empty()
   })
 }
 
