@@ -4,8 +4,8 @@ import tasks
 import server/scenarios { Reply, TestClient, checkpoint, set_peer, start, wait }
 import server/test_db
 import ./helpers {
-  Boat, across_new_token, add_boat, add_manager, add_scientist, add_season, manager, snapshot,
-  test_keys, vessel_lists, void, with_server, with_token, write_directly,
+  across_new_token, across_post, add_boat, add_manager, add_scientist, add_season, manager,
+  snapshot, test_keys, vessel_lists, void, with_server, with_token, write_directly,
 }
 
 with scenarios
@@ -126,35 +126,18 @@ test "the database refuses to reopen an account, give a closed one a token, or c
   })
 }
 
-// Sends a request that signs in, and whose body only arrives once the account has been closed.
-fn status_across_closing(
-  holder: Holder,
-  client: TestClient,
-  send: concurrent fn(TestClient) -> Reply,
-) -> Int {
-  statuses = tasks.map_index(2, i => {
-    if i == 0 { return send(client.with_slow_body(1s)).status() }
-    wait(500ms)
-    manager().post("/accounts/{holder.id}/close", "").status()
-  })
-
-  expect statuses[1] == 200
-  statuses[0]
-}
-
 test "a write that signed in before its account was closed, and arrives after, is refused" {
   with_server(() => {
     (ann, _, max) = (add_boat("ann"), add_scientist("sam"), add_manager("max"))
-    expect status_across_closing(
-      :skipper,
-      ann.skipper,
-      skipper => Boat { id: ann.id, skipper }.land("1"),
-    ) == 401
+    (reported, closed_ann) =
+      across_post("/accounts/2/close", ann.skipper, slow => ann.using(slow).land("1"))
+    expect closed_ann.status() == 200 and reported == 401
     expect manager().get("/hauls").int_at("items.size") == 0
 
-    new_manager = `{"name":"mole","role":"manager"}`
-    expect status_across_closing(:other_manager, max, slow => slow.post("/accounts", new_manager))
-      == 401
+    mole = `{"name":"mole","role":"manager"}`
+    (added, closed_max) =
+      across_post("/accounts/4/close", max, slow => slow.post("/accounts", mole))
+    expect closed_max.status() == 200 and added == 401
     expect manager().get("/accounts").int_at("items.size") == 4
   })
 }
@@ -170,14 +153,12 @@ test "a replaced token can't get its account another by a body that arrives afte
 
 test "a report's key gets its first reply with the account's new token, and not with the old" {
   with_server(() => {
-    ann = add_boat("ann")
-    keyed = ann.skipper.with_header("idempotency-key", "k")
-    first = Boat { id: ann.id, skipper: keyed }.land("1")
-    (status, next) =
-      across_new_token(2, keyed, slow => Boat { id: ann.id, skipper: slow }.land("1"))
+    ann = add_boat("ann").with_key()
+    first = ann.land("1")
+    (status, next) = across_new_token(2, ann.skipper, slow => ann.using(slow).land("1"))
     expect status == 401
 
-    repeat = Boat { id: ann.id, skipper: next.with_header("idempotency-key", "k") }.land("1")
+    repeat = ann.using(next).with_key().land("1")
     expect repeat.body == first.body and manager().get("/hauls").int_at("items.size") == 1
   })
 }

@@ -6,7 +6,7 @@ import server/scenarios {
   HostProcess, becomes_true, checkpoint, kill, set_peer, start_command, wait,
 }
 import ./helpers {
-  Boat, Progress, across_new_token, add_boat, add_manager, add_season, manager, progress,
+  Boat, Progress, across_new_token, add_boat, add_manager, boat_with_quota, manager, progress,
   put_season, snapshot, test_keys, with_server,
 }
 
@@ -18,19 +18,13 @@ fn start_copy(port: net.Port, boat: Boat) -> (HostProcess, Boat) {
   process = start_command("PORT={port}")
   skipper = boat.skipper.with_port(port)
   expect becomes_true(10s, () => skipper.get("/healthz").end is :status(200))
-  (process, Boat { id: boat.id, skipper })
-}
-
-fn boat_with_quota() -> Boat {
-  ann = add_boat("ann")
-  _ = ann.set_quota(add_season(), 100)
-  ann
+  (process, boat.using(skipper))
 }
 
 test "two copies take landings at once and go for the same warnings, and each is mailed once" {
   set_time_limit(120s)
   with_server(() => {
-    (ann, since) = (boat_with_quota(), checkpoint())
+    (ann, since) = (boat_with_quota(100), checkpoint())
     (_, at_second) = start_copy(9002, ann)
 
     // Each copy looks for work many times while the other waits for the relay.
@@ -63,7 +57,7 @@ test "a token that's replaced on either copy adds no manager, void or haul by a 
     var max = add_manager("max")
     _ = start_copy(9002, ann)
     skipper = ann.skipper.with_port(port)
-    expect Boat { id: ann.id, skipper: skipper.with_slow_body(1s) }.land("1").status() == 201
+    expect ann.using(skipper.with_slow_body(1s)).land("1").status() == 201
 
     before = snapshot()
     for (path, body) in [
@@ -75,15 +69,14 @@ test "a token that's replaced on either copy adds no manager, void or haul by a 
       max = next
     }
 
-    (reported, _) =
-      across_new_token(2, skipper, slow => Boat { id: ann.id, skipper: slow }.land("9000"))
+    (reported, _) = across_new_token(2, skipper, slow => ann.using(slow).land("9000"))
     expect reported == 401 and snapshot() == before
   })
 }
 
 test "a season that's changed on one copy has its new days on another at once" {
   with_server(() => {
-    (_, at_second) = start_copy(9002, boat_with_quota())
+    (_, at_second) = start_copy(9002, boat_with_quota(100))
     _ = at_second.land("1", "2027-02-01")
     expect put_season(1, "2026-12-31", "2027-02-28").status() == 200
     _ = at_second.land("2", "2026-12-31")
@@ -113,7 +106,7 @@ const past_lease = 25s
 
 test "a copy that freezes in a try, and wakes after another has sent the mail, sends nothing" {
   with_server(() => {
-    (ann, since) = (boat_with_quota(), checkpoint())
+    (ann, since) = (boat_with_quota(100), checkpoint())
     first = freeze_during_try(ann, each(0ms, 75ms))
     _ = start_copy(9002, ann)
     wait(past_lease)
@@ -129,7 +122,7 @@ test "a copy that freezes in a try, and wakes after another has sent the mail, s
 test "wherever a copy freezes, its warning is mailed once, or else is listed as unconfirmed" {
   set_time_limit(5m)
   with_server(() => {
-    (ann, since) = (boat_with_quota(), checkpoint())
+    (ann, since) = (boat_with_quota(100), checkpoint())
     step = each(0..=21)
     first = freeze_during_try(ann, 25ms * step)
 

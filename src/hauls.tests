@@ -1,7 +1,6 @@
 import keys { KeyChecks }
 import sql { Sql }
 import server/scenarios
-import server/test_db
 import ./helpers {
   Boat, Report, add_boat, add_scientist, insert_haul, manager, post_season, test_keys, with_server,
   write_directly,
@@ -56,8 +55,7 @@ test "a report that can't be true is refused" {
 
 test "a retry under one key doesn't land the catch twice, even if a reply is lost" {
   with_server(() => {
-    boat = add_boat("ann")
-    ann = Boat { id: boat.id, skipper: boat.skipper.with_header("idempotency-key", "k") }
+    ann = add_boat("ann").with_key()
     _ = simulate(only: [:lost_reply], () => ann.report(Report {}))
     expect ann.report(Report {}).status() == 201
     expect ann.skipper.get("/hauls").int_at("items.size") == 1
@@ -69,7 +67,7 @@ test "another report under a key that's been used is refused, and lands nothing"
     una = add_boat("Una")
     _ = una.set_quota(post_season("2020-01-01", "2020-03-31").int_at("id"), 1000)
     _ = una.land("125", "2020-03-04")
-    keyed = Boat { id: una.id, skipper: una.skipper.with_header("idempotency-key", "k") }
+    keyed = una.with_key()
     expect keyed.land("875", "2020-02-05").json_at("is_over_quota") == "false"
 
     refused = keyed.land("876", "2020-02-05")
@@ -82,10 +80,7 @@ test "another report under a key that's been used is refused, and lands nothing"
 test "the database refuses to drop a haul" {
   with_server(() => {
     _ = add_boat("ann").report(Report {})
-    with db.Pool = db.new_pool(), db.Db = test_db.of_scene() {
-      expect db.transaction(tx => tx.execute("delete from haul")) fails _
-    }
-
+    expect write_directly(["delete from haul"]).contains("haul_is_never_dropped")
     expect manager().get("/hauls").int_at("items.size") == 1
   })
 }

@@ -75,21 +75,32 @@ pub fn add_skipper(name: Str, vessel_id: Int) -> TestClient {
   add_account(name, account.finish())
 }
 
-// Sends a request that signs in, and whose body only arrives once its account has a new token.
-// Returns its status, and a client that has the new token.
+// Sends a request that signs in, and whose body only arrives once a manager has posted to `path`.
+// Returns its status, and the manager's reply.
+pub fn across_post(
+  path: Str,
+  client: TestClient,
+  send: concurrent fn(TestClient) -> Reply,
+  delay: Duration = 1s,
+) -> (Int, Reply) {
+  replies = tasks.map_index(2, i => {
+    if i == 0 { return send(client.with_slow_body(delay)) }
+    wait(250ms)
+    manager().post(path, "")
+  })
+
+  (replies[0].status(), replies[1])
+}
+
+// The same, where that post gives the account a new token. Returns a client that has it.
 pub fn across_new_token(
   account_id: Int,
   client: TestClient,
   send: concurrent fn(TestClient) -> Reply,
   delay: Duration = 1s,
 ) -> (Int, TestClient) {
-  replies = tasks.map_index(2, i => {
-    if i == 0 { return send(client.with_slow_body(delay)) }
-    wait(250ms)
-    manager().post("/accounts/{account_id}/token", "")
-  })
-
-  (replies[0].status(), with_token("account {account_id}", replies[1].text_at("token")))
+  (status, issued) = across_post("/accounts/{account_id}/token", client, send, delay)
+  (status, with_token("account {account_id}", issued.text_at("token")))
 }
 
 pub data Boat { id: Int, skipper: TestClient }
@@ -100,6 +111,12 @@ pub fn add_boat(name: Str) -> Boat {
   id = manager().post("/vessels", vessel).int_at("id")
   Boat { id, skipper: add_skipper(name, id) }
 }
+
+// The same vessel, with its requests sent by another client.
+pub fn Boat.using(self, client: TestClient) -> Boat { Boat { id: @id, skipper: client } }
+
+// Every request of the boat that this returns has the same idempotency key.
+pub fn Boat.with_key(self) -> Boat { @using(@skipper.with_header("idempotency-key", "k")) }
 
 // ## Hauls
 
@@ -163,6 +180,13 @@ pub fn Boat.set_species_quota(self, season_id: Int, species: Str, limit_kg: Int)
 
 pub fn Boat.remove_species_quota(self, season_id: Int, species: Str) -> Reply {
   manager().delete("/vessels/{@id}/quotas/{season_id}/{species}")
+}
+
+// Adds the boat "ann" and this year's season, and gives it an overall quota.
+pub fn boat_with_quota(limit_kg: Int) -> Boat {
+  ann = add_boat("ann")
+  _ = ann.set_quota(add_season(), limit_kg)
+  ann
 }
 
 // ## Reading what happened
@@ -254,6 +278,13 @@ pub fn insert_haul(
     insert into haul
       (vessel_id, hauled_on, area, gear, effort, soak_minutes, catch_kg, landed_kg, is_over_quota)
     values (1, {hauled_on}, '4a', 'trawl', 1, 60, {catch_kg}, {landed_kg}, {is_over_quota})
+    """
+}
+
+pub fn set_void(id: Int, by: Int? = 1, reason: Str? = "mistyped") -> Sql {
+  """
+    update haul set voided_at = now(), voided_by = {by}, void_reason = {reason}, is_over_quota = false
+    where id = {id}
     """
 }
 

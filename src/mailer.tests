@@ -4,24 +4,18 @@ import server/scenarios {
 }
 import server/test_db
 import ./helpers {
-  Boat, add_boat, add_season, mails_to, manager, post_season, progress, test_keys, with_server,
+  Boat, add_boat, boat_with_quota, mails_to, manager, post_season, progress, test_keys, with_server,
   write_directly,
 }
 
 with scenarios
 with Keys, KeyChecks = test_keys()
 
-fn boat_with_quota() -> Boat {
-  ann = add_boat("ann")
-  _ = ann.set_quota(add_season(), 10_000)
-  ann
-}
-
 fn delivery(boat: Boat) -> Text { boat.skipper.get("/warnings").text_at("items.0.delivery") }
 
 test "the skipper is mailed once at each threshold, and told where they stand" {
   with_server(() => {
-    (ann, since) = (boat_with_quota(), checkpoint())
+    (ann, since) = (boat_with_quota(10_000), checkpoint())
     _ = ann.land("8000.5")
     expect becomes_true(10s, () => delivery(ann) == "sent")
     first = last_as_reply(since.outgoing_calls("MAIL ann@example.com"))
@@ -61,7 +55,7 @@ test "a fraction that's sent twice is listed twice and mailed once, as an exact 
 
 test "a species' mail names it and gives its weights, even once its quota is removed" {
   with_server(() => {
-    (ann, since) = (boat_with_quota(), checkpoint())
+    (ann, since) = (boat_with_quota(10_000), checkpoint())
     _ = ann.set_species_quota(1, "cod", 1000)
     set_peer("smtp", :down)
     _ = ann.land_catch(`{"cod":800.5,"had":3000}`)
@@ -79,7 +73,7 @@ test "a species' mail names it and gives its weights, even once its quota is rem
 
 test "a warning outlasts a relay that's down and a restart" {
   with_server(() => {
-    (ann, since) = (boat_with_quota(), checkpoint())
+    (ann, since) = (boat_with_quota(10_000), checkpoint())
     set_peer("smtp", :down)
     expect ann.land("8000").status() == 201
     wait(2m)
@@ -95,7 +89,7 @@ test "a warning outlasts a relay that's down and a restart" {
 
 test "a mail that the relay took without answering isn't sent again" {
   with_server(() => {
-    (ann, since) = (boat_with_quota(), checkpoint())
+    (ann, since) = (boat_with_quota(10_000), checkpoint())
     set_peer("smtp", each(:drop, :stall))
     _ = ann.land("8000")
     wait(5s)
@@ -110,7 +104,7 @@ test "a mail that the relay took without answering isn't sent again" {
 
 test "a mail that the relay put off is tried again" {
   with_server(() => {
-    ann = boat_with_quota()
+    ann = boat_with_quota(10_000)
     set_peer("smtp", :status(451))
     _ = ann.land("8000")
     wait(10s)
@@ -125,7 +119,7 @@ test "a mail that the relay put off is tried again" {
 
 test "a refused warning goes to the corrected address, and a sent one isn't repeated" {
   with_server(() => {
-    ann = boat_with_quota()
+    ann = boat_with_quota(10_000)
     set_peer("smtp", :status(550))
     _ = ann.land("8000")
     expect becomes_true(10s, () => delivery(ann) == "refused")
@@ -159,7 +153,7 @@ fn reach_into_try(boat: Boat, after: Duration) {
 
 test "a warning goes to an address that's corrected while the relay is refusing the old one" {
   with_server(() => {
-    (ann, since) = (boat_with_quota(), checkpoint())
+    (ann, since) = (boat_with_quota(10_000), checkpoint())
     set_peer("smtp", :status(550))
     reach_into_try(ann, 0ms)
     correct_address(ann)
@@ -173,7 +167,7 @@ test "a warning goes to an address that's corrected while the relay is refusing 
 test "whenever an address is corrected, a warning is only left refused once that's been tried" {
   set_time_limit(120s)
   with_server(() => {
-    (ann, since, step) = (boat_with_quota(), checkpoint(), each(0..=8))
+    (ann, since, step) = (boat_with_quota(10_000), checkpoint(), each(0..=8))
     set_peer("smtp", :status(550))
     reach_into_try(ann, 50ms * step)
 
@@ -190,7 +184,7 @@ test "whenever an address is corrected, a warning is only left refused once that
 test "a refusal that's saved partway through a correction doesn't hide from it" {
   set_time_limit(120s)
   with_server(() => {
-    (ann, since) = (boat_with_quota(), checkpoint())
+    (ann, since) = (boat_with_quota(10_000), checkpoint())
     set_peer("smtp", :status(550))
     reach_into_try(ann, 0ms)
     set_peer("sql", :slow(50ms))
@@ -205,7 +199,7 @@ test "a refusal that's saved partway through a correction doesn't hide from it" 
 test "whenever an address is corrected, a mail that the relay took isn't sent again" {
   set_time_limit(120s)
   with_server(() => {
-    (ann, since) = (boat_with_quota(), checkpoint())
+    (ann, since) = (boat_with_quota(10_000), checkpoint())
     set_peer("smtp", each(:ok, :drop))
     reach_into_try(ann, 100ms * each(0..=5))
     correct_address(ann)
@@ -216,13 +210,10 @@ test "whenever an address is corrected, a mail that the relay took isn't sent ag
 
 test "the database refuses to queue a sent warning again" {
   with_server(() => {
-    ann = boat_with_quota()
+    ann = boat_with_quota(10_000)
     _ = ann.land("8000")
     expect becomes_true(10s, () => delivery(ann) == "sent")
-    with db.Pool = db.new_pool(), db.Db = test_db.of_scene() {
-      expect db.transaction(tx => tx.execute("update warning set delivery = 'waiting'")) fails _
-    }
-
+    expect write_directly(["update warning set delivery = 'waiting'"]).contains("sent_is_final")
     expect delivery(ann) == "sent"
   })
 }
@@ -230,7 +221,7 @@ test "the database refuses to queue a sent warning again" {
 // Leaves a warning whose mail the relay has taken without saying so. With `:drop` that try is over,
 // and with `:stall` it's still waiting for the answer.
 fn boat_with_unconfirmed_warning(relay: PeerResponse) -> Boat {
-  ann = boat_with_quota()
+  ann = boat_with_quota(10_000)
   set_peer("smtp", relay)
   _ = ann.land("8000")
   wait(5s)
@@ -270,7 +261,7 @@ test "the database refuses to queue an unconfirmed warning again" {
 
 test "that the relay declined one try doesn't let a later one be repeated" {
   with_server(() => {
-    ann = boat_with_quota()
+    ann = boat_with_quota(10_000)
     set_peer("smtp", :status(451))
     _ = ann.land("8000")
     wait(10s)
@@ -286,7 +277,7 @@ test "that the relay declined one try doesn't let a later one be repeated" {
 // The library cancels a try whose lease has ended, so two real copies seldom get this far.
 test "a try that another has overtaken can't complete its mail, or undo the other's" {
   with_server(() => {
-    ann = boat_with_quota()
+    ann = boat_with_quota(10_000)
     _ = ann.land("8000")
     kill()
     with db.Pool = db.new_pool(), db.Db = test_db.of_scene() {
@@ -308,8 +299,7 @@ fn only_warning(edit tx: Tx) -> Queued { row.required(tx.one<Queued>("select * f
 test "whatever fails, a warning is mailed once, or else is listed as unconfirmed" {
   set_time_limit(10m)
   with_server(() => {
-    (boat, since) = (boat_with_quota(), checkpoint())
-    ann = Boat { id: boat.id, skipper: boat.skipper.with_header("idempotency-key", "k") }
+    (ann, since) = (boat_with_quota(10_000).with_key(), checkpoint())
     simulate(() => {
       _ = ann.land("8000")
       wait(1s)

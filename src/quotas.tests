@@ -3,8 +3,8 @@ import sql { Sql }
 import tasks
 import server/scenarios
 import ./helpers {
-  Boat, Report, add_boat, add_season, insert_haul, manager, move_season, post_season, test_keys,
-  with_server, write_directly,
+  Boat, Report, add_boat, add_season, boat_with_quota, insert_haul, manager, move_season,
+  post_season, test_keys, with_server, write_directly,
 }
 
 with scenarios
@@ -162,8 +162,7 @@ test "the database refuses to move a quota's days apart from its season's" {
 
 test "the database refuses a season's new days if they take a haul off a quota, or miss one" {
   with_server(() => {
-    ann = add_boat("ann")
-    _ = ann.set_quota(add_season(), 100)
+    ann = boat_with_quota(100)
     _ = ann.land("10", "2027-02-01")
     _ = ann.land("5", "2026-12-31")
 
@@ -180,8 +179,7 @@ test "the database refuses a season's new days if they take a haul off a quota, 
 
 test "the database refuses an overrun that isn't flagged from the landing that crossed the quota" {
   with_server(() => {
-    ann = add_boat("ann")
-    _ = ann.set_quota(add_season(), 100)
+    ann = boat_with_quota(100)
     for kg in ["60", "40", "1", "0", "5"] { _ = ann.land(kg) }
 
     rule = "overrun_is_flagged_from_its_crossing"

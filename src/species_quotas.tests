@@ -3,8 +3,8 @@ import sql { Sql }
 import tasks
 import server/scenarios
 import ./helpers {
-  Report, add_boat, add_season, insert_haul, listed, manager, move_season, post_season, test_keys,
-  void, with_server, write_directly,
+  Report, add_boat, add_season, insert_haul, listed, manager, move_season, post_season, set_void,
+  test_keys, void, with_server, write_directly,
 }
 
 with scenarios
@@ -253,10 +253,8 @@ test "the database refuses to count anything else in a species' total" {
       .contains("species_landing_is_real")
 
     id = ann.land("5").int_at("id")
-    set_void: Sql =
-      "update haul set voided_at = now(), voided_by = 1, void_reason = 'mistyped' where id = {id}"
-    expect write_directly([set_void]).contains("void_haul_is_off_species_quotas")
-    expect write_directly([set_void, "delete from species_landing", write_total(0)]) == "saved"
+    expect write_directly([set_void(id)]).contains("void_haul_is_off_species_quotas")
+    expect write_directly([set_void(id), "delete from species_landing", write_total(0)]) == "saved"
   })
 }
 

@@ -4,8 +4,8 @@ import sql { Sql }
 import tasks
 import server/scenarios { checkpoint, set_peer, wait }
 import ./helpers {
-  Report, add_boat, add_manager, add_scientist, add_season, insert_haul, manager, test_keys, void,
-  with_server, write_directly,
+  Report, add_boat, add_manager, add_scientist, add_season, boat_with_quota, insert_haul, manager,
+  set_void, test_keys, void, with_server, write_directly,
 }
 
 with scenarios
@@ -42,8 +42,7 @@ test "a void that's retried under its key gets its first reply" {
 
 test "a warning is still mailed after its haul is voided, and isn't raised again" {
   with_server(() => {
-    (ann, since) = (add_boat("ann"), checkpoint())
-    _ = ann.set_quota(add_season(), 100)
+    (ann, since) = (boat_with_quota(100), checkpoint())
     set_peer("smtp", :down)
     _ = ann.land("80")
     wait(3s)
@@ -60,8 +59,7 @@ test "a warning is still mailed after its haul is voided, and isn't raised again
 
 test "two managers void one haul as another is landed, and one void is kept" {
   with_server(() => {
-    (ann, managers) = (add_boat("ann"), [manager(), add_manager("max")])
-    _ = ann.set_quota(add_season(), 100)
+    (ann, managers) = (boat_with_quota(100), [manager(), add_manager("max")])
     for kg in ["90", "60"] { _ = ann.land(kg) }
     statuses = simulate(only: [], () => tasks.map_index(3, i => {
       if i < 2 { void(1, "from {i}", by: managers[i]).status() } else { ann.land("50").status() }
@@ -88,13 +86,6 @@ test "a haul is voided as its quota is first set, and doesn't count in it" {
     expect ann.skipper.get("/quotas").json_at("items.0.landed_kg") == "60.000"
     expect ann.skipper.get("/hauls?is_over_quota=true").int_at("items.size") == 0
   })
-}
-
-fn set_void(id: Int, by: Int? = 1, reason: Str? = "mistyped") -> Sql {
-  """
-    update haul set voided_at = now(), voided_by = {by}, void_reason = {reason}, is_over_quota = false
-    where id = {id}
-    """
 }
 
 test "the database takes a void only if it records a manager and a reason" {
@@ -150,8 +141,7 @@ test "the database refuses to undo or reword a void, or to change its haul" {
 
 test "the database refuses a total or a flag that still counts a void haul" {
   with_server(() => {
-    ann = add_boat("ann")
-    _ = ann.set_quota(add_season(), 100)
+    ann = boat_with_quota(100)
     for kg in ["60", "50", "45", "10"] { _ = ann.land(kg) }
 
     (recount, unflag): (Sql, Sql) =

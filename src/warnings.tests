@@ -3,8 +3,8 @@ import sql { Sql }
 import tasks
 import server/scenarios { checkpoint, set_peer, wait }
 import ./helpers {
-  add_boat, add_season, insert_haul, listed, manager, post_season, put_season, test_keys, void,
-  with_server, write_directly,
+  add_boat, add_season, boat_with_quota, insert_haul, listed, manager, post_season, put_season,
+  test_keys, void, with_server, write_directly,
 }
 
 with scenarios
@@ -112,8 +112,7 @@ test "the warnings that a season's new days raise go by fraction, and then in th
 
 test "landings that reach a threshold at once raise one warning" {
   with_server(() => {
-    ann = add_boat("ann")
-    _ = ann.set_quota(add_season(), 100)
+    ann = boat_with_quota(100)
     _ = ann.land("40")
     statuses = simulate(only: [], () => tasks.map_index(3, _ => ann.land("19.9").status()))
     expect statuses == [201, 201, 201] and ann.warned() == ["- 0.800"]
@@ -202,8 +201,7 @@ test "the database refuses to repeat, forget or move a warning" {
 
 test "the database refuses to leave a reached threshold without its warning" {
   with_server(() => {
-    ann = add_boat("ann")
-    _ = ann.set_quota(add_season(), 100)
+    ann = boat_with_quota(100)
     _ = ann.land("72")
 
     rule = "reached_threshold_is_warned_of"
@@ -218,8 +216,7 @@ test "the database refuses to leave a reached threshold without its warning" {
 
 test "the database refuses a warning that isn't due" {
   with_server(() => {
-    ann = add_boat("ann")
-    _ = ann.set_quota(add_season(), 100)
+    ann = boat_with_quota(100)
     _ = ann.land("72")
     for early in [
       insert_warning(0.8, 100, 80),
@@ -236,7 +233,7 @@ test "the database refuses a warning that isn't due" {
 
 test "the database refuses a warning for a vessel that has landed nothing" {
   with_server(() => {
-    _ = add_boat("ann").set_quota(add_season(), 100)
+    _ = boat_with_quota(100)
     writes: List<Sql> = [
       "update quota set limit_kg = 0, warning_fractions = '\{1}'",
       insert_warning(1, 0, 0),
