@@ -12,11 +12,10 @@ import subprocess
 import time
 
 from relay import relaying
-from service import call, list_all, running, wait_until
+from service import SEASON, Vessel, add_season, call, list_all, running, wait_until
 
 VESSELS = range(1, 101)
 SPECIES = [f"species{n}" for n in range(10)]
-SEASON = {"name": "2024", "first_day": "2024-01-01", "last_day": "2024-05-31"}
 
 
 def add_hauls(day, count):
@@ -30,13 +29,11 @@ def add_hauls(day, count):
 
 
 def add_fleet():
-    call("POST", "/seasons", SEASON)
-    for vessel in VESSELS:
-        call("POST", "/vessels", {"name": f"boat{vessel}", "skipper_email": f"{vessel}@example.com"})
+    add_season(last_day="2024-05-31")
+    vessels = [Vessel(f"boat{n}") for n in VESSELS]
     add_hauls("2024-03-01", 500)
-    for vessel in VESSELS:
-        for path in ["", *(f"/{species}" for species in SPECIES)]:
-            call("PUT", f"/vessels/{vessel}/quotas/1{path}", {"limit_kg": 1_000_000})
+    for vessel in vessels:
+        vessel.set_quotas(dict.fromkeys([None, *SPECIES], 1_000_000))
 
 
 def extend_during_mail(last_day, hauls, fractions):
@@ -55,7 +52,7 @@ def expect_each_species(kg):
 
 
 def expect_mailed(relay, each):
-    mails = sorted(f"{vessel}@example.com" for vessel in VESSELS for _ in range(each))
+    mails = sorted(f"boat{vessel}@example.com" for vessel in VESSELS for _ in range(each))
     wait_until(lambda: len(relay.taken) >= len(mails))
     wait_until(lambda: [it["delivery"] for it in list_all("/warnings")] == ["sent"] * len(mails))
     assert sorted(relay.taken) == mails

@@ -5,22 +5,15 @@ memory for, so a download can't pass by holding a whole week or a whole area."""
 import gzip
 import random
 from collections import Counter
-from service import call, running, send
+from service import Vessel, call, running, send
 
 MEMORY, HAULS, SPECIES_EACH = "64M", 200, 5000
 
 
-def add_skipper():
-    vessel = call("POST", "/vessels", {"name": "Annie", "skipper_email": "ann@example.com"})["id"]
-    account = call("POST", "/accounts", {"name": "Ann", "role": "skipper", "vessel_id": vessel})
-    return call("POST", f"/accounts/{account['id']}/token")["token"]
-
-
-def check_week(token, monday, hauls):
+def check_week(vessel, monday, hauls):
     """Each haul is an area and its species, and catches 1 kg of each with one unit of effort."""
     for area, species in hauls:
-        haul = {"hauled_on": monday, "area": area, "gear": "trawl", "effort": 1, "soak_minutes": 60}
-        call("POST", "/hauls", {**haul, "catch_kg": dict.fromkeys(species, 1)}, token)
+        vessel.report(hauled_on=monday, area=area, soak_minutes=60, catch_kg=dict.fromkeys(species, 1))
 
     efforts = Counter(area for area, _ in hauls)
     catches = Counter(f"{area},{name}" for area, species in hauls for name in species)
@@ -43,12 +36,12 @@ def draw_hauls(rng, areas, species):
 
 with running(STET_MEMORY=MEMORY):
     call("PUT", "/gears/trawl", {"factor": 1})
-    token, rng = add_skipper(), random.Random(1)
+    vessel, rng = Vessel("ann"), random.Random(1)
 
     # Each haul's species sort before all of the earlier ones.
     descending = [
         ("4a", [f"{haul:03}-{n:x}" for n in range(SPECIES_EACH)]) for haul in reversed(range(HAULS))
     ]
-    check_week(token, "2024-01-01", descending)
-    check_week(token, "2024-01-08", draw_hauls(rng, areas=3, species=2_000_000))
-    check_week(token, "2024-01-15", draw_hauls(rng, areas=10_000, species=SPECIES_EACH))
+    check_week(vessel, "2024-01-01", descending)
+    check_week(vessel, "2024-01-08", draw_hauls(rng, areas=3, species=2_000_000))
+    check_week(vessel, "2024-01-15", draw_hauls(rng, areas=10_000, species=SPECIES_EACH))

@@ -12,7 +12,7 @@ from collections import defaultdict
 from concurrent.futures import ThreadPoolExecutor
 from fractions import Fraction
 
-from service import call, list_all, running, send, wait_until
+from service import Vessel, add_season, call, list_all, running, send, wait_until
 
 VESSELS, HAULS_EACH = 12, 200
 LIMITS_KG = {None: 100_000, "cod": 20_000, "had": 35_000}  # None is the overall quota.
@@ -29,15 +29,6 @@ def download(query=""):
     text = gzip.decompress(reply.read())
     assert text == send("GET", f"/catch-rates{query}").read()
     return list(csv.DictReader(io.StringIO(text.decode())))
-
-
-def add_vessel(name, season):
-    vessel = call("POST", "/vessels", {"name": name, "skipper_email": f"{name}@example.com"})["id"]
-    for species, limit_kg in LIMITS_KG.items():
-        path = f"/vessels/{vessel}/quotas/{season}" + (f"/{species}" if species else "")
-        call("PUT", path, {"limit_kg": limit_kg})
-    account = call("POST", "/accounts", {"name": name, "role": "skipper", "vessel_id": vessel})
-    return call("POST", f"/accounts/{account['id']}/token")["token"]
 
 
 def random_haul(rng):
@@ -127,17 +118,17 @@ def check_warnings(landed):
     wait_until(lambda: all(it["delivery"] == "sent" for it in list_all("/warnings")))
 
 
-def check_largest(token):
+def check_largest(vessel):
     call("PUT", "/gears/huge", {"factor": 1_000_000, "standard_soak_minutes": 1})
     catch = {f"{n:x}": 1 for n in range(7500)}  # nearly 64 KiB
     catch["0"] = 10_000_000 - 7499
-    call("PUT", "/vessels/1/quotas/1/0", {"limit_kg": 10**9})
+    vessel.set_quotas({"0": 10**9})
     haul = {"hauled_on": "2024-06-03", "area": "z" * 40, "gear": "huge", "catch_kg": catch}
     for _ in range(200):
-        last = call("POST", "/hauls", {**haul, "effort": 1_000_000, "soak_minutes": 527_040}, token)
+        last = vessel.report(**haul, effort=1_000_000, soak_minutes=527_040)
 
     assert last["over_quota_species"] == ["0"]
-    landings = call("GET", "/landings?season_id=1", token=token)["items"]
+    landings = call("GET", "/landings?season_id=1", token=vessel.token)["items"]
     assert (landings[0]["landed_kg"], landings[0]["has_quota"]) == (200 * catch["0"], True)
     rows = download(f"?area={haul['area']}")
     assert len(rows) == 7500 and rows[0]["catch_kg"] == f"{200 * catch['0']}.000"
@@ -152,12 +143,13 @@ def check_largest(token):
 def main():
     for code, conversion in GEARS.items():
         call("PUT", f"/gears/{code}", conversion)
-    season = {"name": "2024", "first_day": "2024-01-01", "last_day": "2024-12-31"}
-    season_id = call("POST", "/seasons", season)["id"]
-    tokens = [add_vessel(f"boat{n}", season_id) for n in range(VESSELS)]
+    add_season()
+    vessels = [Vessel(f"boat{n}") for n in range(VESSELS)]
+    for vessel in vessels:
+        vessel.set_quotas(LIMITS_KG)
 
     rng = random.Random(1)
-    reports = [(random_haul(rng), token) for token in tokens for _ in range(HAULS_EACH)]
+    reports = [(random_haul(rng), vessel.token) for vessel in vessels for _ in range(HAULS_EACH)]
     rng.shuffle(reports)
     with ThreadPoolExecutor(16) as pool:
         ids = list(pool.map(lambda report: call("POST", "/hauls", *report)["id"], reports))
@@ -173,7 +165,7 @@ def main():
     check_rates([haul for id, (haul, _) in zip(ids, reports) if id not in voided])
     check_quotas(reports, voided)
     check_warnings(landed)
-    check_largest(tokens[0])
+    check_largest(vessels[0])
 
 
 with running():

@@ -5,7 +5,7 @@ import os
 import subprocess
 
 from relay import relaying
-from service import call, list_all, running, wait_until
+from service import Vessel, add_season, list_all, running, wait_until
 
 # The relay's answers to an address, and how each leaves the warning.
 TO_ADDRESS = {
@@ -24,15 +24,6 @@ TO_ADDRESS = {
 TO_MAIL = {"552 5.2.2 mailbox full": "waiting", "552 5.3.4 too large": "refused"}
 
 
-def warn(address):
-    vessel = call("POST", "/vessels", {"name": address, "skipper_email": address})["id"]
-    account = call("POST", "/accounts", {"name": address, "role": "skipper", "vessel_id": vessel})
-    token = call("POST", f"/accounts/{account['id']}/token")["token"]
-    call("PUT", f"/vessels/{vessel}/quotas/1", {"limit_kg": 100})
-    haul = {"hauled_on": "2024-06-03", "area": "6a", "gear": "trawl", "effort": 10, "soak_minutes": 0}
-    call("POST", "/hauls", {**haul, "catch_kg": {"cod": 85}}, token)
-
-
 def deliveries():
     return [it["delivery"] for it in list_all("/warnings")]
 
@@ -44,13 +35,14 @@ def has_tried_all():
 
 
 def main(relay):
-    call("POST", "/seasons", {"name": "2024", "first_day": "2024-01-01", "last_day": "2024-12-31"})
+    add_season()
     expected = {}
     for refusals, answers in [(relay.refused_addresses, TO_ADDRESS), (relay.refused_mails, TO_MAIL)]:
         for answer, delivery in answers.items():
-            address = f"skipper{len(expected)}@example.com"
-            refusals[address], expected[address] = answer, delivery
-            warn(address)
+            vessel = Vessel(f"skipper{len(expected)}")
+            refusals[vessel.address], expected[vessel.address] = answer, delivery
+            vessel.set_quotas({None: 100})
+            vessel.report(catch_kg={"cod": 85})
 
     wait_until(has_tried_all)
     assert deliveries() == list(expected.values()), deliveries()

@@ -6,37 +6,23 @@ import time
 from collections import Counter
 from concurrent.futures import ThreadPoolExecutor
 
-from service import call, list_all, running
+from service import SEASON, Vessel, add_season, call, list_all, running
 
 VESSELS, HAULS_EACH = 10, 100
 # Every vessel crosses the first.
 LIMITS_KG = {f"quota{n:02}": 10_000 if n else 60 for n in range(40)}
-SEASON = {"name": "2024", "first_day": "2024-01-01", "last_day": "2024-05-31"}
+CATCH_KG = dict.fromkeys(LIMITS_KG, 1)
 
 
-def add_vessel(name):
-    vessel = call("POST", "/vessels", {"name": name, "skipper_email": f"{name}@example.com"})["id"]
-    call("PUT", f"/vessels/{vessel}/quotas/1", {"limit_kg": 1_000_000})
-    for species, limit_kg in LIMITS_KG.items():
-        call("PUT", f"/vessels/{vessel}/quotas/1/{species}", {"limit_kg": limit_kg})
-    account = call("POST", "/accounts", {"name": name, "role": "skipper", "vessel_id": vessel})
-    return call("POST", f"/accounts/{account['id']}/token")["token"]
-
-
-def report(token):
-    haul = {"hauled_on": "2024-06-03", "area": "4a", "gear": "trawl", "effort": 1, "soak_minutes": 0}
-    call("POST", "/hauls", {**haul, "catch_kg": dict.fromkeys(LIMITS_KG, 1)}, token)
-
-
-def extend_during_reports(tokens):
+def extend_during_reports(vessels):
     done = threading.Event()
 
-    def keep_reporting(token):
+    def keep_reporting(vessel):
         while not done.wait(0.2):
-            report(token)
+            vessel.report(catch_kg=CATCH_KG)
 
-    with ThreadPoolExecutor(len(tokens)) as pool:
-        skippers = pool.map(keep_reporting, tokens)
+    with ThreadPoolExecutor(len(vessels)) as pool:
+        skippers = pool.map(keep_reporting, vessels)
         start = time.monotonic()
         try:
             call("PUT", "/seasons/1", {**SEASON, "last_day": "2024-06-07"})
@@ -47,11 +33,13 @@ def extend_during_reports(tokens):
 
 
 def main():
-    call("POST", "/seasons", SEASON)
-    tokens = [add_vessel(f"boat{n}") for n in range(VESSELS)]
-    for token in tokens * HAULS_EACH:
-        report(token)
-    extend_during_reports(tokens[:3])
+    add_season(last_day="2024-05-31")
+    vessels = [Vessel(f"boat{n}") for n in range(VESSELS)]
+    for vessel in vessels:
+        vessel.set_quotas({None: 1_000_000, **LIMITS_KG})
+    for vessel in vessels * HAULS_EACH:
+        vessel.report(catch_kg=CATCH_KG)
+    extend_during_reports(vessels[:3])
 
     hauls = Counter()
     for haul in list_all("/hauls"):

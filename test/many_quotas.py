@@ -5,7 +5,7 @@ import statistics
 import time
 from concurrent.futures import ThreadPoolExecutor
 
-from service import call, list_all, running
+from service import Vessel, add_season, call, list_all, running
 
 HAULS = 2000
 # Every fourth is crossed, each at its own haul.
@@ -14,25 +14,18 @@ CATCH_KG = dict.fromkeys([*LIMITS_KG, *(f"other{n}" for n in range(60))], 1)
 
 
 def main():
-    season = {"name": "2024", "first_day": "2024-01-01", "last_day": "2024-12-31"}
-    season_id = call("POST", "/seasons", season)["id"]
-    vessel = call("POST", "/vessels", {"name": "ann", "skipper_email": "ann@example.com"})["id"]
-    account = call("POST", "/accounts", {"name": "ann", "role": "skipper", "vessel_id": vessel})
-    token = call("POST", f"/accounts/{account['id']}/token")["token"]
-    haul = {"hauled_on": "2024-06-03", "area": "4a", "gear": "trawl", "effort": 1, "soak_minutes": 0}
+    add_season()
+    vessel = Vessel("ann")
 
     def time_report():
         start = time.monotonic()
-        call("POST", "/hauls", {**haul, "catch_kg": CATCH_KG}, token)
+        vessel.report(catch_kg=CATCH_KG)
         return time.monotonic() - start
 
     with ThreadPoolExecutor(4) as pool:
         list(pool.map(lambda _: time_report(), range(HAULS)))
 
-    quotas = f"/vessels/{vessel}/quotas/{season_id}"
-    call("PUT", quotas, {"limit_kg": 1_000_000})
-    for species, limit_kg in LIMITS_KG.items():
-        call("PUT", f"{quotas}/{species}", {"limit_kg": limit_kg})
+    vessel.set_quotas({None: 1_000_000, **LIMITS_KG})
 
     seconds = [time_report() for _ in range(9)]
     print("reports took", *(f"{it:.2f}" for it in seconds), "s")
@@ -50,7 +43,7 @@ def main():
     assert totals == [len(counted) * len(CATCH_KG)] + [len(counted)] * 40
     assert [
         (it["species"], it["landed_kg"], it["has_quota"])
-        for it in list_all(f"/landings?season_id={season_id}")
+        for it in list_all("/landings?season_id=1")
     ] == [(species, len(counted), species in LIMITS_KG) for species in sorted(CATCH_KG)]
 
 

@@ -10,6 +10,8 @@ from fractions import Fraction
 
 URL = os.environ["URL"]
 ADMIN = "a token for these scripts only"
+SEASON = {"name": "2024", "first_day": "2024-01-01", "last_day": "2024-12-31"}
+HAUL = {"hauled_on": "2024-06-03", "area": "4a", "gear": "trawl", "effort": 1, "soak_minutes": 0}
 
 
 def send(method, path, body=None, token=ADMIN, headers={}):
@@ -28,6 +30,30 @@ def list_all(path):
     while "next" in page:
         page = call("GET", f"{path}{'&' if '?' in path else '?'}after={page['next']}")
         yield from page["items"]
+
+
+def add_season(**fields):
+    """A script has one season, and `Vessel.set_quotas` relies on its id."""
+    assert call("POST", "/seasons", {**SEASON, **fields})["id"] == 1
+
+
+class Vessel:
+    """A newly registered vessel, with an account and a token for its skipper."""
+
+    def __init__(self, name):
+        self.address = f"{name}@example.com"
+        self.id = call("POST", "/vessels", {"name": name, "skipper_email": self.address})["id"]
+        account = call("POST", "/accounts", {"name": name, "role": "skipper", "vessel_id": self.id})
+        self.token = call("POST", f"/accounts/{account['id']}/token")["token"]
+
+    def set_quotas(self, limits_kg):
+        """Takes a limit for each species. None stands for the overall quota."""
+        for species, limit_kg in limits_kg.items():
+            path = f"/vessels/{self.id}/quotas/1" + (f"/{species}" if species else "")
+            call("PUT", path, {"limit_kg": limit_kg})
+
+    def report(self, **fields):
+        return call("POST", "/hauls", {**HAUL, **fields}, self.token)
 
 
 def wait_until(is_done):
