@@ -1,11 +1,12 @@
 import keys { KeyChecks }
 import sql { Sql }
 import tasks
-import server/scenarios { Reply, TestClient, checkpoint, set_peer, start, wait }
+import server/scenarios { Reply, TestClient, checkpoint, kill, set_peer, start, wait }
 import server/test_db
 import ./helpers {
-  across_new_token, across_post, add_boat, add_manager, add_scientist, add_season, manager,
-  snapshot, test_keys, vessel_lists, void, with_server, with_token, write_directly,
+  across_new_token, across_post, add_boat, add_manager, add_scientist, add_season, add_skipper,
+  boat_with_quota, listed, manager, snapshot, test_keys, vessel_lists, void, with_server,
+  with_token, write_directly,
 }
 
 with scenarios
@@ -69,6 +70,34 @@ test "accounts are listed in order and in pages, with nothing of their tokens" {
     for action in ["close", "token"] {
       expect manager().post("/accounts/9/{action}", "").status() == 404
     }
+  })
+}
+
+test "only a manager finds a skipper's account and closes it for good, and the vessel goes on" {
+  with_server(() => {
+    (ann, _, sam) = (boat_with_quota(100), add_boat("bo"), add_scientist("sam"))
+    for kg in ["80", "20"] { _ = ann.land(kg) }
+    expect listed(manager(), "/accounts", ["id", "role"])[0] == "1 manager"
+    expect listed(manager(), "/accounts?vessel_id={ann.id}", ["id", "name"]) == ["2 ann"]
+    for client in [ann.skipper, sam] {
+      expect client.get("/accounts").status() == 403
+      expect client.post("/accounts/2/close", "").status() == 403
+    }
+
+    for _ in 0..2 {
+      closed = manager().post("/accounts/2/close", "")
+      expect closed.status() == 200 and closed.json_at("is_closed") == "true"
+    }
+
+    expect ann.skipper.get("/hauls").status() == 401
+    kill()
+    start([])
+    expect ann.skipper.get("/hauls").status() == 401
+    expect manager().post("/accounts/2/token", "").status() == 409
+
+    relief = ann.using(add_skipper("relief", ann.id))
+    expect relief.listed("/hauls", ["id"]).size == 2 and relief.warned().size == 2
+    expect manager().post("/accounts/1/close", "").status() == 409
   })
 }
 

@@ -5,7 +5,7 @@ import tasks
 import server/scenarios { checkpoint, set_peer, wait }
 import ./helpers {
   Report, add_boat, add_manager, add_scientist, add_season, boat_with_quota, insert_haul, manager,
-  set_void, test_keys, void, with_server, write_directly,
+  rate_rows, set_void, test_keys, void, with_server, write_directly,
 }
 
 with scenarios
@@ -28,6 +28,80 @@ test "a void haul is listed as it was reported, with who voided it, when and why
     expect ann.skipper.get("/hauls?is_void=true").json_at("items") == "[{reply.body}]"
     expect ann.skipper.get("/hauls?is_void=false").json_at("items")
       == "[{before.json_at("items.1")}]"
+  })
+}
+
+test "a void puts the total, flags and rate right, and only a new fraction then warns again" {
+  with_server(() => {
+    ann = boat_with_quota(2000)
+    _ = manager().put("/gears/trawl", `{"factor":1}`)
+    ids = [`{"cod":300}`, `{"cod":8000}`, `{"cod":200}`].map(
+      catch_kg => ann.report(Report { effort: "10", catch_kg }).int_at("id")
+    )
+    expect ann.flagged(["landed_kg"]) == ["8000.000", "200.000"]
+    expect ann.warned() == ["- 0.800", "- 1.000"]
+
+    expect void(ids[1], "typed 8000 for 800").status() == 200
+    expect ann.totals() == ["- 500.000"] and ann.flagged(["id"]).is_empty()
+    expect rate_rows("?area=4a") == ["2027-03-01,4a,cod,500.000,20,25,2,0"]
+    expect ann.listed("/hauls", ["id"]).size == 3 and ann.warned() == ["- 0.800", "- 1.000"]
+    expect ann.listed("/hauls?is_void=true", ["landed_kg"]) == ["8000.000"]
+    voided = ann.skipper.get("/hauls?is_void=true")
+    expect voided.int_at("items.0.voided.by") == 1
+    expect voided.text_at("items.0.voided.reason") == "typed 8000 for 800"
+
+    for kg in ["800", "400"] { _ = ann.land(kg) }
+    expect ann.totals() == ["- 1700.000"] and ann.warned().size == 2
+
+    _ = manager().put("/vessels/1/quotas/1", `{"limit_kg":2000,"warning_fractions":[0.9,0.99]}`)
+    _ = ann.land("100")
+    expect ann.warned() == ["- 0.800", "- 1.000", "- 0.900"]
+    expect ann.listed("/warnings", ["landed_kg"])[2] == "1800.000"
+  })
+}
+
+test "a void haul counts in no quota, whether that's set before or after the void" {
+  with_server(() => {
+    (ann, season) = (add_boat("ann"), add_season())
+    ids = ["600", "500", "450", "100", "70"].map(kg => ann.land(kg).int_at("id"))
+    _ = void(ids[4])
+    _ = ann.set_quota(season, 1000)
+    expect ann.totals() == ["- 1650.000"]
+    expect ann.flagged(["landed_kg"]) == ["500.000", "450.000", "100.000"]
+
+    _ = void(ids[0])
+    expect ann.totals() == ["- 1050.000"] and ann.flagged(["landed_kg"]) == ["100.000"]
+  })
+}
+
+test "a void haul with no factor is no longer listed, and is in no rate once its gear has one" {
+  with_server(() => {
+    ann = boat_with_quota(1000)
+    _ = manager().put("/gears/trawl", `{"factor":1}`)
+    _ = ann.land("800")
+    id = ann.report(Report { area: "4c", gear: "dredge", catch_kg: `{"cod":5}` }).int_at("id")
+    expect rate_rows("?area=4c").size == 1 and ann.totals() == ["- 805.000"]
+
+    _ = void(id)
+    expect rate_rows("?area=4c").is_empty() and ann.totals() == ["- 800.000"]
+    expect manager().get("/hauls-without-factor").int_at("items.size") == 0
+    expect manager().put("/gears/dredge", `{"factor":1}`).status() == 200
+    expect rate_rows("?area=4c").is_empty()
+  })
+}
+
+test "a void needs a manager, a reason and a haul that isn't void, and otherwise changes nothing" {
+  with_server(() => {
+    (ann, sam) = (boat_with_quota(2000), add_scientist("sam"))
+    (kept, voided) = (ann.land("300").int_at("id"), ann.land("8000").int_at("id"))
+    _ = void(voided)
+
+    before = ann.skipper.get("/hauls").body
+    for client in [ann.skipper, sam] { expect void(kept, by: client).status() == 403 }
+    for reason in ["", "x".repeat(201)] { expect void(kept, reason).status() == 400 }
+    expect void(voided, "another reason").status() == 409
+    expect void(999_999).status() == 404
+    expect ann.skipper.get("/hauls").body == before and ann.totals() == ["- 300.000"]
   })
 }
 

@@ -3,8 +3,8 @@ import sql { Sql }
 import tasks
 import server/scenarios { checkpoint, set_peer, wait }
 import ./helpers {
-  add_boat, add_season, boat_with_quota, insert_haul, listed, manager, post_season, put_season,
-  test_keys, void, with_server, write_directly,
+  add_boat, add_season, boat_with_quota, insert_haul, listed, mails_to, manager, post_season,
+  put_season, test_keys, void, with_server, write_directly,
 }
 
 with scenarios
@@ -35,6 +35,28 @@ test "lowering a quota can raise a warning, but changing it again can't repeat t
     _ = ann.set_quota(season, 200)
     _ = ann.land("90")
     expect ann.warned() == ["- 0.800"]
+  })
+}
+
+test "a quota of 0 kg uses up no warning while nothing has been landed" {
+  with_server(() => {
+    (ann, since) = (boat_with_quota(0), checkpoint())
+    expect ann.land("0").json_at("is_over_quota") == "false"
+    expect ann.warned().is_empty() and mails_to("ann", since) == 0
+
+    _ = ann.set_quota(1, 1000)
+    _ = ann.land("800")
+    expect ann.listed("/warnings", ["fraction", "limit_kg", "landed_kg"])
+      == ["0.800 1000.000 800.000"]
+    expect mails_to("ann", since) == 1
+  })
+}
+
+test "the least landing under a quota of 0 kg is flagged, and raises every warning" {
+  with_server(() => {
+    ann = boat_with_quota(0)
+    expect ann.land("0.001").json_at("is_over_quota") == "true"
+    expect ann.warned() == ["- 0.800", "- 1.000"]
   })
 }
 
