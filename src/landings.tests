@@ -1,7 +1,8 @@
 import keys { KeyChecks }
 import server/scenarios
 import ./helpers {
-  Report, add_boat, add_season, listed, manager, post_season, test_keys, void, with_server,
+  Report, add_boat, add_scientist, add_season, listed, manager, post_season, test_keys, void,
+  with_server,
 }
 
 with scenarios
@@ -43,5 +44,24 @@ test "landings are paged by vessel and species, and say which have that season's
     expect listed(manager(), "{path}&vessel_id={bo.id}", fields) == hers
     expect bo.listed(path, fields) == hers
     expect bo.listed("{path}&vessel_id={ann.id}", fields).is_empty()
+  })
+}
+
+test "a misspelt species is listed as having no quota, until its haul is voided" {
+  with_server(() => {
+    (eve, fay, season) = (add_boat("Eve"), add_boat("Fay"), add_season())
+    _ = fay.set_species_quota(season, "skate", 0)
+    _ = fay.land_catch(`{"cod":500,"skate":2}`)
+    misspelt = fay.land_catch(`{"codd":40,"had":0}`).int_at("id")
+
+    path = "/landings?season_id={season}"
+    (cod, codd, skate) = ("2 cod 500.000 false", "2 codd 40.000 false", "2 skate 2.000 true")
+    expect fay.listed(path, fields) == [cod, codd, skate]
+    expect fay.listed("{path}&has_quota=false", fields) == [cod, codd]
+    _ = void(misspelt)
+    expect fay.listed(path, fields) == [cod, skate]
+
+    expect eve.listed("{path}&vessel_id={fay.id}", fields).is_empty()
+    expect add_scientist("sam").get(path).status() == 403
   })
 }

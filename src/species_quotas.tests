@@ -1,14 +1,16 @@
 import keys { KeyChecks }
 import sql { Sql }
 import tasks
-import server/scenarios
+import server/scenarios { Checkpoint, Reply, checkpoint, last_as_reply }
 import ./helpers {
-  Report, add_boat, add_season, insert_haul, listed, manager, move_season, post_season, set_void,
-  test_keys, void, with_server, write_directly,
+  Boat, Report, add_boat, add_scientist, add_season, insert_haul, listed, mails_to, manager,
+  move_season, post_season, set_void, test_keys, void, with_server, write_directly,
 }
 
 with scenarios
 with Keys, KeyChecks = test_keys()
+
+// ## Setting, listing and removing
 
 test "a species' quota counts that species alone, in earlier and later hauls that aren't void" {
   with_server(() => {
@@ -94,7 +96,26 @@ test "a malformed species is refused as a malformed gear is, and so are bad term
   })
 }
 
+test "only a manager sets or removes a species' quota, for a vessel and a season that exist" {
+  with_server(() => {
+    (fay, sam, season) = (add_boat("Fay"), add_scientist("sam"), add_season())
+    _ = fay.set_species_quota(season, "skate", 0)
+    (path, terms) = ("/vessels/{fay.id}/quotas/{season}/skate", `{"limit_kg":9}`)
+    for client in [fay.skipper, sam] {
+      expect client.put(path, terms).status() == 403 and client.delete(path).status() == 403
+    }
+
+    for unknown in ["/vessels/99/quotas/{season}/skate", "/vessels/{fay.id}/quotas/99/skate"] {
+      expect manager().put(unknown, terms).status() == 404
+      expect manager().delete(unknown).status() == 404
+    }
+  })
+}
+
+// ## Flags and warnings
+
 const id_and_flags: List<Str> = ["id", "is_over_quota", "over_quota_species"]
+const weight_and_flags: List<Str> = ["landed_kg", "is_over_quota", "over_quota_species"]
 
 test "a haul is over the quota of each species that it lands and leaves above its limit" {
   with_server(() => {
@@ -156,6 +177,104 @@ test "each quota's flags follow its own limit, voids and removal" {
   })
 }
 
+fn flags_of(receipt: Reply) -> Text {
+  "{receipt.json_at("is_over_quota")} {receipt.json_at("over_quota_species")}"
+}
+
+fn reach_one_species_threshold(eve: Boat, season: Int, since: Checkpoint) {
+  _ = eve.set_species_quota(season, "cod", 1000)
+  _ = eve.set_species_quota(season, "had", 2000)
+  _ = eve.land_catch(`{"cod":799.999,"had":100}`)
+  expect eve.warned().is_empty()
+
+  _ = eve.land_catch(`{"cod":0.001,"had":1400}`)
+  expect eve.listed("/warnings", ["species", "fraction", "limit_kg", "landed_kg"])
+    == ["cod 0.800 1000.000 800.000"]
+  expect mails_to("Eve", since) == 1
+  expect last_as_reply(since.outgoing_calls("MAIL")).header("subject")
+    == "Eve has reached 80% of its cod quota for 2027"
+}
+
+fn cross_one_species_quota(eve: Boat) {
+  expect flags_of(eve.land_catch(`{"cod":200,"had":100}`)) == "false []"
+  expect eve.warned() == ["cod 0.800", "had 0.800", "cod 1.000"]
+  expect flags_of(eve.land_catch(`{"cod":50,"had":10}`)) == `true ["cod"]`
+  expect flags_of(eve.land_catch(`{"cod":0,"had":20}`)) == "false []"
+}
+
+fn add_an_overall_quota(eve: Boat, season: Int) {
+  _ = eve.set_quota(season, 2670)
+  expect eve.flagged(weight_and_flags) == ["60.000 true [cod]", "20.000 true []"]
+  expect eve.warned() == ["cod 0.800", "had 0.800", "cod 1.000", "- 0.800", "- 1.000"]
+  expect eve.totals() == ["- 2680.000", "cod 1050.000", "had 1630.000"]
+  expect eve.listed("/quotas?species=cod", ["species"]) == ["cod"]
+  expect eve.listed("/warnings?species=cod", ["species"]) == ["cod", "cod"]
+}
+
+fn void_a_haul_and_cross_two_quotas(eve: Boat) {
+  expect void(eve.skipper.get("/hauls").int_at("items.2.id")).status() == 200
+  expect eve.totals() == ["- 2380.000", "cod 850.000", "had 1530.000"]
+  expect eve.flagged(weight_and_flags).is_empty() and eve.warned().size == 5
+
+  expect flags_of(eve.land_catch(`{"cod":151,"had":471}`)) == `true ["cod","had"]`
+  expect eve.listed("/warnings", ["species", "fraction", "landed_kg"])[5..]
+    == ["had 1.000 2001.000"]
+}
+
+fn remove_quotas_and_set_one_again(eve: Boat, season: Int, since: Checkpoint) {
+  for status in [204, 404] {
+    expect eve.remove_quota(season).status() == status
+    expect eve.remove_species_quota(season, "cod").status() == status
+  }
+
+  expect eve.flagged(weight_and_flags) == ["622.000 true [had]"]
+  expect eve.set_species_quota(season, "cod", 820).json_at("landed_kg") == "1001.000"
+  expect eve.flagged(weight_and_flags) == ["60.000 true [cod]", "622.000 true [cod,had]"]
+  expect eve.warned().size == 6 and mails_to("Eve", since) == 6
+}
+
+test "a vessel's three quotas each keep their own total, flags and warnings through a season" {
+  set_time_limit(120s)
+  with_server(() => {
+    _ = manager().put("/gears/trawl", `{"factor":1}`)
+    season = post_season("2027-01-01", "2027-12-31", name: "2027").int_at("id")
+    (eve, since) = (add_boat("Eve"), checkpoint())
+    reach_one_species_threshold(eve, season, since)
+    cross_one_species_quota(eve)
+    add_an_overall_quota(eve, season)
+    void_a_haul_and_cross_two_quotas(eve)
+    remove_quotas_and_set_one_again(eve, season, since)
+    expect eve.listed("/landings?season_id={season}", ["species", "landed_kg", "has_quota"])
+      == ["cod 1001.000 true", "had 2001.000 true"]
+  })
+}
+
+test "a species' quota of 0 kg is crossed only by that species, and each season warns by itself" {
+  with_server(() => {
+    (fay, season) = (add_boat("Fay"), add_season())
+    _ = fay.set_species_quota(season, "skate", 0)
+    expect flags_of(fay.land_catch(`{"cod":500,"skate":0}`)) == "false []"
+    expect fay.warned().is_empty()
+    expect flags_of(fay.land_catch(`{"skate":2}`)) == `true ["skate"]`
+    expect fay.warned() == ["skate 0.800", "skate 1.000"]
+    early = fay.report(Report { hauled_on: "2026-12-31", catch_kg: `{"skate":5}` })
+    expect flags_of(early) == "false []" and fay.totals() == ["skate 2.000"]
+
+    earlier = post_season("2026-01-01", "2026-12-31").int_at("id")
+    expect fay.set_species_quota(earlier, "skate", 5).json_at("landed_kg") == "5.000"
+    expect fay.flagged(["hauled_on"]) == ["2027-03-01"]
+    expect fay.listed("/warnings", ["season_id", "fraction"])[2..]
+      == ["{earlier} 0.800", "{earlier} 1.000"]
+
+    // Once the quota is removed, its warnings still keep the season.
+    expect manager().delete("/seasons/{earlier}").status() == 409
+    expect fay.remove_species_quota(earlier, "skate").status() == 204
+    expect manager().delete("/seasons/{earlier}").status() == 409
+  })
+}
+
+// ## Requests at once
+
 test "two landings, a void and their species' quota all arrive at once" {
   with_server(() => {
     (ann, season) = (add_boat("ann"), add_season())
@@ -197,6 +316,8 @@ test "a species' quota is removed as a landing crosses it, and nothing is left f
     expect statuses == [204, 201] and ann.flagged(id_and_flags).is_empty()
   })
 }
+
+// ## The database's rules
 
 // It's in the first vessel's cod quota.
 fn insert_landing(haul_id: Int, kg: Int) -> Sql {
