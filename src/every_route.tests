@@ -4,8 +4,8 @@ import keys { KeyChecks }
 import server/scenarios { Reply, TestClient, anonymous, served_routes }
 import server/test_db
 import ./helpers {
-  across_new_token, add_boat, add_manager, add_scientist, add_season, manager, post_season,
-  snapshot, test_keys, with_server,
+  across_new_token, add_boat, add_manager, add_scientist, add_season, boat_with_quota, manager,
+  post_season, snapshot, test_keys, with_server,
 }
 
 with scenarios
@@ -146,6 +146,32 @@ test "each route takes its own parameters, and for any other names it and change
 fn refused_field(reply: Reply) -> Text {
   expect reply.status() == 400
   reply.text_at("field")
+}
+
+test "a species in the query doesn't change the overall quota, and a made-up filter is refused" {
+  with_server(() => {
+    ann = boat_with_quota(5000)
+    _ = ann.set_species_quota(1, "cod", 1000)
+    _ = ann.land_catch(`{"cod":400,"had":900}`)
+    (mistyped, before) = ("/vessels/1/quotas/1?species=cod", snapshot())
+    expect refused_field(manager().put(mistyped, `{"limit_kg":1200}`)) == "species"
+    expect refused_field(manager().delete(mistyped)) == "species"
+    expect refused_field(good_call("POST", "/hauls").with_parameter("x=1").send(ann.skipper)) == "x"
+    expect snapshot() == before and ann.warned().is_empty()
+
+    for (target, field) in [
+      ("/catch-rates?species=cod", "species"),
+      ("/catch-rates?form=2022-01-01", "form"),
+      ("/catch-rates?limit=1", "limit"),
+      ("/warnings?season_id=9", "season_id"),
+      ("/gears?x=1", "x"),
+    ] {
+      expect refused_field(manager().get(target)) == field
+    }
+
+    expect manager().get("/quotas?vessel_id={ann.id}&species=cod&limit=1").status() == 200
+    expect anonymous().get("/healthz?x=1").status() == 200
+  })
 }
 
 test "the first stray parameter is named, even with no value, and one with no name is refused too" {

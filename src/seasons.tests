@@ -1,13 +1,17 @@
 import keys { KeyChecks }
 import tasks
-import server/scenarios { checkpoint, count_writes_containing, last_as_reply, set_peer, wait }
+import server/scenarios {
+  anonymous, checkpoint, count_writes_containing, last_as_reply, set_peer, wait,
+}
 import ./helpers {
-  Boat, Report, add_boat, listed, manager, post_season, put_season, snapshot, test_keys,
-  vessel_lists, void, with_server,
+  Boat, Report, add_boat, add_scientist, listed, mails_to, manager, post_season, put_season,
+  snapshot, test_keys, vessel_lists, void, with_server,
 }
 
 with scenarios
 with Keys, KeyChecks = test_keys()
+
+// ## Adding a season
 
 test "no day is in two seasons" {
   with_server(() => {
@@ -29,6 +33,8 @@ test "of two overlapping seasons that are added at once, only one is kept" {
     expect statuses.sorted() == [201, 409]
   })
 }
+
+// ## Changing a season
 
 fn seasons_listed() -> List<Text> { listed(manager(), "/seasons", ["first_day", "last_day"]) }
 
@@ -52,6 +58,97 @@ test "a season may move over its own days and up to another's, but not onto them
     expect changed.status() == 200 and changed.body == manager().get("/seasons").json_at("items.0")
     expect seasons_listed() == ["2027-03-02 2027-04-30", "2027-05-01 2027-05-31"]
     expect post_season("2027-03-01", "2027-03-01").status() == 201
+  })
+}
+
+test "a season's name changes with its days, or else neither does" {
+  with_server(() => {
+    _ = post_season("2022-04-01", "2022-06-07")
+    autumn = post_season("2022-09-01", "2022-11-30", name: "Autumn").int_at("id")
+    fields: List<Str> = ["name", "first_day", "last_day"]
+
+    refused = put_season(autumn, "2022-06-07", "2022-11-30", name: "Late")
+    expect refused.status() == 409 and refused.text_at("code") == "overlap"
+    expect listed(manager(), "/seasons", fields)[1] == "Autumn 2022-09-01 2022-11-30"
+
+    expect put_season(autumn, "2022-12-01", "2022-12-01", name: "Late").status() == 200
+    expect listed(manager(), "/seasons", fields)[1] == "Late 2022-12-01 2022-12-01"
+  })
+}
+
+// Season 1 has a misspelt name, and Gus has been warned at 80% of his cod quota for it.
+fn boat_fishing_in_spring() -> Boat {
+  (gus, spring) = (add_boat("Gus"), post_season("2022-03-01", "2022-05-31", name: "Sprng"))
+  expect spring.status() == 201
+  _ = gus.set_species_quota(1, "cod", 1000)
+  _ = gus.set_quota(1, 5000)
+  _ = gus.land("800", "2022-04-10")
+  gus
+}
+
+test "a new name changes no record and sends no mail again" {
+  with_server(() => {
+    (since, gus) = (checkpoint(), boat_fishing_in_spring())
+    expect mails_to("Gus", since) == 1 and gus.listed("/warnings", ["delivery"]) == ["sent"]
+
+    before = snapshot(vessel_lists, by: gus.skipper)
+    for _ in 0..2 {
+      renamed = put_season(1, "2022-03-01", "2022-05-31", name: "Spring")
+      expect renamed.status() == 200
+      expect renamed.body
+        == `{"id":1,"name":"Spring","first_day":"2022-03-01","last_day":"2022-05-31"}`
+      expect mails_to("Gus", since) == 1 and snapshot(vessel_lists, by: gus.skipper) == before
+    }
+  })
+}
+
+test "later reports count on the days that a season has gained, and not on those it has given up" {
+  with_server(() => {
+    (since, gus) = (checkpoint(), boat_fishing_in_spring())
+    expect mails_to("Gus", since) == 1
+    expect put_season(1, "2022-03-01", "2022-06-07", name: "Spring").status() == 200
+    expect gus.totals() == ["- 800.000", "cod 800.000"]
+
+    expect gus.land("250", "2022-06-07").json_at("over_quota_species") == `["cod"]`
+    expect gus.totals() == ["- 1050.000", "cod 1050.000"] and mails_to("Gus", since) == 2
+    expect last_as_reply(since.outgoing_calls("MAIL")).header("subject")
+      == "Gus has reached 100% of its cod quota for Spring"
+
+    expect gus.land("10", "2022-06-08").json_at("is_over_quota") == "false"
+    expect gus.totals() == ["- 1050.000", "cod 1050.000"]
+    expect gus.listed("/landings?season_id=1", ["species", "landed_kg"]) == ["cod 1050.000"]
+
+    before = snapshot(vessel_lists, by: gus.skipper)
+    expect put_season(1, "2022-04-01", "2022-06-07", name: "Spring").status() == 200
+    expect snapshot(vessel_lists, by: gus.skipper) == before
+
+    expect gus.land("5", "2022-03-31").json_at("is_over_quota") == "false"
+    expect gus.totals() == ["- 1050.000", "cod 1050.000"]
+    expect post_season("2022-03-01", "2022-03-30").status() == 201
+  })
+}
+
+test "a change needs a manager, a season that exists, and a body that would do for a new one" {
+  with_server(() => {
+    (gus, path) = (boat_fishing_in_spring(), "/seasons/1")
+    before = snapshot(["/seasons"])
+    for bad in [
+      `{"name":"Spring","first_day":"2022-04-01","last_day":"2022-03-31"}`,
+      `{"first_day":"2022-04-01","last_day":"2022-06-07"}`,
+      `{"name":"Spring","first_day":"1899-12-31","last_day":"2022-06-07"}`,
+    ] {
+      refused = manager().put(path, bad)
+      expect refused.status() == 400 and refused.body == manager().post("/seasons", bad).body
+    }
+
+    good = `{"name":"Spring","first_day":"2022-04-01","last_day":"2022-06-30"}`
+    expect manager().put("/seasons/999999", good).status() == 404
+    for client in [gus.skipper, add_scientist("sam")] {
+      expect client.put(path, good).status() == 403
+    }
+
+    expect anonymous().put(path, good).status() == 401
+    expect snapshot(["/seasons"]) == before and manager().delete(path).status() == 409
   })
 }
 
@@ -162,6 +259,8 @@ test "a mail that's still waiting when its season is renamed has the new name" {
   })
 }
 
+// ## Requests at once
+
 test "two managers go for the same days at once, and one is told of the overlap" {
   with_server(() => {
     first = post_season("2027-01-01", "2027-01-31").int_at("id")
@@ -239,6 +338,8 @@ test "a season gives up a haul's day as a quota is set, and is refused just if t
     expect ann.totals() == ["cod {counted}"]
   })
 }
+
+// ## A change while warnings are being mailed
 
 // Each has a haul in the season, and one on the day before it.
 fn fleet_with_early_hauls() -> List<Boat> {

@@ -97,6 +97,30 @@ test "a manager chooses the thresholds, and each season has its own warnings" {
   })
 }
 
+fn fractions_after(path: Str, terms: Str) -> Text {
+  manager().put(path, terms).json_at("warning_fractions")
+}
+
+test "a quota keeps its thresholds when only its limit is sent, unless it was removed" {
+  with_server(() => {
+    (ann, overall, cod) = (boat_with_quota(5000), "/vessels/1/quotas/1", "/vessels/1/quotas/1/cod")
+    fields: List<Str> = ["species", "fraction", "landed_kg"]
+    _ = manager().put(cod, `{"limit_kg":1000,"warning_fractions":[0.5,0.6]}`)
+    _ = ann.land_catch(`{"cod":400,"had":900}`)
+
+    expect fractions_after(cod, `{"limit_kg":1100}`) == "[0.500,0.600]" and ann.warned().is_empty()
+    _ = ann.land("300")
+    expect ann.listed("/warnings", fields) == ["cod 0.500 700.000", "cod 0.600 700.000"]
+
+    expect fractions_after(overall, `{"limit_kg":6000,"warning_fractions":[0.9]}`) == "[0.900]"
+    expect fractions_after(overall, `{"limit_kg":1700}`) == "[0.900]"
+    expect ann.listed("/warnings", fields)[2..] == ["- 0.900 1600.000"]
+
+    expect manager().delete(cod).status() == 204
+    expect fractions_after(cod, `{"limit_kg":1100}`) == "[0.800,1.000]" and ann.warned().size == 3
+  })
+}
+
 test "a manager pages through warnings in the order they were raised, lowest threshold first" {
   with_server(() => {
     (boats, season) = ([add_boat("ann"), add_boat("bo")], add_season())
