@@ -1,16 +1,68 @@
 import keys { KeyChecks }
+import net
 import sql { Sql }
 import tasks
-import server/scenarios { Reply, TestClient, checkpoint, kill, set_peer, start, wait }
+import server/scenarios { Reply, TestClient, anonymous, checkpoint, kill, set_peer, start, wait }
 import server/test_db
 import ./helpers {
   across_new_token, across_post, add_boat, add_manager, add_scientist, add_season, add_skipper,
-  boat_with_quota, listed, manager, snapshot, test_keys, vessel_lists, void, with_server,
-  with_token, write_directly,
+  boat_with_quota, listed, manager, snapshot, start_copy, test_keys, vessel_lists, void,
+  with_server, with_token, write_directly,
 }
 
 with scenarios
 with Keys, KeyChecks = test_keys()
+
+// ## Adding and listing
+
+test "a skipper's account has a vessel, and no other account does" {
+  with_server(() => {
+    _ = add_boat("ann")
+    expect manager().post("/accounts", `{"name":"a","role":"skipper"}`).status() == 400
+    expect manager().post("/accounts", `{"name":"a","role":"scientist","vessel_id":1}`).status()
+      == 400
+    expect manager().post("/accounts", `{"name":"a","role":"skipper","vessel_id":9}`).status()
+      == 404
+  })
+}
+
+test "accounts are listed in order and in pages, with nothing of their tokens" {
+  with_server(() => {
+    (_, _) = (add_boat("ann"), add_scientist("sam"))
+    closed = manager().post("/accounts/3/close", "")
+    expect closed.body == `{"id":3,"name":"sam","role":"scientist","is_closed":true}`
+
+    first = manager().get("/accounts?limit=2")
+    expect first.json_at("items.0") == `{"id":1,"name":"admin","role":"manager","is_closed":false}`
+    expect first.json_at("items.1")
+      == `{"id":2,"name":"ann","role":"skipper","is_closed":false,"vessel_id":1}`
+    expect manager().get("/accounts?after={first.text_at("next")}").body
+      == "\{\"items\":[{closed.body}]}"
+    for action in ["close", "token"] {
+      expect manager().post("/accounts/9/{action}", "").status() == 404
+    }
+  })
+}
+
+// ## Tokens
+
+test "only managers hand out tokens, and a new token ends the last one" {
+  with_server(() => {
+    sam = add_scientist("sam")
+    expect anonymous().post("/accounts/2/token", "").status() == 401
+    expect sam.post("/accounts/2/token", "").status() == 403
+    expect add_boat("ann").skipper.post("/accounts/2/token", "").status() == 403
+    expect manager().post("/accounts/2/token", "").status() == 201
+    expect sam.post("/accounts/2/token", "").status() == 401
+  })
+}
+
+test "the first manager isn't given a token that would leave ADMIN_TOKEN working" {
+  with_server(() => {
+    expect manager().post("/accounts/1/token", "").status() == 409
+    expect manager().get("/gears").status() == 200
+  })
+}
 
 table Holder    | id: Int {
   first_manager | 1
@@ -55,23 +107,52 @@ test "of all the tokens that an account has had, only the latest works" (steps: 
   })
 }
 
-test "accounts are listed in order and in pages, with nothing of their tokens" {
+test "a replaced token can't get its account another by a body that arrives afterward" {
   with_server(() => {
-    (_, _) = (add_boat("ann"), add_scientist("sam"))
-    closed = manager().post("/accounts/3/close", "")
-    expect closed.body == `{"id":3,"name":"sam","role":"scientist","is_closed":true}`
-
-    first = manager().get("/accounts?limit=2")
-    expect first.json_at("items.0") == `{"id":1,"name":"admin","role":"manager","is_closed":false}`
-    expect first.json_at("items.1")
-      == `{"id":2,"name":"ann","role":"skipper","is_closed":false,"vessel_id":1}`
-    expect manager().get("/accounts?after={first.text_at("next")}").body
-      == "\{\"items\":[{closed.body}]}"
-    for action in ["close", "token"] {
-      expect manager().post("/accounts/9/{action}", "").status() == 404
-    }
+    leaked = add_manager("max")
+    (status, rightful) = across_new_token(2, leaked, slow => slow.post("/accounts/2/token", `{}`))
+    expect status == 401
+    expect rightful.get("/gears").status() == 200 and leaked.get("/gears").status() == 401
   })
 }
+
+test "a token that's replaced on either copy adds no manager, void or haul by a late body" {
+  with_server(() => {
+    port: net.Port = each(8090, 9002)
+    ann = add_boat("ann")
+    var max = add_manager("max")
+    _ = start_copy(9002, ann)
+    skipper = ann.skipper.with_port(port)
+    expect ann.using(skipper.with_slow_body(1s)).land("1").status() == 201
+
+    before = snapshot()
+    for (path, body) in [
+      ("/accounts", `{"name":"mole","role":"manager"}`),
+      ("/hauls/1/void", `{"reason":"spite"}`),
+    ] {
+      (status, next) = across_new_token(3, max.with_port(port), slow => slow.post(path, body))
+      expect status == 401
+      max = next
+    }
+
+    (reported, _) = across_new_token(2, skipper, slow => ann.using(slow).land("9000"))
+    expect reported == 401 and snapshot() == before
+  })
+}
+
+test "a report's key gets its first reply with the account's new token, and not with the old" {
+  with_server(() => {
+    ann = add_boat("ann").with_key()
+    first = ann.land("1")
+    (status, next) = across_new_token(2, ann.skipper, slow => ann.using(slow).land("1"))
+    expect status == 401
+
+    repeat = ann.using(next).with_key().land("1")
+    expect repeat.body == first.body and manager().get("/hauls").int_at("items.size") == 1
+  })
+}
+
+// ## Closing
 
 test "only a manager finds a skipper's account and closes it for good, and the vessel goes on" {
   with_server(() => {
@@ -121,37 +202,12 @@ test "a manager may close their own account, and closing changes no record or ma
   })
 }
 
-test "an account that's closed as it's given a token is left with none" {
+test "an account that's closed on one copy is turned away by another at once" {
   with_server(() => {
-    (_, max) = (add_boat("ann"), add_manager("max"))
-    replies = simulate(only: [], () => tasks.map_index(2, i => {
-      if i == 0 {
-        manager().post("/accounts/2/close", "")
-      } else {
-        max.post("/accounts/2/token", "")
-      }
-    }))
-
-    expect replies[0].status() == 200
-    if replies[1].status() != 409 {
-      expect with_token("ann", replies[1].text_at("token")).get("/gears").status() == 401
-    }
-  })
-}
-
-test "the database refuses to reopen an account, give a closed one a token, or close the first" {
-  with_server(() => {
-    (_, _) = (add_scientist("sam"), add_scientist("sue"))
-    _ = manager().post("/accounts/2/close", "")
-    expect write_directly(["update account set is_closed = false"]).contains("closed_is_final")
-    writes: List<Sql> = [
-      "update account set token_hash = 'new' where id = 2",
-      "update account set is_closed = true where id = 3",
-      "update account set is_closed = true where id = 1",
-    ]
-
-    for write in writes { expect write_directly([write]) != "saved" }
-    expect test_db.rows("select id from account where is_closed") == [["2"]]
+    (_, at_second) = start_copy(9002, add_boat("ann"))
+    expect at_second.land("1").status() == 201
+    expect manager().post("/accounts/2/close", "").status() == 200
+    expect at_second.land("1").status() == 401
   })
 }
 
@@ -171,24 +227,21 @@ test "a write that signed in before its account was closed, and arrives after, i
   })
 }
 
-test "a replaced token can't get its account another by a body that arrives afterward" {
+test "an account that's closed as it's given a token is left with none" {
   with_server(() => {
-    leaked = add_manager("max")
-    (status, rightful) = across_new_token(2, leaked, slow => slow.post("/accounts/2/token", `{}`))
-    expect status == 401
-    expect rightful.get("/gears").status() == 200 and leaked.get("/gears").status() == 401
-  })
-}
+    (_, max) = (add_boat("ann"), add_manager("max"))
+    replies = simulate(only: [], () => tasks.map_index(2, i => {
+      if i == 0 {
+        manager().post("/accounts/2/close", "")
+      } else {
+        max.post("/accounts/2/token", "")
+      }
+    }))
 
-test "a report's key gets its first reply with the account's new token, and not with the old" {
-  with_server(() => {
-    ann = add_boat("ann").with_key()
-    first = ann.land("1")
-    (status, next) = across_new_token(2, ann.skipper, slow => ann.using(slow).land("1"))
-    expect status == 401
-
-    repeat = ann.using(next).with_key().land("1")
-    expect repeat.body == first.body and manager().get("/hauls").int_at("items.size") == 1
+    expect replies[0].status() == 200
+    if replies[1].status() != 409 {
+      expect with_token("ann", replies[1].text_at("token")).get("/gears").status() == 401
+    }
   })
 }
 
@@ -201,5 +254,21 @@ test "two managers close each other at once, and only one of them can" {
 
     expect statuses.sorted() == [200, 401]
     expect test_db.rows("select count(*) from account where is_closed") == [["1"]]
+  })
+}
+
+test "the database refuses to reopen an account, give a closed one a token, or close the first" {
+  with_server(() => {
+    (_, _) = (add_scientist("sam"), add_scientist("sue"))
+    _ = manager().post("/accounts/2/close", "")
+    expect write_directly(["update account set is_closed = false"]).contains("closed_is_final")
+    writes: List<Sql> = [
+      "update account set token_hash = 'new' where id = 2",
+      "update account set is_closed = true where id = 3",
+      "update account set is_closed = true where id = 1",
+    ]
+
+    for write in writes { expect write_directly([write]) != "saved" }
+    expect test_db.rows("select id from account where is_closed") == [["2"]]
   })
 }

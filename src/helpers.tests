@@ -2,12 +2,13 @@
 // clock. The clock starts on Monday 2027-03-01.
 import json
 import keys { FakeKeys }
+import net
 import settings
 import sql { Row, Sql }
 import tasks
 import server/db { Schema }
 import server/scenarios {
-  Checkpoint, Reply, TestClient, anonymous, as_user, becomes_true, mail_relay_address,
+  Checkpoint, HostProcess, Reply, TestClient, anonymous, as_user, becomes_true, mail_relay_address,
   start_command, wait,
 }
 import server/test_db
@@ -47,6 +48,15 @@ fn run_scene(steps: [db.Step], inserts: [Sql], autostart: Bool, scene: fn()) {
     inserts: inserts,
     scene,
   )
+}
+
+// Starts another copy of the server on the same database. Also returns the boat as it calls that
+// copy.
+pub fn start_copy(port: net.Port, boat: Boat) -> (HostProcess, Boat) {
+  process = start_command("PORT={port}")
+  skipper = boat.skipper.with_port(port)
+  expect becomes_true(10s, () => skipper.get("/healthz").end is :status(200))
+  (process, boat.using(skipper))
 }
 
 // ## Accounts and vessels

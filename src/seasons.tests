@@ -4,8 +4,8 @@ import server/scenarios {
   anonymous, checkpoint, count_writes_containing, last_as_reply, set_peer, wait,
 }
 import ./helpers {
-  Boat, Report, add_boat, add_scientist, listed, mails_to, manager, post_season, put_season,
-  snapshot, test_keys, vessel_lists, void, with_server,
+  Boat, Report, add_boat, add_scientist, boat_with_quota, listed, mails_to, manager, post_season,
+  put_season, snapshot, start_copy, test_keys, vessel_lists, void, with_server,
 }
 
 with scenarios
@@ -239,6 +239,17 @@ test "a haul that adds to none of its season's quotas can move to the next seaso
     expect put_season(first, "2026-01-01", "2026-12-30").status() == 200
     expect put_season(next, "2026-12-31", "2027-12-31").status() == 200
     expect bo.totals() == ["had 0.000", "- 1.000"] and cy.totals() == ["- 2.000"]
+  })
+}
+
+test "a season that's changed on one copy has its new days on another at once" {
+  with_server(() => {
+    (_, at_second) = start_copy(9002, boat_with_quota(100))
+    _ = at_second.land("1", "2027-02-01")
+    expect put_season(1, "2026-12-31", "2027-02-28").status() == 200
+    _ = at_second.land("2", "2026-12-31")
+    _ = at_second.land("4", "2027-03-01")
+    expect at_second.listed("/quotas", ["landed_kg"]) == ["3.000"]
   })
 }
 

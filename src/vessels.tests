@@ -25,14 +25,3 @@ test "a vessel needs an address that mail can be sent to" {
     }
   })
 }
-
-test "a skipper's account has a vessel, and no other account does" {
-  with_server(() => {
-    _ = add_boat("ann")
-    expect manager().post("/accounts", `{"name":"a","role":"skipper"}`).status() == 400
-    expect manager().post("/accounts", `{"name":"a","role":"scientist","vessel_id":1}`).status()
-      == 400
-    expect manager().post("/accounts", `{"name":"a","role":"skipper","vessel_id":9}`).status()
-      == 404
-  })
-}

@@ -1,25 +1,13 @@
 // Two copies of the server share one database and one mail relay.
 import keys { KeyChecks }
-import net
 import tasks
 import server/scenarios {
   HostProcess, becomes_true, checkpoint, kill, set_peer, start_command, wait,
 }
-import ./helpers {
-  Boat, Progress, across_new_token, add_boat, add_manager, boat_with_quota, manager, progress,
-  put_season, snapshot, test_keys, with_server,
-}
+import ./helpers { Boat, Progress, boat_with_quota, progress, start_copy, test_keys, with_server }
 
 with scenarios
 with Keys, KeyChecks = test_keys()
-
-// Also returns the boat as it calls that copy.
-fn start_copy(port: net.Port, boat: Boat) -> (HostProcess, Boat) {
-  process = start_command("PORT={port}")
-  skipper = boat.skipper.with_port(port)
-  expect becomes_true(10s, () => skipper.get("/healthz").end is :status(200))
-  (process, boat.using(skipper))
-}
 
 test "two copies take landings at once and go for the same warnings, and each is mailed once" {
   set_time_limit(120s)
@@ -38,50 +26,6 @@ test "two copies take landings at once and go for the same warnings, and each is
     expect progress() == List.filled(2, Progress { delivery: "sent", tries: 1 })
     expect since.outgoing_calls("MAIL").size == 2
     expect ann.skipper.get("/hauls?is_over_quota=true").int_at("items.size") == 1
-  })
-}
-
-test "an account that's closed on one copy is turned away by another at once" {
-  with_server(() => {
-    (_, at_second) = start_copy(9002, add_boat("ann"))
-    expect at_second.land("1").status() == 201
-    expect manager().post("/accounts/2/close", "").status() == 200
-    expect at_second.land("1").status() == 401
-  })
-}
-
-test "a token that's replaced on either copy adds no manager, void or haul by a late body" {
-  with_server(() => {
-    port: net.Port = each(8090, 9002)
-    ann = add_boat("ann")
-    var max = add_manager("max")
-    _ = start_copy(9002, ann)
-    skipper = ann.skipper.with_port(port)
-    expect ann.using(skipper.with_slow_body(1s)).land("1").status() == 201
-
-    before = snapshot()
-    for (path, body) in [
-      ("/accounts", `{"name":"mole","role":"manager"}`),
-      ("/hauls/1/void", `{"reason":"spite"}`),
-    ] {
-      (status, next) = across_new_token(3, max.with_port(port), slow => slow.post(path, body))
-      expect status == 401
-      max = next
-    }
-
-    (reported, _) = across_new_token(2, skipper, slow => ann.using(slow).land("9000"))
-    expect reported == 401 and snapshot() == before
-  })
-}
-
-test "a season that's changed on one copy has its new days on another at once" {
-  with_server(() => {
-    (_, at_second) = start_copy(9002, boat_with_quota(100))
-    _ = at_second.land("1", "2027-02-01")
-    expect put_season(1, "2026-12-31", "2027-02-28").status() == 200
-    _ = at_second.land("2", "2026-12-31")
-    _ = at_second.land("4", "2027-03-01")
-    expect at_second.listed("/quotas", ["landed_kg"]) == ["3.000"]
   })
 }
 

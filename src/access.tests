@@ -1,5 +1,6 @@
-// Who may do what.
+// Who may see and change what.
 import json
+import keys { KeyChecks }
 import server/access_test { Customer }
 import server/scenarios { Reply, anonymous }
 import server/two_worlds
@@ -9,24 +10,6 @@ import ./helpers {
 
 with scenarios
 with Keys, KeyChecks = test_keys()
-
-test "only managers hand out tokens, and a new token ends the last one" {
-  with_server(() => {
-    sam = add_scientist("sam")
-    expect anonymous().post("/accounts/2/token", "").status() == 401
-    expect sam.post("/accounts/2/token", "").status() == 403
-    expect add_boat("ann").skipper.post("/accounts/2/token", "").status() == 403
-    expect manager().post("/accounts/2/token", "").status() == 201
-    expect sam.post("/accounts/2/token", "").status() == 401
-  })
-}
-
-test "the first manager isn't given a token that would leave ADMIN_TOKEN working" {
-  with_server(() => {
-    expect manager().post("/accounts/1/token", "").status() == 409
-    expect manager().get("/gears").status() == 200
-  })
-}
 
 fn with_two_seasons(scene: fn()) {
   with_server(() => {
@@ -43,13 +26,14 @@ fn set_up_vessel(name: Str) -> Customer {
     _ = boat.report(Report { hauled_on, area: name })
   }
 
-  for list in ["/hauls", "/quotas", "/warnings"] {
-    _ = boat.skipper.get("{list}?after={boat.skipper.get("{list}?limit=1").text_at("next")}")
-  }
-
   _ = boat.report(Report { hauled_on: "2026-03-01", catch_kg: "\{\"{name}\":1}" })
-  landings = "/landings?season_id={seasons.int_at("items.0.id")}"
-  _ = boat.skipper.get("{landings}&after={boat.skipper.get("{landings}&limit=1").text_at("next")}")
+
+  // The access test repeats these requests, and looks for leaks in their replies. By itself it
+  // doesn't get past the first page of every list, so it would miss a leak on a later one.
+  landings = "/landings?season_id={seasons.int_at("items.0.id")}&"
+  for list in ["/hauls?", "/quotas?", "/warnings?", landings[..]] {
+    _ = boat.skipper.get("{list}after={boat.skipper.get("{list}limit=1").text_at("next")}")
+  }
 
   for role in ["scientist", "manager"] {
     _ = manager().post("/accounts", json.object().put("name", role).put("role", role).finish())
@@ -70,7 +54,7 @@ test "each route keeps vessels apart" {
   access_test.run(with_two_seasons, set_up_vessel, [
     :shared("/gears/*"),
     :shared("/seasons/*"),
-    // A manager's call would sign the skipper out of the rest of this test. It has its own, above.
+    // A manager's call would sign the skipper out of the rest of this test. See accounts.tests.
     :untested("POST /accounts/:id/token"),
   ])
 }
