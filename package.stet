@@ -11,6 +11,9 @@ limits src/main.stet
   only src/mailer may use src/access.warnings_for_job, src/access.vessels_for_job
   nobody may use db.unchecked
 
+  // A write to the ledger from anywhere else could leave out a flag or a warning.
+  only src/quotas may use src/ledger.stet
+
   // Mail from anywhere else would go round the mailer's guard against a second copy.
   only src/mailer may use server/mail
 

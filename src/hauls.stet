@@ -9,13 +9,11 @@ import server/db { Page, Tx }
 import server/http { Created }
 import server/row
 import server/row_ids { Id }
-import ./access { ForVessel, Hauls, Identity, Manager, Viewer }
+import ./access { ForVessel, Hauls, Identity, Manager, SpeciesLandings, Viewer }
 import ./effort { Effort }
 import ./paging { Paging }
 import ./quotas
 import ./routes { Verbs }
-import ./seasons
-import ./species_quotas
 import ./units { Catch, Code, Day, Minutes, Weight }
 
 pub fn add_routes(edit router: http.Router<Identity>) {
@@ -41,6 +39,22 @@ data Flags is Json { is_over_quota: Bool, over_quota_species: List<Code> }
 fn flags(is_over_overall: Bool, take over_quota_species: List<Code>) -> format.Flat<Flags> {
   is_over_quota = is_over_overall or not over_quota_species.is_empty()
   format.Flat(Flags { is_over_quota, over_quota_species })
+}
+
+data Overrun is Row { haul_id: Int, species: List<Code> }
+
+// For each of these hauls that's over any species' quota, those species in order.
+fn overruns(
+  edit tx: Tx,
+  landings: sql.Rows<SpeciesLandings>,
+  haul_ids: [Int],
+) -> Map<Int, List<Code>> {
+  found = tx.all<Overrun>("""
+    select haul_id, array_agg(species order by species) as species from {landings}
+    where is_over_quota and haul_id = any({haul_ids}) group by haul_id
+    """)
+
+  Map.of(found, overrun => (overrun.haul_id, copy overrun.species))
 }
 
 data Receipt is Json { id: Int, landed_kg: Weight, flags: format.Flat<Flags> }
@@ -70,14 +84,11 @@ fn report_haul(vessel: ForVessel, edit tx: Tx, new: NewHaul) -> Created<Receipt>
     returning id
     """))
 
-  if seasons.containing(edit tx, new.hauled_on) is some(season) {
-    _ = quotas.review(edit tx, vessel, season)
-    species_quotas.add_haul(edit tx, vessel, season, id, new.catch_kg)
-  }
+  quotas.add_haul(edit tx, vessel, id, new.hauled_on, new.catch_kg)
 
   is_over_overall = row.required(tx.one<Bool>("select is_over_quota from {hauls} where id = {id}"))
   landings = access.species_landings_of(vessel).read_only()
-  over_quota_species = species_quotas.overruns(edit tx, landings, [id]).swap_remove(id) else []
+  over_quota_species = overruns(edit tx, landings, [id]).swap_remove(id) else []
   Created(Receipt { id, landed_kg: landed, flags: flags(is_over_overall, over_quota_species) })
 }
 
@@ -142,12 +153,7 @@ fn void_haul(manager: Manager, edit tx: Tx, id: Int, new: NewVoid) -> Listed {
     where id = {id} returning *
     """))
 
-  if seasons.containing(edit tx, after.haul.hauled_on) is some(season) {
-    vessel = access.act_for(manager, after.haul.vessel_id)
-    _ = quotas.review(edit tx, vessel, season)
-    species_quotas.drop_haul(edit tx, vessel, season, id)
-  }
-
+  quotas.drop_haul(edit tx, access.act_for(manager, after.haul.vessel_id), id, after.haul.hauled_on)
   after.listed(over_quota_species: [])
 }
 
@@ -177,11 +183,10 @@ fn list_hauls(viewer: Viewer, edit tx: Tx, filter: Filter, paging: Paging) -> Pa
   }
 
   page = tx.page<HaulRow>(rows, "id", paging.page())
-  var overruns =
-    species_quotas.overruns(edit tx, landings, page.items.map(found => found.haul.id.value))
+  var by_haul = overruns(edit tx, landings, page.items.map(found => found.haul.id.value))
   var items = List<Listed>()
   for found in take page.items {
-    species = overruns.swap_remove(found.haul.id.value) else []
+    species = by_haul.swap_remove(found.haul.id.value) else []
     items.push(found.listed(species))
   }
 

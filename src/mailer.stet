@@ -91,7 +91,7 @@ fn kilograms(weight: units.Kg) -> Text {
 }
 
 fn quota_name(warning: Warning) -> Text {
-  if warning.species == quotas.overall { "quota" } else { "{warning.species} quota" }
+  if warning.scope == quotas.overall { "quota" } else { "{warning.scope} quota" }
 }
 
 fn subject(warning: Warning, vessel: Str, season: Str) -> Text {

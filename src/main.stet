@@ -18,7 +18,6 @@ import ./mailer { Mailer }
 import ./quotas
 import ./rates
 import ./seasons
-import ./species_quotas
 import ./vessels
 import ./warnings
 
@@ -32,7 +31,6 @@ fn add_routes(edit router: http.Router<Identity>, outbox: Mailer) {
   rates.add_routes(edit router)
   seasons.add_routes(edit router)
   quotas.add_routes(edit router)
-  species_quotas.add_routes(edit router)
   landings.add_routes(edit router)
   warnings.add_routes(edit router)
   router.background(() => outbox.run())

@@ -11,7 +11,6 @@ import ./access { Hauls, Identity, Manager, Seasons }
 import ./paging { Paging }
 import ./quotas
 import ./routes { Verbs }
-import ./species_quotas
 import ./units { Day, Name }
 
 pub fn add_routes(edit router: http.Router<Identity>) {
@@ -40,6 +39,9 @@ pub fn Season.hauls_outside(self, other: Season) -> sql.Fragment<Hauls> {
     """
 }
 
+// Fails with 404 if there's no such season.
+pub fn find(edit tx: Tx, id: Int) -> Season { error.found(tx.find<Season>(access.seasons(), id)) }
+
 pub fn containing(edit tx: Tx, day: Date) -> Season? {
   tx.one<Season>("select * from {access.seasons()} where {day} between first_day and last_day")
 }
@@ -64,7 +66,7 @@ fn add_season(manager: Manager, edit tx: Tx, new: NewSeason) -> Created<Season> 
 }
 
 fn replace_season(manager: Manager, edit tx: Tx, id: Int, new: NewSeason) -> Season {
-  before = error.found(tx.find<Season>(access.seasons(), id))
+  before = find(edit tx, id)
   if new.first_day != before.first_day or new.last_day != before.last_day {
     hold_reports(manager, edit tx)
   }
@@ -123,9 +125,7 @@ fn count_gained_hauls(manager: Manager, edit tx: Tx, before: Season, after: Seas
     """)
 
   for vessel_id in vessel_ids {
-    vessel = access.act_for(manager, vessel_id)
-    _ = quotas.review(edit tx, vessel, after)
-    species_quotas.add_days(edit tx, vessel, before, after)
+    quotas.add_days(edit tx, access.act_for(manager, vessel_id), before, after)
   }
 }
 

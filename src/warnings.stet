@@ -7,7 +7,7 @@ import server/http
 import ./access { ForVessel, Identity, Viewer }
 import ./limits { Fraction, Limit }
 import ./paging { Paging }
-import ./quotas { Quota }
+import ./quotas { Quota, Scope }
 import ./routes { Verbs }
 import ./units { Code, Kg }
 
@@ -18,14 +18,14 @@ pub fn add_routes(edit router: http.Router<Identity>) {
 pub fn raise_due(edit tx: Tx, vessel: ForVessel, quota: Quota) {
   rows = access.warnings_of(vessel)
   warned = tx.all<Fraction>(
-    "select fraction from {rows} where season_id = {quota.season_id} and species = {quota.species}"
+    "select fraction from {rows} where season_id = {quota.season_id} and species = {quota.scope}"
   )
 
   due = limits.due_warnings(quota.limit_kg, quota.landed_kg, quota.warning_fractions, warned)
   for fraction in due {
     tx.execute("""
       insert into {rows} (id, vessel_id, season_id, species, fraction, limit_kg, landed_kg)
-      values ({new_id()}, {quota.vessel_id}, {quota.season_id}, {quota.species}, {fraction},
+      values ({new_id()}, {quota.vessel_id}, {quota.season_id}, {quota.scope}, {fraction},
         {quota.limit_kg}, {quota.landed_kg})
       """)
   }
@@ -50,11 +50,11 @@ pub Delivery is Json
 pub Delivery is Row
 
 // The weights are as they were when it was raised.
-pub data Warning is Row {
+pub data Warning {
   id: Int,
   vessel_id: Int,
   season_id: Int,
-  species: Text = quotas.overall,
+  scope: Scope = quotas.overall,
   fraction: Fraction,
   limit_kg: Limit,
   landed_kg: Kg,
@@ -62,7 +62,12 @@ pub data Warning is Row {
   delivery: Delivery,
 }
 
-pub Warning is Json { omits_defaults = true }
+pub Warning is Row { scope as "species" }
+
+pub Warning is Json {
+  scope as "species"
+  omits_defaults = true
+}
 
 data Filter is http.Query {
   vessel_id: Int? = none,
