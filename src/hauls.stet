@@ -9,8 +9,9 @@ import server/db { Page, Tx }
 import server/http { Created }
 import server/row
 import server/row_ids { Id }
-import ./access { ForVessel, Hauls, Identity, Manager, SpeciesLandings, Viewer }
+import ./access { ForVessel, Hauls, Identity, Manager, Viewer }
 import ./effort { Effort }
+import ./flags { Flags }
 import ./paging { Paging }
 import ./quotas
 import ./routes { Verbs }
@@ -33,30 +34,6 @@ data NewHaul is Json {
   catch_kg: Catch,
 }
 
-// Here `is_over_quota` means over any quota. The column of that name is for the overall one alone.
-data Flags is Json { is_over_quota: Bool, over_quota_species: List<Code> }
-
-fn flags(is_over_overall: Bool, take over_quota_species: List<Code>) -> format.Flat<Flags> {
-  is_over_quota = is_over_overall or not over_quota_species.is_empty()
-  format.Flat(Flags { is_over_quota, over_quota_species })
-}
-
-data Overrun is Row { haul_id: Int, species: List<Code> }
-
-// For each of these hauls that's over any species' quota, those species in order.
-fn overruns(
-  edit tx: Tx,
-  landings: sql.Rows<SpeciesLandings>,
-  haul_ids: [Int],
-) -> Map<Int, List<Code>> {
-  found = tx.all<Overrun>("""
-    select haul_id, array_agg(species order by species) as species from {landings}
-    where is_over_quota and haul_id = any({haul_ids}) group by haul_id
-    """)
-
-  Map.of(found, overrun => (overrun.haul_id, copy overrun.species))
-}
-
 data Receipt is Json { id: Int, landed_kg: Weight, flags: format.Flat<Flags> }
 Receipt is row_ids.Searchable { skip flags }
 
@@ -75,9 +52,8 @@ fn report_haul(vessel: ForVessel, edit tx: Tx, new: NewHaul) -> Created<Receipt>
   )
 
   // It's saved before any quota is looked at, and no quota can refuse it.
-  hauls = access.hauls_of(vessel)
   id = row.required(tx.execute_one<Int>("""
-    insert into {hauls}
+    insert into {access.hauls_of(vessel)}
       (vessel_id, hauled_on, area, gear, effort, soak_minutes, catch_kg, landed_kg)
     values ({vessel.vessel_id}, {new.hauled_on}, {new.area}, {new.gear}, {new.effort},
       {new.soak_minutes}, {json.AsText(copy new.catch_kg)}, {landed})
@@ -85,11 +61,7 @@ fn report_haul(vessel: ForVessel, edit tx: Tx, new: NewHaul) -> Created<Receipt>
     """))
 
   quotas.add_haul(edit tx, vessel, id, new.hauled_on, new.catch_kg)
-
-  is_over_overall = row.required(tx.one<Bool>("select is_over_quota from {hauls} where id = {id}"))
-  landings = access.species_landings_of(vessel).read_only()
-  over_quota_species = overruns(edit tx, landings, [id]).swap_remove(id) else []
-  Created(Receipt { id, landed_kg: landed, flags: flags(is_over_overall, over_quota_species) })
+  Created(Receipt { id, landed_kg: landed, flags: flags.of_haul(edit tx, vessel, id) })
 }
 
 data Haul is Json, Row {
@@ -129,7 +101,7 @@ fn HaulRow.voided(self) -> Void? {
 
 fn HaulRow.listed(take self, take over_quota_species: List<Code>) -> Listed {
   Listed {
-    flags: flags(@is_over_overall, over_quota_species),
+    flags: flags.combine(@is_over_overall, over_quota_species),
     voided: @voided(),
     haul: format.Flat(take @haul),
   }
@@ -146,6 +118,7 @@ fn void_haul(manager: Manager, edit tx: Tx, id: Int, new: NewVoid) -> Listed {
     fail error.conflict("this haul is void already", code: "already_void")
   }
 
+  // A constraint has the overall flag cleared in the same statement.
   after = row.required(tx.execute_one<HaulRow>("""
     update {hauls}
     set voided_at = now(), voided_by = {manager.account_id}, void_reason = {new.reason},
@@ -157,36 +130,23 @@ fn void_haul(manager: Manager, edit tx: Tx, id: Int, new: NewVoid) -> Listed {
   after.listed(over_quota_species: [])
 }
 
-data Filter is http.Query {
-  vessel_id: Int? = none,
-  is_over_quota: Bool? = none,
-  is_void: Bool? = none,
-}
+data Filter { vessel_id: Int? = none, is_over_any_quota: Bool? = none, is_void: Bool? = none }
+Filter is http.Query { is_over_any_quota as "is_over_quota" }
 
 fn list_hauls(viewer: Viewer, edit tx: Tx, filter: Filter, paging: Paging) -> Page<Listed> {
   var rows = access.visible_hauls(viewer)
   if filter.vessel_id is some(id) { rows = rows.where("vessel_id = {id}") }
-  landings = access.visible_species_landings(viewer)
-  if filter.is_over_quota is some(is_over) {
-    over_a_species: sql.Where<Hauls> = """
-      exists (select 1 from {landings} landing where landing.haul_id = haul.id and landing.is_over_quota)
-      """
-    rows = if is_over {
-      rows.where_any(["is_over_quota", over_a_species])
-    } else {
-      rows.where("not is_over_quota and not {over_a_species}")
-    }
-  }
-
+  if filter.is_over_any_quota is some(is_over) { rows = flags.filter(viewer, rows, is_over) }
   if filter.is_void is some(is_void) {
     rows = rows.where(if is_void { "voided_at is not null" } else { "voided_at is null" })
   }
 
   page = tx.page<HaulRow>(rows, "id", paging.page())
-  var by_haul = overruns(edit tx, landings, page.items.map(found => found.haul.id.value))
+  ids = page.items.map(found => found.haul.id.value)
+  var overruns = flags.species_by_haul(edit tx, access.visible_species_landings(viewer), ids)
   var items = List<Listed>()
   for found in take page.items {
-    species = by_haul.swap_remove(found.haul.id.value) else []
+    species = overruns.swap_remove(found.haul.id.value) else []
     items.push(found.listed(species))
   }
 
