@@ -1,8 +1,11 @@
-// The tables.
+// The database's history, as the steps that have been run on it. For the rules that are in force
+// today, and why each is there, read database/rules.stet.
 import server/db
 import server/db_rules
 import server/idempotency_sql
 import server/jobs_sql
+import ./database/dropped_rules
+import ./database/rules
 
 pub type Migrations {}
 
@@ -64,7 +67,7 @@ pub Migrations is db.Schema {
         create index haul_by_vessel on haul (vessel_id, hauled_on)
         """,
     ),
-    db_rules.on_delete("haul_is_never_dropped", "haul", "false"),
+    rules.haul_is_never_dropped,
     db.step("index_hauls_by_day", "create index haul_by_day on haul (hauled_on)"),
     db.step(
       "create_season",
@@ -107,7 +110,7 @@ pub Migrations is db.Schema {
           constraint warned_once unique (vessel_id, season_id, fraction))
         """,
     ),
-    db_rules.on_delete("warning_is_never_forgotten", "warning", "false"),
+    rules.warning_is_never_forgotten,
     jobs_sql.create_calls_table,
     db.step(
       "deliver_warnings",
@@ -119,34 +122,9 @@ pub Migrations is db.Schema {
         create index warning_due on warning (due_at, id) where due_at is not null
         """,
     ),
-    db_rules.on_update(
-      "sent_is_final",
-      "warning",
-      "old.delivery <> 'sent' or new.delivery = 'sent'",
-    ),
-    // An edit could take a haul off its quota as surely as a delete. Only its flag may change,
-    // and the void that a later step adds.
-    db_rules.on_update(
-      "haul_is_final",
-      "haul",
-      """
-        (new.id, new.vessel_id, new.hauled_on, new.area, new.gear, new.effort, new.soak_minutes,
-          new.catch_kg, new.landed_kg)
-        = (old.id, old.vessel_id, old.hauled_on, old.area, old.gear, old.effort, old.soak_minutes,
-          old.catch_kg, old.landed_kg)
-        """,
-    ),
-    db_rules.on_insert(
-      "whole_catch_is_landed",
-      "haul",
-      """
-        (select new.landed_kg = coalesce(sum(caught.value::numeric), 0)
-            and coalesce(min(caught.value::numeric), 0) >= 0
-          from jsonb_each(new.catch_kg) caught)
-        """,
-    ),
-    // A rule that read the season table would make the whole fleet's reports take turns. So each
-    // quota has a copy of its season's days, which the database fills in and keeps true.
+    rules.sent_is_final,
+    rules.haul_is_final,
+    rules.whole_catch_is_landed,
     db.step("make_season_days_a_key", "alter table season add unique (id, first_day, last_day)"),
     db.step(
       "copy_season_days_to_quota",
@@ -182,25 +160,9 @@ pub Migrations is db.Schema {
       "vacuum_new_hauls_sooner",
       "alter table haul set (autovacuum_vacuum_insert_scale_factor = 0)",
     ),
-    // A quota's total is the sum of its season's hauls. Hauls never change, and new days are a
-    // write to the quota, so only these three writes could break that. One `always` would add up
-    // all of the vessel's past seasons at each report.
-    db_rules.on_insert(
-      "new_haul_is_in_total",
-      "haul",
-      """
-        not exists (
-          select 1 from quota
-          where quota.vessel_id = new.vessel_id
-            and new.hauled_on between quota.first_day and quota.last_day
-            and quota.landed_kg <> (
-              select coalesce(sum(haul.landed_kg), 0) from haul
-              where haul.vessel_id = quota.vessel_id
-                and haul.hauled_on between quota.first_day and quota.last_day))
-        """,
-    ),
-    db_rules.on_insert("new_quota_adds_up", "quota", quota_adds_up),
-    db_rules.on_update("changed_quota_adds_up", "quota", quota_adds_up),
+    dropped_rules.new_haul_is_in_total,
+    dropped_rules.new_quota_adds_up,
+    dropped_rules.changed_quota_adds_up,
     db.step(
       "index_flagged_hauls",
       """
@@ -208,89 +170,20 @@ pub Migrations is db.Schema {
           on haul (vessel_id, hauled_on) where is_over_quota
         """,
     ),
-    // These two say which hauls are flagged, and only read a whole season if it's over its quota.
-    db_rules.always(
-      "only_overruns_are_flagged",
-      "vessel",
-      """
-        not exists (
-          select 1 from haul
-          where haul.vessel_id = vessel.id and haul.is_over_quota
-            and not exists (
-              select 1 from quota
-              where quota.vessel_id = vessel.id and quota.landed_kg > quota.limit_kg
-                and haul.hauled_on between quota.first_day and quota.last_day))
-        """,
-    ),
-    db_rules.always(
-      "overrun_is_flagged_from_its_crossing",
-      "quota",
-      """
-        case when quota.landed_kg <= quota.limit_kg then true else (
-          select bool_and(landing.is_flagged = (landing.kg > 0 and landing.so_far > quota.limit_kg))
-          from (
-            select haul.is_over_quota as is_flagged, haul.landed_kg as kg,
-              sum(haul.landed_kg) over (order by haul.id rows unbounded preceding) as so_far
-            from haul
-            where haul.vessel_id = quota.vessel_id
-              and haul.hauled_on between quota.first_day and quota.last_day) landing)
-        end
-        """,
-    ),
-    db_rules.always(
-      "reached_threshold_is_warned_of",
-      "quota",
-      """
-        not exists (
-          select 1 from unnest(quota.warning_fractions) threshold (fraction)
-          where quota.landed_kg >= threshold.fraction * quota.limit_kg
-            and not exists (
-              select 1 from warning
-              where warning.vessel_id = quota.vessel_id and warning.season_id = quota.season_id
-                and warning.fraction = threshold.fraction))
-        """,
-    ),
-    // A warning's own check says that its weights reach its fraction. This says that they're real.
-    db_rules.on_insert(
-      "warning_is_never_early",
-      "warning",
-      """
-        exists (
-          select 1 from quota
-          where quota.vessel_id = new.vessel_id and quota.season_id = new.season_id
-            and quota.limit_kg = new.limit_kg and quota.landed_kg = new.landed_kg
-            and new.fraction = any(quota.warning_fractions))
-        """,
-    ),
-    // Moving a warning to another threshold would make room for a second one.
-    db_rules.on_update(
-      "warning_is_final",
-      "warning",
-      """
-        (new.id, new.vessel_id, new.season_id, new.fraction, new.limit_kg, new.landed_kg)
-        = (old.id, old.vessel_id, old.season_id, old.fraction, old.limit_kg, old.landed_kg)
-        """,
-    ),
+    rules.only_overruns_are_flagged,
+    dropped_rules.overrun_is_flagged_from_its_crossing,
+    dropped_rules.reached_threshold_is_warned_of,
+    dropped_rules.warning_is_never_early,
+    rules.warning_is_final,
     db.step(
       "record_declined_try",
       "alter table warning add column declined_try integer not null default 0",
     ),
-    // Every mail is `unconfirmed` until the relay answers, so the try that sent it has to be able
-    // to take that back. It does so by recording that the relay declined it, which nothing else
-    // does.
-    db_rules.on_update(
-      "unconfirmed_is_not_queued_again",
-      "warning",
-      """
-        old.delivery <> 'unconfirmed' or new.delivery in ('unconfirmed', 'sent')
-          or (new.declined_try = old.tries and old.declined_try < old.tries)
-        """,
-    ),
+    rules.unconfirmed_is_not_queued_again,
     db.step(
       "index_warnings_by_time",
       "create index concurrently if not exists warning_by_time on warning (raised_at, fraction, id)",
     ),
-    // The first manager's token is a setting. A stored one would outlast a change to that.
     db.step(
       "admin_has_no_stored_token",
       """
@@ -299,23 +192,8 @@ pub Migrations is db.Schema {
           add constraint admin_has_no_stored_token check (id <> 1 or token_hash is null)
         """,
     ).ignorable(),
-    // It isn't a constraint, since warnings that were raised at 0 kg stay, and are still mailed.
-    db_rules.on_insert("warning_needs_a_landing", "warning", "new.landed_kg > 0"),
-    // A total of 0 kg has reached no threshold. A rule is replaced before it's dropped, so that
-    // there's never a moment with neither.
-    db_rules.always(
-      "reached_threshold_is_warned_of_v2",
-      "quota",
-      """
-        not exists (
-          select 1 from unnest(quota.warning_fractions) threshold (fraction)
-          where quota.landed_kg > 0 and quota.landed_kg >= threshold.fraction * quota.limit_kg
-            and not exists (
-              select 1 from warning
-              where warning.vessel_id = quota.vessel_id and warning.season_id = quota.season_id
-                and warning.fraction = threshold.fraction))
-        """,
-    ),
+    rules.warning_needs_a_landing,
+    dropped_rules.reached_threshold_is_warned_of_v2,
     db_rules.drop("reached_threshold_is_warned_of"),
     // An older build would count a void haul in the rates.
     db.step(
@@ -350,77 +228,18 @@ pub Migrations is db.Schema {
         """,
     ),
     db.step("drop_haul_landings", "drop index concurrently if exists haul_landings"),
-    // haul_is_final doesn't name the void's columns, so these say how they may change.
-    db_rules.on_insert("new_haul_is_not_void", "haul", "new.voided_at is null"),
-    db_rules.on_update(
-      "void_is_final",
-      "haul",
-      """
-        old.voided_at is null
-          or (new.voided_at, new.voided_by, new.void_reason)
-            = (old.voided_at, old.voided_by, old.void_reason)
-        """,
-    ),
-    db_rules.on_update(
-      "only_managers_void",
-      "haul",
-      """
-        case when new.voided_at is null then true
-          else exists (select 1 from account where id = new.voided_by and role = 'manager') end
-        """,
-    ),
-    // A total leaves out void hauls, so a void is a fourth write that could put it wrong.
-    db_rules.on_update(
-      "void_haul_is_off_total",
-      "haul",
-      """
-        case when new.voided_at is null then true else not exists (
-          select 1 from quota
-          where quota.vessel_id = new.vessel_id
-            and new.hauled_on between quota.first_day and quota.last_day
-            and quota.landed_kg <> (
-              select coalesce(sum(haul.landed_kg), 0) from haul
-              where haul.vessel_id = quota.vessel_id and haul.voided_at is null
-                and haul.hauled_on between quota.first_day and quota.last_day))
-        end
-        """,
-    ),
-    db_rules.on_insert(
-      "new_haul_is_in_total_v2",
-      "haul",
-      """
-        not exists (
-          select 1 from quota
-          where quota.vessel_id = new.vessel_id
-            and new.hauled_on between quota.first_day and quota.last_day
-            and quota.landed_kg <> (
-              select coalesce(sum(haul.landed_kg), 0) from haul
-              where haul.vessel_id = quota.vessel_id and haul.voided_at is null
-                and haul.hauled_on between quota.first_day and quota.last_day))
-        """,
-    ),
+    rules.new_haul_is_not_void,
+    rules.void_is_final,
+    rules.only_managers_void,
+    rules.void_haul_is_off_total,
+    rules.new_haul_is_in_total_v2,
     db_rules.drop("new_haul_is_in_total"),
-    db_rules.on_insert("new_quota_adds_up_v2", "quota", quota_adds_up_v2),
+    rules.new_quota_adds_up_v2,
     db_rules.drop("new_quota_adds_up"),
-    db_rules.on_update("changed_quota_adds_up_v2", "quota", quota_adds_up_v2),
+    rules.changed_quota_adds_up_v2,
     db_rules.drop("changed_quota_adds_up"),
-    db_rules.always(
-      "overrun_is_flagged_from_its_crossing_v2",
-      "quota",
-      """
-        case when quota.landed_kg <= quota.limit_kg then true else (
-          select bool_and(landing.is_flagged = (landing.kg > 0 and landing.so_far > quota.limit_kg))
-          from (
-            select haul.is_over_quota as is_flagged, haul.landed_kg as kg,
-              sum(haul.landed_kg) over (order by haul.id rows unbounded preceding) as so_far
-            from haul
-            where haul.vessel_id = quota.vessel_id and haul.voided_at is null
-              and haul.hauled_on between quota.first_day and quota.last_day) landing)
-        end
-        """,
-    ),
+    rules.overrun_is_flagged_from_its_crossing_v2,
     db_rules.drop("overrun_is_flagged_from_its_crossing"),
-    // A closed account has no token, so even a build that doesn't know of closing turns it away.
     db.step(
       "close_accounts",
       """
@@ -430,9 +249,7 @@ pub Migrations is db.Schema {
           add constraint admin_is_never_closed check (id <> 1 or not is_closed)
         """,
     ).ignorable(),
-    db_rules.on_update("closed_is_final", "account", "new.is_closed or not old.is_closed")
-      .ignorable(),
-    // A warning outlasts its quota, and keeps its season from being deleted.
+    rules.closed_is_final.ignorable(),
     db.step(
       "let_warnings_outlast_quotas",
       """
@@ -481,109 +298,15 @@ pub Migrations is db.Schema {
         create index species_landing_over_quota on species_landing (haul_id) where is_over_quota
         """,
     ),
-    db_rules.always(
-      "species_quota_adds_up",
-      "species_quota",
-      """
-        species_quota.landed_kg = (
-          select coalesce(sum(landing.landed_kg), 0) from species_landing landing
-          where landing.vessel_id = species_quota.vessel_id
-            and landing.season_id = species_quota.season_id
-            and landing.species = species_quota.species)
-        """,
-    ),
-    // The next seven say that a species' quota has a landing for just those of its season's hauls
-    // that land that species and aren't void. Each is for one kind of write, so that a report has
-    // no catch to read but its own.
-    db_rules.on_insert(
-      "species_landing_is_real",
-      "species_landing",
-      """
-        exists (
-          select 1 from species_quota quota, haul
-          where quota.vessel_id = new.vessel_id and quota.season_id = new.season_id
-            and quota.species = new.species
-            and haul.id = new.haul_id and haul.vessel_id = new.vessel_id and haul.voided_at is null
-            and haul.hauled_on between quota.first_day and quota.last_day
-            and (haul.catch_kg ->> new.species)::numeric = new.landed_kg)
-        """,
-    ),
-    db_rules.on_update(
-      "species_landing_is_final",
-      "species_landing",
-      """
-        (new.vessel_id, new.season_id, new.species, new.haul_id, new.landed_kg)
-        = (old.vessel_id, old.season_id, old.species, old.haul_id, old.landed_kg)
-        """,
-    ),
-    db_rules.on_delete(
-      "species_landing_is_kept",
-      "species_landing",
-      """
-        not exists (
-          select 1 from species_quota quota, haul
-          where quota.vessel_id = old.vessel_id and quota.season_id = old.season_id
-            and quota.species = old.species
-            and haul.id = old.haul_id and haul.vessel_id = old.vessel_id and haul.voided_at is null)
-        """,
-    ),
-    // Every landing is real, so if there are enough, none is missing. With a join in place of the
-    // counts, Postgres may compare each haul with each landing.
-    db_rules.on_insert(
-      "new_species_quota_has_its_landings",
-      "species_quota",
-      """
-        (select count(*) from haul
-          where haul.vessel_id = new.vessel_id and haul.voided_at is null
-            and haul.hauled_on between new.first_day and new.last_day
-            and (haul.catch_kg ->> new.species)::numeric > 0)
-        = (select count(*) from species_landing landing
-          where landing.vessel_id = new.vessel_id and landing.season_id = new.season_id
-            and landing.species = new.species)
-        """,
-    ),
-    db_rules.on_update(
-      "species_quota_is_never_moved",
-      "species_quota",
-      "(new.vessel_id, new.season_id, new.species) = (old.vessel_id, old.season_id, old.species)",
-    ),
-    db_rules.on_insert(
-      "new_haul_is_in_species_quotas",
-      "haul",
-      """
-        (select count(*) from species_quota quota
-          where quota.vessel_id = new.vessel_id
-            and new.hauled_on between quota.first_day and quota.last_day
-            and (new.catch_kg ->> quota.species)::numeric > 0)
-        = (select count(*) from species_landing landing
-          where landing.vessel_id = new.vessel_id and landing.haul_id = new.id)
-        """,
-    ),
-    db_rules.on_update(
-      "void_haul_is_off_species_quotas",
-      "haul",
-      """
-        case when new.voided_at is null then true else not exists (
-          select 1 from species_landing landing
-          where landing.vessel_id = new.vessel_id and landing.haul_id = new.id)
-        end
-        """,
-    ),
-    db_rules.always(
-      "species_overrun_is_flagged",
-      "species_quota",
-      """
-        not exists (
-          select 1 from (
-            select landing.is_over_quota as is_flagged,
-              sum(landing.landed_kg) over (order by landing.haul_id rows unbounded preceding) as so_far
-            from species_landing landing
-            where landing.vessel_id = species_quota.vessel_id
-              and landing.season_id = species_quota.season_id
-              and landing.species = species_quota.species) running
-          where running.is_flagged <> (running.so_far > species_quota.limit_kg))
-        """,
-    ),
+    rules.species_quota_adds_up,
+    rules.species_landing_is_real,
+    rules.species_landing_is_final,
+    rules.species_landing_is_kept,
+    rules.new_species_quota_has_its_landings,
+    rules.species_quota_is_never_moved,
+    rules.new_haul_is_in_species_quotas,
+    rules.void_haul_is_off_species_quotas,
+    rules.species_overrun_is_flagged,
     // An overall quota's warnings have an empty species, which sorts first.
     db.step(
       "warn_by_species",
@@ -602,107 +325,15 @@ pub Migrations is db.Schema {
         """,
     ),
     db.step("drop_warning_by_time", "drop index concurrently if exists warning_by_time"),
-    // warning_is_final doesn't name this column.
-    db_rules.on_update("warning_keeps_its_species", "warning", "new.species = old.species"),
-    db_rules.on_insert(
-      "warning_is_never_early_v2",
-      "warning",
-      """
-        case when new.species = '' then exists (
-          select 1 from quota
-          where quota.vessel_id = new.vessel_id and quota.season_id = new.season_id
-            and quota.limit_kg = new.limit_kg and quota.landed_kg = new.landed_kg
-            and new.fraction = any(quota.warning_fractions))
-        else exists (
-          select 1 from species_quota quota
-          where quota.vessel_id = new.vessel_id and quota.season_id = new.season_id
-            and quota.species = new.species
-            and quota.limit_kg = new.limit_kg and quota.landed_kg = new.landed_kg
-            and new.fraction = any(quota.warning_fractions))
-        end
-        """,
-    ),
+    rules.warning_keeps_its_species,
+    rules.warning_is_never_early_v2,
     db_rules.drop("warning_is_never_early"),
-    // A species' warning doesn't stand in for the overall one.
-    db_rules.always(
-      "reached_threshold_is_warned_of_v3",
-      "quota",
-      """
-        not exists (
-          select 1 from unnest(quota.warning_fractions) threshold (fraction)
-          where quota.landed_kg > 0 and quota.landed_kg >= threshold.fraction * quota.limit_kg
-            and not exists (
-              select 1 from warning
-              where warning.vessel_id = quota.vessel_id and warning.season_id = quota.season_id
-                and warning.species = '' and warning.fraction = threshold.fraction))
-        """,
-    ),
+    rules.reached_threshold_is_warned_of_v3,
     db_rules.drop("reached_threshold_is_warned_of_v2"),
-    db_rules.always(
-      "species_threshold_is_warned_of",
-      "species_quota",
-      """
-        not exists (
-          select 1 from unnest(species_quota.warning_fractions) threshold (fraction)
-          where species_quota.landed_kg > 0
-            and species_quota.landed_kg >= threshold.fraction * species_quota.limit_kg
-            and not exists (
-              select 1 from warning
-              where warning.vessel_id = species_quota.vessel_id
-                and warning.season_id = species_quota.season_id
-                and warning.species = species_quota.species
-                and warning.fraction = threshold.fraction))
-        """,
-    ),
-    // A quota's days follow its season's, by the keys below. That mustn't take a landing off it.
-    db_rules.on_update(
-      "quota_keeps_its_hauls",
-      "quota",
-      """
-        case when new.first_day <= old.first_day and new.last_day >= old.last_day then true
-        else not exists (
-          select 1 from haul
-          where haul.vessel_id = new.vessel_id and haul.voided_at is null
-            and haul.hauled_on between old.first_day and old.last_day
-            and haul.hauled_on not between new.first_day and new.last_day
-            and haul.landed_kg > 0)
-        end
-        """,
-    ).ignorable(),
-    db_rules.on_update(
-      "species_quota_keeps_its_hauls",
-      "species_quota",
-      """
-        case when new.first_day <= old.first_day and new.last_day >= old.last_day then true
-        else not exists (
-          select 1 from haul
-          where haul.vessel_id = new.vessel_id and haul.voided_at is null
-            and haul.hauled_on between old.first_day and old.last_day
-            and haul.hauled_on not between new.first_day and new.last_day
-            and (haul.catch_kg ->> new.species)::numeric > 0)
-        end
-        """,
-    ).ignorable(),
-    // changed_quota_adds_up_v2 says this of an overall quota. The count keeps Postgres from making
-    // it a join, which may compare each haul with each landing.
-    db_rules.on_update(
-      "species_quota_counts_its_new_days",
-      "species_quota",
-      """
-        case when new.first_day >= old.first_day and new.last_day <= old.last_day then true
-        else not exists (
-          select 1 from haul
-          where haul.vessel_id = new.vessel_id and haul.voided_at is null
-            and haul.hauled_on between new.first_day and new.last_day
-            and haul.hauled_on not between old.first_day and old.last_day
-            and (haul.catch_kg ->> new.species)::numeric > 0
-            and 0 = (
-              select count(*) from species_landing landing
-              where landing.vessel_id = new.vessel_id and landing.season_id = new.season_id
-                and landing.species = new.species and landing.haul_id = haul.id))
-        end
-        """,
-    ).ignorable(),
+    rules.species_threshold_is_warned_of,
+    rules.quota_keeps_its_hauls.ignorable(),
+    rules.species_quota_keeps_its_hauls.ignorable(),
+    rules.species_quota_counts_its_new_days.ignorable(),
     db.step(
       "let_quota_follow_season",
       """
@@ -736,26 +367,3 @@ pub Migrations is db.Schema {
       .ignorable(),
   ]
 }
-
-// It reads the quota again, since `new` is the row before it was reviewed. Migrations that have run
-// use this, so never edit it.
-const quota_adds_up: Literal = """
-  not exists (
-    select 1 from quota
-    where quota.vessel_id = new.vessel_id and quota.season_id = new.season_id
-      and quota.landed_kg <> (
-        select coalesce(sum(haul.landed_kg), 0) from haul
-        where haul.vessel_id = quota.vessel_id
-          and haul.hauled_on between quota.first_day and quota.last_day))
-  """
-
-// This one leaves out void hauls. Never edit it either.
-const quota_adds_up_v2: Literal = """
-  not exists (
-    select 1 from quota
-    where quota.vessel_id = new.vessel_id and quota.season_id = new.season_id
-      and quota.landed_kg <> (
-        select coalesce(sum(haul.landed_kg), 0) from haul
-        where haul.vessel_id = quota.vessel_id and haul.voided_at is null
-          and haul.hauled_on between quota.first_day and quota.last_day))
-  """
