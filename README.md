@@ -199,6 +199,6 @@ landings of each species in the report that has a quota.
   (NOTES.md).
 - That only an account's latest token works, and that a closed account is turned away. That's tried
   on a second copy, after a restart, and with a write that signed in just before the closing.
-  src/every_route.tests replaces the token between the headers and the body of every kind of write.
-- That a stray query parameter is refused, and changes nothing. src/every_route.tests sends each route
+  src/refusals.tests replaces the token between the headers and the body of every kind of write.
+- That a stray query parameter is refused, and changes nothing. src/refusals.tests sends each route
   every other route's parameters.

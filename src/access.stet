@@ -1,139 +1,19 @@
-// Who is calling, and which rows they may reach. A statement takes each table from one of these
-// functions, so a handler can't forget whose rows they are.
-
-import error
-import json { Json }
-import keys
-import sql { Row }
-import server/auth
-import server/db { Tx }
-import server/http { SignedIn, Staff }
-import server/row
+// Which rows each caller may reach. A statement takes each table from one of these functions, so a
+// handler can't forget whose rows they are.
+import sql
 import server/row_ids
 import server/tables
-import server/verbs
+import ./callers { Analyst, ForVessel, Manager, Viewer }
 
-// ## Callers
-
-// In order of rank, since the library knows a role by its number.
-pub type Role = skipper | scientist | manager
-pub Role is Json
-pub Role is Row
-
-// An account, and the token that it signed in with. The first manager's has no stored hash.
-pub type Identity { account_id: Int, token_hash: [u8; 32]? }
-
-pub check Manager { pub account_id: Int }
-
-pub Manager is verbs.Caller<Identity> {
-  checks = ["manager"]
-  fn admit(take by: Staff<Identity>, _given: (), edit tx: Tx) -> Manager {
-    Manager { account_id: still_signed_in(by.id, edit tx).id }
-  }
+// A manager sees all of the rows, and a skipper only those that are their vessel's.
+fn seen_by<T: sql.Named>(
+  viewer: Viewer,
+  rows: sql.Writable<T, sql.Everyone>,
+  is_of_vessel: fn(Int) -> sql.Where<T>,
+) -> sql.Rows<T> {
+  id = viewer.only_vessel else return rows.read_only()
+  rows.where(is_of_vessel(id)).read_only()
 }
-
-// A scientist or a manager.
-pub type Analyst = verbs.HasRole<Identity, 1>
-
-expect Int(Role.scientist) == 1
-
-// The right to write one vessel's records. As a route's caller, it's that vessel's skipper.
-pub check ForVessel { pub vessel_id: Int }
-
-pub ForVessel is verbs.Caller<Identity> {
-  checks = ["skipper"]
-  fn admit(take by: SignedIn<Identity>, _given: (), edit tx: Tx) -> ForVessel {
-    ForVessel { vessel_id: vessel_of(by, edit tx) }
-  }
-}
-
-pub fn act_for(_: Manager, vessel_id: Int) -> ForVessel { ForVessel { vessel_id } }
-
-// Someone who may read vessels' records. A manager reads them all, and a skipper only their own.
-pub check Viewer { only_vessel: Int? }
-
-pub Viewer is verbs.Caller<Identity> {
-  checks = ["skipper or manager"]
-  fn admit(take by: SignedIn<Identity>, _given: (), edit tx: Tx) -> Viewer {
-    if by.role == Int(Role.manager) { return Viewer { only_vessel: none } }
-    Viewer { only_vessel: vessel_of(by, edit tx) }
-  }
-}
-
-pub fn as_viewer(_: Manager) -> Viewer { Viewer { only_vessel: none } }
-
-// Fails with 403 unless the caller is a skipper.
-fn vessel_of(caller: SignedIn<Identity>, edit tx: Tx) -> Int {
-  still_signed_in(caller.id, edit tx).vessel_id else fail error.forbidden()
-}
-
-data Standing is Row { id: Int, vessel_id: Int?, is_closed: Bool, has_same_token: Bool }
-
-// A request signs in before its body is read, and the account may have been closed or given a new
-// token since. So every caller that can write is looked up again, in the write's own transaction.
-fn still_signed_in(caller: Identity, edit tx: Tx) -> Standing {
-  account = row.required(tx.one<Standing>("""
-    select id, vessel_id, is_closed,
-      token_hash is not distinct from {caller.token_hash} as has_same_token
-    from {Accounts.rows()} where id = {caller.account_id}
-    """))
-
-  if account.is_closed { fail error.new(401, code: "closed") }
-  if not account.has_same_token { fail error.new(401, code: "token_replaced") }
-  account
-}
-
-// The usual order of a request's steps, except that a write whose token has ended always gets 401.
-// The library would say 503 for a body that's over 3 s late, and 409 for a used idempotency key.
-pub data EndedTokenFirst {}
-
-pub EndedTokenFirst is http.Order<Identity> {
-  fn answer(
-    self,
-    edit arrived: http.Arrived<Identity>,
-    steps: http.OrderSteps<Identity>,
-  ) -> http.Response {
-    arrived.require_path()
-    route = arrived.require_route()
-    caller = arrived.caller()
-    arrived.run(steps, route) catch e {
-      if route.writes and e.cause is :not_started | :already_done and caller is some(identity) {
-        _ = db.snapshot(tx => still_signed_in(identity, edit tx))
-      }
-
-      fail e
-    }
-  }
-}
-
-// The first migration adds this account, which is a manager.
-pub const admin_id = 1
-
-data TokenOwner is Row { id: Int, role: Role }
-
-// The admin's token is a setting. Every other is stored, as its hash.
-pub fn sign_in(request: http.SignInRequest, admin_token: keys.Key) -> auth.SignIn<Identity> {
-  proof = auth.verify_key("ADMIN_TOKEN", request.bearer(), admin_token) catch e {
-    return auth.key_unavailable(e)
-  }
-
-  if proof is not none {
-    admin = Identity { account_id: admin_id, token_hash: none }
-    return auth.by_proof_lookup_with_id(proof, _ => :found(admin, Int(Role.manager)), account_of)
-  }
-
-  auth.by_hash_with_id(request.bearer(), find_owner, account_of)
-}
-
-fn find_owner(take token_hash: [u8; 32]) -> auth.LookupResult<Identity> {
-  owner = Accounts.whole().find_by_token<TokenOwner>("token_hash", token_hash) else return :unknown
-  :found(Identity { account_id: owner.id, token_hash }, Int(owner.role))
-}
-
-// Idempotency keys go by this, so they outlast a token.
-fn account_of(caller: Identity) -> Text { "{caller.account_id}" }
-
-// ## Tables
 
 pub type Accounts {}
 Accounts is tables.Shared { name = "account" }
@@ -144,6 +24,13 @@ pub Accounts is row_ids.Table {
 }
 
 pub fn accounts(_: Manager) -> sql.Writable<Accounts, sql.Everyone> { Accounts.rows() }
+
+// These two come before there's a caller. package.stet lets only sign_in.stet use them.
+pub fn accounts_for_sign_in() -> sql.Rows<Accounts> { Accounts.rows().read_only() }
+
+pub fn account_with_token<R: sql.Row + Owned>(token_hash: [u8; 32]) -> R? {
+  Accounts.whole().find_by_token<R>("token_hash", token_hash)
+}
 
 pub type Gears {}
 Gears is tables.Shared { name = "gear" }
@@ -163,8 +50,7 @@ pub Vessels is row_ids.Table {
 pub fn vessels(_: Manager) -> sql.Writable<Vessels, sql.Everyone> { Vessels.rows() }
 
 pub fn visible_vessels(viewer: Viewer) -> sql.Rows<Vessels> {
-  id = viewer.only_vessel else return Vessels.rows().read_only()
-  Vessels.rows().where("id = {id}").read_only()
+  seen_by(viewer, Vessels.rows(), id => "id = {id}")
 }
 
 pub type AddressTurns {}
@@ -195,13 +81,11 @@ pub fn hauls_of(vessel: ForVessel) -> sql.Writable<Hauls, sql.Everyone> {
 pub fn hauls_to_void(_: Manager) -> sql.Writable<Hauls, sql.Everyone> { Hauls.rows() }
 
 pub fn visible_hauls(viewer: Viewer) -> sql.Rows<Hauls> {
-  id = viewer.only_vessel else return Hauls.rows().read_only()
-  Hauls.rows().where("vessel_id = {id}").read_only()
+  seen_by(viewer, Hauls.rows(), id => "vessel_id = {id}")
 }
 
 pub fn visible_counted_hauls(viewer: Viewer) -> sql.Rows<Hauls> {
-  id = viewer.only_vessel else return counted_hauls().read_only()
-  counted_hauls().where("vessel_id = {id}").read_only()
+  seen_by(viewer, counted_hauls(), id => "vessel_id = {id}")
 }
 
 // Every vessel's. Nothing that's made from these may say which vessel a haul is from.
@@ -231,8 +115,7 @@ pub fn quotas_of(vessel: ForVessel) -> sql.Writable<Quotas, sql.Everyone> {
 }
 
 pub fn visible_quotas(viewer: Viewer) -> sql.Rows<Quotas> {
-  id = viewer.only_vessel else return Quotas.rows().read_only()
-  Quotas.rows().where("vessel_id = {id}").read_only()
+  seen_by(viewer, Quotas.rows(), id => "vessel_id = {id}")
 }
 
 pub type SpeciesQuotas {}
@@ -247,8 +130,7 @@ pub fn species_quotas_of(vessel: ForVessel) -> sql.Writable<SpeciesQuotas, sql.E
 }
 
 pub fn visible_species_quotas(viewer: Viewer) -> sql.Rows<SpeciesQuotas> {
-  id = viewer.only_vessel else return SpeciesQuotas.rows().read_only()
-  SpeciesQuotas.rows().where("vessel_id = {id}").read_only()
+  seen_by(viewer, SpeciesQuotas.rows(), id => "vessel_id = {id}")
 }
 
 pub type SpeciesLandings {}
@@ -263,8 +145,7 @@ pub fn species_landings_of(vessel: ForVessel) -> sql.Writable<SpeciesLandings, s
 }
 
 pub fn visible_species_landings(viewer: Viewer) -> sql.Rows<SpeciesLandings> {
-  id = viewer.only_vessel else return SpeciesLandings.rows().read_only()
-  SpeciesLandings.rows().where("vessel_id = {id}").read_only()
+  seen_by(viewer, SpeciesLandings.rows(), id => "vessel_id = {id}")
 }
 
 pub type Warnings {}
@@ -279,8 +160,7 @@ pub fn warnings_of(vessel: ForVessel) -> sql.Writable<Warnings, sql.Everyone> {
 }
 
 pub fn visible_warnings(viewer: Viewer) -> sql.Rows<Warnings> {
-  id = viewer.only_vessel else return Warnings.rows().read_only()
-  Warnings.rows().where("vessel_id = {id}").read_only()
+  seen_by(viewer, Warnings.rows(), id => "vessel_id = {id}")
 }
 
 // These two have no caller. package.stet lets only mailer.stet use them.

@@ -7,9 +7,11 @@ import server/db { Page, Tx }
 import server/http { Created }
 import server/row
 import server/row_ids { Id }
-import ./access { Accounts, Identity, Manager, Role }
+import ./access { Accounts }
+import ./callers { Manager }
 import ./paging { Paging }
 import ./routes { Verbs }
+import ./sign_in { Identity, Role }
 import ./units { Name }
 import ./vessels
 
@@ -54,7 +56,7 @@ fn add_account(manager: Manager, edit tx: Tx, new: NewAccount) -> Created<Added>
 
 // No route can end the first manager's token.
 fn refuse_admin(id: Int) {
-  if id == access.admin_id {
+  if id == sign_in.admin_id {
     fail error.conflict("this account's token is the ADMIN_TOKEN setting", code: "token_is_setting")
   }
 }

@@ -8,7 +8,8 @@ import json { Json }
 import sql { Row }
 import server/db { Tx }
 import server/row
-import ./access { ForVessel, Hauls, SpeciesLandings, Viewer }
+import ./access { Hauls, SpeciesLandings }
+import ./callers { ForVessel, Viewer }
 import ./units { Code }
 
 pub data Flags { is_over_any_quota: Bool, over_quota_species: List<Code> }

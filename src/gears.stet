@@ -3,10 +3,12 @@ import json { Json }
 import sql { Row }
 import server/db { Page, Tx }
 import server/http { SignedIn }
-import ./access { Identity, Manager }
+import ./access
+import ./callers { Manager }
 import ./effort { Conversion }
 import ./paging { Paging }
 import ./routes { Verbs }
+import ./sign_in { Identity }
 import ./units { Code }
 
 pub fn add_routes(edit router: http.Router<Identity>) {

@@ -9,12 +9,14 @@ import server/db { Page, Tx }
 import server/http { Created }
 import server/row
 import server/row_ids { Id }
-import ./access { ForVessel, Hauls, Identity, Manager, Viewer }
+import ./access { Hauls }
+import ./callers { ForVessel, Manager, Viewer }
 import ./effort { Effort }
 import ./flags { Flags }
 import ./paging { Paging }
 import ./quotas
 import ./routes { Verbs }
+import ./sign_in { Identity }
 import ./units { Catch, Code, Day, Minutes, Weight }
 
 pub fn add_routes(edit router: http.Router<Identity>) {
@@ -126,7 +128,12 @@ fn void_haul(manager: Manager, edit tx: Tx, id: Int, new: NewVoid) -> Listed {
     where id = {id} returning *
     """))
 
-  quotas.drop_haul(edit tx, access.act_for(manager, after.haul.vessel_id), id, after.haul.hauled_on)
+  quotas.drop_haul(
+    edit tx,
+    callers.act_for(manager, after.haul.vessel_id),
+    id,
+    after.haul.hauled_on,
+  )
   after.listed(over_quota_species: [])
 }
 

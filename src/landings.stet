@@ -3,10 +3,12 @@ import json { Json }
 import sql { Row }
 import server/db { Page, Tx }
 import server/http
-import ./access { Identity, Viewer }
+import ./access
+import ./callers { Viewer }
 import ./paging { Paging }
 import ./routes { Verbs }
 import ./seasons { Season }
+import ./sign_in { Identity }
 import ./units { Code, Kg }
 
 pub fn add_routes(edit router: http.Router<Identity>) {

@@ -7,7 +7,8 @@
 import sql { Row }
 import server/db { Tx }
 import server/row
-import ./access { ForVessel, Hauls, Quotas, SpeciesQuotas, Viewer }
+import ./access { Hauls, Quotas, SpeciesQuotas }
+import ./callers { ForVessel, Viewer }
 import ./limits { Fraction, Limit }
 import ./quotas { Quota, Scope, overall }
 import ./seasons { Season }

@@ -8,7 +8,6 @@ import system
 import server/config
 import server/db { Db, Tx }
 import server/http
-import ./access { Identity, Role }
 import ./accounts
 import ./database
 import ./gears
@@ -17,7 +16,9 @@ import ./landings
 import ./mailer { Mailer }
 import ./quotas
 import ./rates
+import ./refusals
 import ./seasons
+import ./sign_in { Identity, Role }
 import ./vessels
 import ./warnings
 
@@ -66,10 +67,10 @@ pub fn main() {
         host,
         port,
         http_config,
-        request => access.sign_in(request, admin_token),
+        request => sign_in.by_token(request, admin_token),
         http.json_errors,
         router => add_routes(edit router, outbox),
-        order: access.EndedTokenFirst {},
+        order: refusals.EndedTokenFirst {},
       )
     }
   })

@@ -6,12 +6,13 @@ import time { Date }
 import server/db { Page, Tx }
 import server/http
 import server/row_ids
-import ./access { ForVessel, Identity, Manager, Viewer }
+import ./callers { ForVessel, Manager, Viewer }
 import ./ledger { Landing }
 import ./limits { Fraction, Limit }
 import ./paging { Paging }
 import ./routes { Verbs }
 import ./seasons { Season }
+import ./sign_in { Identity }
 import ./units { Catch, Code, Kg, Weight }
 import ./vessels
 import ./warnings
@@ -157,7 +158,7 @@ fn set_quota(
 ) -> Quota {
   _ = vessels.find(manager, edit tx, vessel_id)
   season = seasons.find(edit tx, season_id)
-  vessel = access.act_for(manager, vessel_id)
+  vessel = callers.act_for(manager, vessel_id)
   existing = ledger.find(edit tx, vessel, season, [scope])
   fractions: List<Fraction> =
     terms.warning_fractions else existing.first()?.warning_fractions else [0.8, 1]
@@ -166,7 +167,7 @@ fn set_quota(
 }
 
 fn remove_overall(manager: Manager, edit tx: Tx, vessel_id: Int, season_id: Int) {
-  ledger.remove(edit tx, access.act_for(manager, vessel_id), season_id, overall)
+  ledger.remove(edit tx, callers.act_for(manager, vessel_id), season_id, overall)
 }
 
 fn remove_for_species(
@@ -176,7 +177,7 @@ fn remove_for_species(
   season_id: Int,
   species: Code,
 ) {
-  ledger.remove(edit tx, access.act_for(manager, vessel_id), season_id, Scope(species))
+  ledger.remove(edit tx, callers.act_for(manager, vessel_id), season_id, Scope(species))
 }
 
 data Filter is http.Query { vessel_id: Int? = none, season_id: Int? = none, species: Code? = none }

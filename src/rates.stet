@@ -7,11 +7,13 @@ import time { Date }
 import server/compression
 import server/db { Page }
 import server/http
-import ./access { Analyst, Hauls, Identity }
+import ./access { Hauls }
+import ./callers { Analyst }
 import ./effort { Effort }
 import ./gears
 import ./paging { Paging }
 import ./routes { Verbs }
+import ./sign_in { Identity }
 import ./tally { Haul, Tally }
 import ./units { Catch, Code, Day, Minutes }
 import ./week

@@ -7,10 +7,12 @@ import server/db { Page, Tx }
 import server/http { Created, SignedIn }
 import server/row
 import server/row_ids { Id }
-import ./access { Hauls, Identity, Manager, Seasons }
+import ./access { Hauls, Seasons }
+import ./callers { Manager }
 import ./paging { Paging }
 import ./quotas
 import ./routes { Verbs }
+import ./sign_in { Identity }
 import ./units { Day, Name }
 
 pub fn add_routes(edit router: http.Router<Identity>) {
@@ -96,7 +98,7 @@ data LostHaul is Row { id: Int, vessel_id: Int }
 
 // Only a void may take a haul off a quota.
 fn refuse_lost_hauls(manager: Manager, edit tx: Tx, before: Season, after: Season) {
-  viewer = access.as_viewer(manager)
+  viewer = callers.as_viewer(manager)
   lost = tx.one<LostHaul>("""
     select id, vessel_id from {access.visible_counted_hauls(viewer)}
     where {before.hauls_outside(after)} and haul.landed_kg > 0
@@ -120,12 +122,12 @@ fn refuse_lost_hauls(manager: Manager, edit tx: Tx, before: Season, after: Seaso
 // Hauls may have been reported on the new days while those were in no season, or in another.
 fn count_gained_hauls(manager: Manager, edit tx: Tx, before: Season, after: Season) {
   vessel_ids = tx.all<Int>("""
-    select distinct vessel_id from {access.visible_counted_hauls(access.as_viewer(manager))}
+    select distinct vessel_id from {access.visible_counted_hauls(callers.as_viewer(manager))}
     where {after.hauls_outside(before)} order by vessel_id
     """)
 
   for vessel_id in vessel_ids {
-    quotas.add_days(edit tx, access.act_for(manager, vessel_id), before, after)
+    quotas.add_days(edit tx, callers.act_for(manager, vessel_id), before, after)
   }
 }
 

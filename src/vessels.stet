@@ -7,9 +7,11 @@ import server/db { Page, Tx }
 import server/http { Created }
 import server/row
 import server/row_ids { Id }
-import ./access { Identity, Manager, Vessels }
+import ./access { Vessels }
+import ./callers { Manager }
 import ./paging { Paging }
 import ./routes { Verbs }
+import ./sign_in { Identity }
 import ./units { Name }
 import ./warnings
 
@@ -48,7 +50,7 @@ fn replace_vessel(manager: Manager, edit tx: Tx, id: Int, new: VesselDetails) ->
 
   // The address may have been why they were refused.
   take_address_turn(edit tx, id)
-  warnings.retry_refused(edit tx, access.act_for(manager, id))
+  warnings.retry_refused(edit tx, callers.act_for(manager, id))
   vessel
 }
 

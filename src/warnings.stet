@@ -4,11 +4,13 @@ import json { Json }
 import sql { Row }
 import server/db { Page, Tx }
 import server/http
-import ./access { ForVessel, Identity, Viewer }
+import ./access
+import ./callers { ForVessel, Viewer }
 import ./limits { Fraction, Limit }
 import ./paging { Paging }
 import ./quotas { Quota, Scope }
 import ./routes { Verbs }
+import ./sign_in { Identity }
 import ./units { Code, Kg }
 
 pub fn add_routes(edit router: http.Router<Identity>) {

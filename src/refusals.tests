@@ -1,5 +1,5 @@
-// Rules for every route. The tests ask the server for its routes, so a new one fails them until it
-// has a call in `good_call`.
+// These rules hold for every route. The tests ask the server for its routes, so a new one fails
+// them until it has a call in `good_call`.
 import keys { KeyChecks }
 import server/scenarios { Reply, TestClient, anonymous, served_routes }
 import server/test_db
@@ -11,12 +11,12 @@ import ./helpers {
 with scenarios
 with Keys, KeyChecks = test_keys()
 
-table Caller | account_id: Int {
+table Sender | account_id: Int {
   skipper    | 2
   manager    | 3
 }
 
-data Call { method: Text, target: Text, body: Text, by: Caller }
+data Call { method: Text, target: Text, body: Text, by: Sender }
 
 // A call that the route accepts after `set_up`. A write always has a body, so that it can be late.
 fn good_call(method: Str, pattern: Str) -> Call {
@@ -56,7 +56,7 @@ fn good_calls() -> List<Call> {
 
 fn good_writes() -> List<Call> { good_calls().filter(call => call.method != "GET") }
 
-fn set_up() -> Map<Caller, TestClient> {
+fn set_up() -> Map<Sender, TestClient> {
   (ann, max, _) = (add_boat("ann"), add_manager("max"), add_scientist("sam"))
   season = add_season()
   _ = post_season("2026-01-01", "2026-12-31")
@@ -64,7 +64,7 @@ fn set_up() -> Map<Caller, TestClient> {
   _ = ann.set_quota(season, 100)
   _ = ann.set_species_quota(season, "cod", 100)
   _ = ann.land("10")
-  Map.of_pairs([(Caller.skipper, ann.skipper), (Caller.manager, max)])
+  Map.of_pairs([(Sender.skipper, ann.skipper), (Sender.manager, max)])
 }
 
 // One of the calls replaces the scientist's token, which no list shows.
@@ -114,7 +114,7 @@ fn Call.parameters(self) -> List<Str> {
 }
 
 // Each one that any route takes, and then a name from a path, one from a body and a misspelling.
-const parameters: List<Text> = [
+const tried_parameters: List<Text> = [
   "after=", "limit=1", "vessel_id=1", "season_id=1", "species=cod", "is_over_quota=true",
   "is_void=true", "has_quota=true", "delivery=sent", "from=2027-01-01", "to=2027-01-01", "area=4a",
   "id=1", "limit_kg=1", "form=2027-01-01",
@@ -128,7 +128,7 @@ test "each route takes its own parameters, and for any other names it and change
   with_server(() => {
     (clients, before) = (set_up(), snapshot_and_token())
     for call in good_calls() {
-      for parameter in parameters.filter(it => not call.target.contains(it)) {
+      for parameter in tried_parameters.filter(it => not call.target.contains(it)) {
         (name, reply) =
           (parameter.cut('=').0, call.with_parameter(parameter).send(clients[call.by]))
         if call.parameters().has(name) {
@@ -211,7 +211,7 @@ test "a caller who may not use a route is told that, and not of a stray paramete
   with_server(() => {
     clients = set_up()
     for call in good_writes().map(it => it.with_parameter("x=1")) {
-      other: Caller = if call.by is :skipper { :manager } else { :skipper }
+      other: Sender = if call.by is :skipper { :manager } else { :skipper }
       expect call.send(anonymous()).status() == 401 and call.send(clients[other]).status() == 403
     }
 
