@@ -9,6 +9,7 @@ limits src/main.stet
   // One file says which rows a statement can reach. Plain SQL can reach any.
   only src/access may use server/tables
   only src/mailer may use src/access.warnings_for_job, src/access.vessels_for_job
+  only src/refused_mail may use src/access.address_turns
   only src/sign_in may use src/access.accounts_for_sign_in, src/access.account_with_token
   only src/callers, src/refusals may use src/sign_in.check_again
   nobody may use db.unchecked

@@ -56,7 +56,7 @@ pub fn visible_vessels(viewer: Viewer) -> sql.Rows<Vessels> {
 pub type AddressTurns {}
 AddressTurns is tables.Shared { name = "address_turn" }
 
-// These rows are only locks, so they need no caller.
+// These rows are only locks, for refused_mail.stet, so they need no caller.
 pub fn address_turns() -> sql.Writable<AddressTurns, sql.Everyone> { AddressTurns.rows() }
 
 pub type Hauls {}

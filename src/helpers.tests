@@ -249,6 +249,9 @@ pub fn mails_to(name: Str, since: Checkpoint) -> Int {
   since.outgoing_calls("MAIL {name}@example.com").size
 }
 
+// Of the boat's first warning.
+pub fn Boat.delivery(self) -> Text { @skipper.get("/warnings").text_at("items.0.delivery") }
+
 pub data Progress is Row { delivery: Text, tries: Int }
 
 // How far each warning's mail has got. It asks the scene's replica, so it isn't held up by a frozen

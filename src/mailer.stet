@@ -1,28 +1,40 @@
 // Mails each warning in the background, at most once.
 //
-// A warning is saved as `unconfirmed` just before the line that completes its mail is sent. So a
-// crash before that point only delays it, and a crash after it can't lead to a second copy. It goes
-// back to `waiting` only when it's certain that the relay didn't take it.
+// A try has four steps, and their order is what keeps a mail from going twice:
+// 1. `begin_try` numbers the try and writes its letter, if the warning is still `waiting`.
+// 2. `Mailer.send` gives the relay all of the mail but the line that completes it.
+// 3. `mark_unconfirmed` saves the warning as `unconfirmed`, and only then is that line sent.
+// 4. `save_outcome` saves the relay's answer. The warning goes back to `waiting` only if it's
+//    certain that the relay didn't take it.
 //
-// Its transactions are at read committed, and rely on locks. Serializable ones would conflict with
-// any request that reads warnings, and a long one, such as a change of days, would lose every time.
+// So a crash before step 3 only delays the mail, and a crash after it can't lead to a second copy.
+//
+// These transactions are at read committed, and rely on locks. Serializable ones would conflict
+// with any request that reads warnings, and a long one, such as a change of days, would lose every
+// time.
 import error
 import settings
 import smtp
 import sql { Row }
-import time
 import server/db { Tx }
 import server/jobs
 import server/jobs_sql
 import server/mail
 import server/row
-import ./limits { Fraction }
+import ./access
+import ./refused_mail
 import ./seasons { Season }
 import ./vessels { Vessel }
 import ./warnings { Delivery, Warning }
-import ./access
-import ./quotas
-import ./units
+import ./wording
+
+// Every try goes to one relay, and this is the job library's default for one peer. It's enough that
+// a slow mail doesn't hold up the rest, and few enough not to flood the relay.
+const max_tries_at_once = 8
+
+// A pool keeps two for statements outside a transaction, which leaves four for the tries. They can
+// share those, since no try holds one while it waits for the relay. README.md gives this number.
+const max_connections = 6
 
 pub unique type Mailer { relay: mail.Relay, sender: smtp.Address, database: db.Database }
 
@@ -31,7 +43,7 @@ pub fn Mailer.from_settings() -> Mailer {
     else fail settings.invalid("MAIL_FROM", "it isn't set")
   relay = mail.relay("SMTP")
   var database = db.open_from_settings(db.all_read_committed())
-  database.set_max_connections(6)
+  database.set_max_connections(max_connections)
   Mailer {
     relay: if settings.has("SMTP_LOGIN") { relay.with_login_from_env("SMTP_LOGIN") } else { relay },
     sender,
@@ -47,19 +59,21 @@ pub fn Mailer.run(self) {
       () => access.warnings_for_job(),
       "due_at",
       once_per: "id",
-      begin,
+      begin_try,
       job => @send(job.value),
-      save,
-      jobs.Options { max_concurrent: 8, try_timeout: mail.try_timeout },
+      save_outcome,
+      jobs.Options { max_concurrent: max_tries_at_once, try_timeout: mail.try_timeout },
     )
   }
 }
+
+// ## One try
 
 data Queued is Row { warning: Warning, tries: Int, declined_try: Int }
 data Letter { warning_id: Int, try_number: Int, to: Text, subject: Text, text: Text }
 data Outcome { try_number: Int, to: Text, delivery: Delivery }
 
-fn begin(edit tx: Tx, queued: Queued, _was_cut_short: Bool) -> Letter? {
+fn begin_try(edit tx: Tx, queued: Queued, _was_cut_short: Bool) -> Letter? {
   // No mail is written for a warning that may already have arrived.
   claim if succeeds {
     (result is not none) == (queued.warning.delivery is :waiting)
@@ -79,34 +93,9 @@ fn begin(edit tx: Tx, queued: Queued, _was_cut_short: Bool) -> Letter? {
     warning_id: warning.id,
     try_number,
     to: vessel.skipper_email,
-    subject: subject(warning, vessel.name, season.name),
-    text: wording(warning, vessel.name, season.name),
+    subject: wording.subject(warning, vessel.name, season.name),
+    text: wording.body(warning, vessel.name, season.name),
   }
-}
-
-fn percent(fraction: Fraction) -> Text { "{"{fraction * 100}".without_trailing_zeros()}%" }
-
-fn kilograms(weight: units.Kg) -> Text {
-  "{weight.text().without_trailing_zeros().with_commas()} kg"
-}
-
-fn quota_name(warning: Warning) -> Text {
-  if warning.scope == quotas.overall { "quota" } else { "{warning.scope} quota" }
-}
-
-fn subject(warning: Warning, vessel: Str, season: Str) -> Text {
-  "{vessel} has reached {percent(warning.fraction)} of its {quota_name(warning)} for {season}"
-}
-
-fn wording(warning: Warning, vessel: Str, season: Str) -> Text {
-  left = warning.limit_kg - warning.landed_kg
-  standing = if left < 0 { "{kilograms(-left)} over" } else { "{kilograms(left)} left" }
-  """
-    {vessel} has landed {kilograms(warning.landed_kg)} of its {quota_name(warning)} of {kilograms(warning.limit_kg)} for {season}.
-    That is {standing}, as of {time.date(warning.raised_at)}.
-
-    Keep reporting every haul. A landing that crosses the quota is recorded and flagged.
-    """
 }
 
 fn Mailer.send(self, letter: Letter) -> Outcome {
@@ -147,41 +136,26 @@ fn delivery_after(verdict: error.Verdict<Text>) -> Delivery {
   // Nor is a mail said to be sent when it wasn't, or left untried when the relay only put it off.
   claim (result is :sent) == (verdict is :done(_))
   claim (result is :waiting)
-    == (verdict is :retry(_) | :busy(_) or (verdict is :give_up(e, _) and is_mailbox_full(e)))
+    == (verdict is :retry(_) | :busy(_)
+      or (verdict is :give_up(e, _) and refused_mail.is_mailbox_full(e)))
 
   match verdict {
     :done(_) => :sent
     :outcome_unknown(_) => :unconfirmed
-    :give_up(refusal, _) => if is_mailbox_full(refusal) { :waiting } else { :refused }
+    :give_up(refusal, _) => if refused_mail.is_mailbox_full(refusal) { :waiting } else { :refused }
     :retry(_) | :busy(_) => :waiting
   }
-}
-
-// The library only gives the status in its message, as in "the mail was refused (552 5.2.2 at
-// recipients)", which has none of the relay's own words. test/full_mailbox.py checks both of those.
-fn is_mailbox_full(refusal: error.Error) -> Bool { "{refusal}".contains(" 5.2.2 ") }
-
-// A manager who corrects the address during a try finds no refused warning to queue again, so the
-// try has to do that itself.
-fn Outcome.delivery_for(self, current_address: Str) -> Delivery {
-  // A mail that may have arrived isn't queued again, and no other is said to have arrived.
-  claim if @delivery is not :refused { result == @delivery }
-  claim if @delivery is :refused { result is :refused | :waiting }
-
-  // A warning is given up on only for the address that was tried, and isn't retried there forever.
-  claim (result is :refused) == (@delivery is :refused and @to == current_address)
-
-  if @delivery is :refused and @to != current_address { :waiting } else { @delivery }
 }
 
 // The tries never stop, since a late warning is better than none.
 fn wait_after(tries: Int) -> Duration { 30s * min(tries, 30) }
 
-fn save(edit tx: Tx, found: Queued?, outcome: Outcome) {
+// A try that a later one has overtaken changes nothing.
+fn save_outcome(edit tx: Tx, found: Queued?, outcome: Outcome) {
   queued = found else panic("a warning is never deleted")
-  if outcome.delivery is :refused { vessels.take_address_turn(edit tx, queued.warning.vessel_id) }
-  vessel = row.required(tx.find<Vessel>(access.vessels_for_job(), queued.warning.vessel_id))
-  delivery = outcome.delivery_for(vessel.skipper_email)
+  (vessel_rows, vessel_id) = (access.vessels_for_job(), queued.warning.vessel_id)
+  delivery =
+    refused_mail.check_address(edit tx, vessel_rows, vessel_id, outcome.to, outcome.delivery)
   due_at = if delivery is :waiting { some(Clock.now() + wait_after(queued.tries)) } else { none }
 
   // Without this, the database wouldn't let an unconfirmed warning be tried again.

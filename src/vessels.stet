@@ -10,10 +10,10 @@ import server/row_ids { Id }
 import ./access { Vessels }
 import ./callers { Manager }
 import ./paging { Paging }
+import ./refused_mail
 import ./routes { Verbs }
 import ./sign_in { Identity }
 import ./units { Name }
-import ./warnings
 
 pub fn add_routes(edit router: http.Router<Identity>) {
   router.read("GET /vessels", list_vessels)
@@ -48,17 +48,6 @@ fn replace_vessel(manager: Manager, edit tx: Tx, id: Int, new: VesselDetails) ->
     where id = {id} returning *
     """))
 
-  // The address may have been why they were refused.
-  take_address_turn(edit tx, id)
-  warnings.retry_refused(edit tx, callers.act_for(manager, id))
+  refused_mail.queue_again(edit tx, callers.act_for(manager, id))
   vessel
-}
-
-// A new address and a mail's refusal are saved in turn, so that whichever is second sees the first.
-// The row is written, and not just locked, so that a request that began too early is run again.
-pub fn take_address_turn(edit tx: Tx, vessel_id: Int) {
-  tx.execute("""
-    insert into {access.address_turns()} (vessel_id) values ({vessel_id})
-    on conflict (vessel_id) do update set vessel_id = excluded.vessel_id
-    """)
 }

@@ -37,14 +37,6 @@ pub fn raise_due(edit tx: Tx, vessel: ForVessel, quota: Quota) {
 // 53 bits, so that JavaScript reads it exactly.
 fn new_id() -> Int { Random.below(1 << 53) }
 
-// The relay delivered none of these, so another try can't make a second copy.
-pub fn retry_refused(edit tx: Tx, vessel: ForVessel) {
-  tx.execute("""
-    update {access.warnings_of(vessel)} set delivery = {Delivery.waiting}, due_at = now()
-    where delivery = {Delivery.refused}
-    """)
-}
-
 // How far a warning's mail has got. An `unconfirmed` one may have arrived, so it's never sent
 // again.
 pub type Delivery = waiting | unconfirmed | sent | refused
