@@ -9,106 +9,83 @@ None.
 2. Standardized effort is never below zero, and a haul with zero effort adds to no rate.
 3. A threshold is a warning fraction of one quota. A vessel is warned once that quota's total reaches
    it, and not before. A total of 0 kg has reached none, even under a quota of 0.
-4. A vessel gets at most one warning for each threshold in a season, whatever is voided, removed or
-   set again.
+4. A vessel gets at most one warning for each threshold in a season, and that's never mailed twice,
+   whatever is voided, changed, removed, set again or tried again.
 5. A landing that crosses any quota is recorded and flagged, never dropped.
-6. A skipper can't see or add to another vessel's hauls, landings, quotas or warnings.
-7. Only an account's latest token works.
-8. No report is erased or altered. A haul is taken off a quota only by a manager's recorded void, and
+6. No report is erased or altered. A haul is taken off a quota only by a manager's recorded void, and
    totals, flags and rates are then as if it had never been reported.
-9. A closed account can do nothing.
-10. A species' quota counts exactly that species' landings. No other species' catch moves its total,
-    flags a haul under it or brings its warning.
-11. No day is ever in two seasons, even when two managers make changes at once.
-12. A refused change leaves a season, and everything that belongs to it, as it was.
-13. A request with a parameter that its route doesn't take changes nothing.
-14. No warning is mailed twice, whatever is tried again.
+7. A species' quota counts exactly that species' landings. No other species' catch moves its total,
+   flags a haul under it or brings its warning.
+8. No day is ever in two seasons, even when two managers make changes at once.
+9. A refused change leaves a season, and everything that belongs to it, as it was. A request with a
+   parameter that its route doesn't take changes nothing.
+10. A skipper can't see or add to another vessel's hauls, landings, quotas or warnings.
+11. Only an account's latest token works, and a closed account can do nothing.
 
 ## Other rules
+These are the ones that neither SPEC.md nor README.md gives.
+
 Requests
-- A stray query parameter is refused even if it has no value. Of several, the first is named. A 401 or
-  a 403 comes before that 400.
+- A stray query parameter is refused even if it has no value or no name. Of several, the first is
+  named. A 401 or a 403 comes before that 400.
+- A parameter that's sent twice gets 400, as does a `limit` outside 1 to 100. An empty filter is ignored.
+- No date may be before 1900, and a request's body has at most 64 KiB.
+- A gear, area or species is any code of up to 40 lower-case letters, digits, `.`, `_` and `-` that
+  starts with a letter or a digit. Species always sort by their bytes.
+- Effort and weights have up to three decimal places, and a factor six. More are refused, not rounded.
 
 Hauls
 - A haul's whole catch is its landing, on the day of the haul. Discards aren't taken off.
-- A haul dated after tomorrow, in UTC, is refused. No date may be before 1900.
-- A gear, area or species is any code of up to 40 lower-case letters, digits, `.`, `_` and `-` that
-  starts with a letter or a digit. Areas and species come from no list, so a skipper can fill the
-  table with made-up rows. It still downloads, but a week of 6,000,000 rows takes a minute, and twice
-  as many would take four times as long.
-- Effort and weights have up to three decimal places, and a factor six. More are refused, not rounded.
-- A haul has at most 1,000,000 units of effort, 366 days of soak and 10,000,000 kg, and a request at
-  most 64 KiB. A factor is above 0 and at most 1,000,000.
+- A haul dated after tomorrow, in UTC, is refused.
+- A haul has at most 1,000,000 units of effort, 366 days of soak and 10,000,000 kg.
+- A different report under an `Idempotency-Key` that's been used gets 409, with the code `key_reused`.
 - Hauls are numbered across the fleet, so the gaps in a vessel's ids may show how many the others
-  have reported. They don't say whose, or what was caught.
-- A void can't be undone or reworded. The haul stays in its list as it was reported, unflagged, and
-  counts in no quota, even one that's set later.
+  have reported.
+- A void haul stays in the list of hauls as it was reported, unflagged.
 
 Rates
-- Soak time scales effort in proportion to a gear's standard soak, up to any time at which the gear
-  is saturated.
-- A week runs from Monday to Sunday, and is named by its Monday. `from` and `to` take in their whole
-  weeks.
+- A factor is above 0 and at most 1,000,000. A gear may saturate before its standard soak.
 - Setting, changing or withdrawing a factor applies to earlier hauls too.
-- A haul's standard effort is rounded up to a billionth of a unit. If its gear is scaled by soak and
-  it had none, its effort is zero.
+- A haul's standard effort is rounded up to a billionth of a unit.
+- A week runs from Monday to Sunday, and is named by its Monday. `from` and `to` take in their whole
+  weeks. If `from` is in a later week than `to`, the table has only its header.
 - An area and week gets a row for each species that its counted hauls name, even at 0 kg. If they
   name none, or it has only hauls with no factor, it gets one row with no species.
 - A download uses the factors as they were when it began, and each week's hauls as they are when it
   reaches that week. A week of over 200,000 rows is read more than once, so a haul that arrives
   meanwhile may count in its later rows only, and one that's voided meanwhile in its earlier rows.
-- Scientists aren't told which vessel a haul is from.
 
 Seasons
-- A season's name and days can be changed. It keeps its id, its quotas and its warnings, and can be
-  deleted only while it has neither.
-- Hauls that were already reported on the days that it gains count at once, in the order they were
-  reported. So they may bring flags and warnings, and flag hauls that were reported after them.
-- It can't give up the day of a haul that adds to one of its quotas' totals. No other haul holds it
-  back, such as a void one, one of 0 kg, or one whose vessel has no quota for what it landed. To
-  give up the day anyway, void the haul, or remove the quota and set it again afterward.
-- Every vessel's reports wait while a season's days are being changed, and get 503 after 30 seconds.
-  The change itself may take five minutes. Mail never makes it fail, whatever the relay does.
-- Each try at a mail uses the season's name as it then is. Renaming sends nothing again.
+- A haul that adds to none of a season's quotas doesn't keep it from giving up that day. So one way to
+  give up a counted haul's day is to remove the quota, and set it again afterward.
+- A change to a season may take up to five minutes.
 
 Quotas
-- In a season, a vessel may have a quota for each species, an overall one, both or neither. The
-  overall one counts every species, and the limits needn't add up.
+- A vessel's limits by species needn't add up to its overall limit.
 - A haul counts against a quota even if it's in no rate. If it's in no season, or the vessel has no
   quota for that season, it's recorded, and counts once there is one.
-- Landings are added up in the order they were reported. Reaching the quota exactly isn't crossing it.
-- A haul is over a quota if it lands more than 0 kg of what that quota counts, and leaves its total
-  above the limit.
-- Flags follow the quotas as they now are, so raising one can clear them. Once one is removed, they're
-  as if it had never been set.
-- Quotas are listed by vessel, season and species, with the overall one first. Species always sort as
-  in the rates, by their bytes.
+- Landings are added up in the order they were reported, whatever their days. So a haul that a season
+  gains can flag those that were reported after it.
+- Flags and thresholds follow a quota as it now is. Raising it can clear flags, and setting or lowering
+  it flags and warns at once.
+- Quotas are listed by vessel, season and species, with the overall one first. Their fractions are
+  listed as they were sent, even if one is repeated.
 - The list of landings leaves out void hauls, and any species whose total is 0 kg. For a season that
   doesn't exist it's empty, as the list of quotas is.
-- A vessel with 40 species quotas and 2,000 hauls in a season has a report answered well within a
-  second.
-- An upgrade doesn't recheck stored totals.
 
 Warnings
-- Setting or lowering a quota warns of any threshold that's then reached. Raising it doesn't allow a
-  second warning at the same fraction.
-- A warning stays, is mailed, and counts as the season's one for its threshold, even if the haul that
-  raised it is voided or its quota is removed. So does one that an earlier release raised at 0 kg.
+- A warning is still mailed if its haul is voided or its quota is removed. One that an earlier release
+  raised at 0 kg is mailed too, and counts as its threshold's only one.
 - Warnings are listed in the order they were raised. Those raised together go by fraction, and then
   in the order of their quotas. Their ids are in no order.
-- A species' mail names it in the subject and the body, and gives that species' weights.
 - A haul that passes several thresholds brings a mail for each, even if it also crosses the quota.
-- A mail that the relay hasn't taken is tried again without end, at most 15 minutes apart. If the
-  relay refuses it for good, it's tried again when a manager next saves the vessel's details, or
-  if the address has changed since that try began. A full mailbox isn't a refusal for good, but a
-  warning that an earlier release listed as `refused` for one stays so.
-- If the relay may have taken a warning but never said so, it's listed as `unconfirmed`, and is never
-  sent again. Nothing alerts a manager to it.
+- A species' mail names it in the subject and the body, and gives that species' weights. Each try at
+  a mail uses the season's name as it then is.
+- A `waiting` mail is tried again without end, at most 15 minutes apart. A refused one is also tried
+  again if the address has changed since that try began.
 
 Accounts
-- Changing a vessel's skipper address ends no token.
-- A closed account can't be reopened or given a token. A manager may close their own, but nobody can
-  close account 1. Closing changes no haul, quota, warning or mail.
+- A manager may close their own account.
 - A write whose body arrives after its account is closed, or its token replaced, gets 401 on any copy.
   One whose transaction has begun by then counts as coming first. A read that has signed in by then
   may finish, and a download goes on for up to 30 seconds.
