@@ -120,7 +120,7 @@ fn void_haul(manager: Manager, edit tx: Tx, id: Int, new: NewVoid) -> Listed {
     fail error.conflict("this haul is void already", code: "already_void")
   }
 
-  // A constraint has the overall flag cleared in the same statement.
+  // The database won't hold a void haul that's flagged, so this also clears its overall flag.
   after = row.required(tx.execute_one<HaulRow>("""
     update {hauls}
     set voided_at = now(), voided_by = {manager.account_id}, void_reason = {new.reason},
@@ -128,12 +128,8 @@ fn void_haul(manager: Manager, edit tx: Tx, id: Int, new: NewVoid) -> Listed {
     where id = {id} returning *
     """))
 
-  quotas.drop_haul(
-    edit tx,
-    callers.act_for(manager, after.haul.vessel_id),
-    id,
-    after.haul.hauled_on,
-  )
+  vessel = callers.act_for(manager, after.haul.vessel_id)
+  quotas.drop_haul(edit tx, vessel, id, after.haul.hauled_on)
   after.listed(over_quota_species: [])
 }
 

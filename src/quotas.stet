@@ -50,7 +50,8 @@ Quota is Json {
 Quota is row_ids.Searchable { skip scope }
 
 // ## Counting hauls
-// Each of these three covers all of the vessel's quotas. Call it in the change's own transaction.
+// `add_haul`, `drop_haul` and `add_days` each cover all of the vessel's quotas. Call one in the
+// same transaction as the change that it counts.
 
 pub fn add_haul(edit tx: Tx, vessel: ForVessel, haul_id: Int, hauled_on: Date, catch_kg: Catch) {
   season = seasons.containing(edit tx, hauled_on) else return
@@ -81,7 +82,7 @@ fn add_last_landing(edit tx: Tx, vessel: ForVessel, quota: Quota, haul_id: Int, 
 pub fn drop_haul(edit tx: Tx, vessel: ForVessel, haul_id: Int, hauled_on: Date) {
   season = seasons.containing(edit tx, hauled_on) else return
 
-  // The overall quota is written first, as it is by a report, so that they can't deadlock.
+  // The overall quota goes first, as in a report, so that requests lock rows in one order.
   review_each(edit tx, vessel, season, ledger.find(edit tx, vessel, season, [overall]))
   counted_in = ledger.drop_species_landings(edit tx, vessel, haul_id)
   review_each(edit tx, vessel, season, ledger.find(edit tx, vessel, season, counted_in))
